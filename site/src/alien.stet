@@ -1,0 +1,42 @@
+// One species' trader, and how it decides what to accept.
+import ./goods { Good, Species }
+import ./memory { Memory }
+import ./stock { Stock }
+
+// How many items one item can fetch.
+pub type Lot = Int where 1 <= it <= 3
+
+pub data Alien { species: Species, need: Good, hold: Stock, memory: Memory }
+
+// An alien uses up one item each night, so it stops looking once it has one.
+pub fn Alien.needs(self, good: Good) -> Bool { good == @need and not @hold.has(good) }
+
+// Whether the alien would take `offered` in exchange for `asked`.
+pub fn Alien.accepts(self, offered: Good, asked: Good) -> Bool {
+  claim if result {
+    offered == @need or @memory.belief(offered) > @memory.belief(asked)
+  }
+
+  // It's never talked out of what it lives on, and never turns that down while it has none.
+  claim if asked == @need { not result }
+  claim if offered == @need and asked != @need and @hold.count(@need) == 0 { result }
+
+  asked != @need and (@needs(offered) or @finds_easier(offered, asked))
+}
+
+// A good that's seen under a quarter as often as the busiest isn't worth the trouble. This is what
+// starves the last side trades, and turns the web into a star.
+fn Alien.finds_easier(self, offered: Good, asked: Good) -> Bool {
+  belief = @memory.belief(offered)
+  belief > @memory.belief(asked) and belief * 4 >= @memory.strongest_belief()
+}
+
+// How many of `asked` the player can haggle out of the alien for one `offered`, if it accepts.
+pub fn Alien.best_lot(self, offered: Good, asked: Good) -> Lot {
+  trusted = @memory.trusted()
+  var lot = 1
+  if @needs(offered) or trusted == offered { lot += 1 }
+  if asked == @species.makes { lot += 1 }
+  if trusted == asked and lot > 1 { lot -= 1 }
+  lot
+}
