@@ -1,0 +1,74 @@
+// What the aliens do by themselves: trade by day, and make and use things by night.
+import random { Rng }
+import ./goods { Good, Species }
+import ./port { Port }
+import ./stock { Stock }
+import ./swap { Swap }
+
+pub const wares_made_nightly = 3
+const most_wares = 6
+const oddments_at_start = 5
+const chance_of_passing_by = 0.4
+
+// Opens a port in which the needs form one long chain. So no two makers need each other's wares,
+// which is the problem that money solves.
+pub fn found_port(cargo: Stock, edit rng: Rng) -> Port {
+  chain = rng.sample(Species.all, 12)
+  var needs = [Good.shell; 12]
+  for link, species in chain { needs[Int(species)] = chain[(link + 1) % 12].makes }
+
+  var port = Port(needs, cargo)
+  for species in Species.all {
+    port.supply(species, species.makes, most_wares)
+
+    // Without some oddments, there could be no first swap for anyone to witness.
+    others = Good.all.filter(good => good != species.makes and good != needs[Int(species)])
+    for good in rng.sample(others, oddments_at_start) { port.supply(species, good, 1) }
+  }
+
+  port
+}
+
+// Each alien in turn walks round the ring, and makes the best swap that it finds.
+pub fn hold_market(edit port: Port, edit rng: Rng) {
+  for buyer in rng.sample(Species.all, 12) {
+    swaps = rng.sample(Species.all, 12).flat_map(seller => swaps_between(port, buyer, seller))
+    best = swaps.max_by(swap => appeal(port, buyer, swap)) else continue
+
+    var passers_by = List<Species>()
+    for species in Species.all {
+      if rng.chance(chance_of_passing_by) { passers_by.push(species) }
+    }
+
+    port.exchange(best, passers_by) catch _ { panic("the port allowed this swap") }
+  }
+}
+
+fn swaps_between(port: Port, buyer: Species, seller: Species) -> List<Swap> {
+  var swaps = List<Swap>()
+  on_sale = port.alien(seller).hold.kinds()
+  for paid in port.alien(buyer).hold.kinds() {
+    for bought in on_sale {
+      swap = Swap { seller, paid, bought, terms: :plain(buyer) }
+      if port.allows(swap) { swaps.push(swap) }
+    }
+  }
+
+  swaps
+}
+
+// Meeting needs comes first, and then getting what each side believes in.
+fn appeal(port: Port, species: Species, swap: Swap) -> (Int, Int) {
+  buyer = port.alien(species)
+  seller = port.alien(swap.seller)
+  needs_met = [buyer.needs(swap.bought), seller.needs(swap.paid)].count(is_met => is_met)
+  (needs_met, Int(buyer.memory.belief(swap.bought)) + seller.memory.belief(swap.paid))
+}
+
+pub fn pass_night(edit port: Port) {
+  for species in Species.all {
+    port.consume(species)
+    room = most_wares - Int(port.alien(species).hold.count(species.makes))
+    port.supply(species, species.makes, room.clamp(0, wares_made_nightly))
+  }
+}

@@ -1,0 +1,44 @@
+import ./wealth { Poll }
+import ./web { Web }
+
+test "the needs form one chain through all twelve species" (seed: u32) {
+  var rng = random.new(seed)
+  port = found_port(Stock(), edit rng)
+  var species = Species.ooloo, visited = Set<Species>()
+  for _ in 0..12 {
+    visited.add(species)
+    need = port.alien(species).need
+    species = Species.all.first_where(it => it.makes == need) else panic("nobody makes it")
+  }
+
+  expect visited.size == 12 and species == :ooloo
+}
+
+test "at night an alien uses one of what it needs, and makes three wares, up to six" {
+  var port = Port([Good.bone; 12], Stock())
+  port.supply(:ooloo, :bone, 2)
+  port.supply(:krag, :ember, 5)
+  port.supply(:isk, :frost, 8)
+  pass_night(edit port)
+  expect port.alien(:ooloo).hold == Stock.holding([:bone, :shell, :shell, :shell])
+  expect port.alien(:krag).hold.total() == 6 and port.alien(:isk).hold.total() == 8
+}
+
+test "left alone, most ports go from a web to a star, and not all round the same good" {
+  var stars = 0, currencies = Set<Good>()
+  for seed in 0..20 {
+    var rng = random.new(seed)
+    var port = found_port(Stock(), edit rng)
+    for day in 1..=22 {
+      hold_market(edit port, edit rng)
+      pass_night(edit port)
+      if day == 2 { expect Web(port.log).strands().size >= 12 }
+    }
+
+    money = Poll(port).money() else continue
+    currencies.add(money)
+    if Web(port.log).share(money) >= 75 { stars += 1 }
+  }
+
+  expect stars >= 15 and currencies.size >= 6
+}

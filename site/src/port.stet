@@ -1,0 +1,170 @@
+// Everything that's held and believed in the port. Only the functions in this file can change it,
+// so the claims here cover every way of playing.
+import ./alien { Alien }
+import ./goods { Good, Species }
+import ./memory { Memory }
+import ./stock { Stock }
+import ./swap { Exchange, Swap }
+
+pub data Refused {}
+
+pub type Port {
+  pub readonly aliens: List<Alien>,
+  // What the player holds, and what the player has paid in rent.
+  pub readonly cargo: Stock = Stock(),
+  pub readonly rent_paid: Stock = Stock(),
+  // Every item that was ever made or shipped in, and every one that was used up.
+  pub readonly made: Stock = Stock(),
+  pub readonly used: Stock = Stock(),
+  pub readonly log: List<Exchange> = [],
+}
+  claim @aliens.size == 12
+  claim every berth in 0..12 { Int(@aliens[berth].species) == berth }
+  // Every item is accounted for.
+  claim every good: Good {
+    held(@aliens, @cargo, good) + @rent_paid.count(good) + @used.count(good) == @made.count(good)
+  }
+  // An alien remembers the exchanges that it witnessed, in order, and nothing else.
+  claim every alien in @aliens { alien.memory.seen == seen_by(alien.species, @log) }
+
+spec fn held(aliens: [Alien], cargo: Stock, good: Good) -> Int {
+  aliens.sum(alien => Int(alien.hold.count(good))) + cargo.count(good)
+}
+
+spec fn seen_by(species: Species, log: [Exchange]) -> [memory.Sighting] {
+  log.filter(exchange => exchange.witnesses.has(species)).map(exchange => exchange.swap.sighting())
+}
+
+// Opens a port whose aliens have empty holds and have seen nothing. `needs` is in berth order.
+pub fn Port.new(needs: [Good; 12], cargo: Stock) -> Port {
+  aliens = Species.all.map(species => Alien {
+    species,
+    need: needs[Int(species)],
+    hold: Stock(),
+    memory: Memory(species.memory_span),
+  })
+
+  Port { aliens, cargo, made: cargo }
+}
+
+pub fn Port.alien(self, species: Species) -> read Alien { @aliens[Int(species)] }
+
+// Whether everyone has what they'd hand over, and each alien is willing.
+pub fn Port.allows(self, swap: Swap) -> Bool {
+  (seller, paid, bought) = (@alien(swap.seller), swap.paid, swap.bought)
+  if seller.hold.count(bought) < swap.lot() { return false }
+
+  match swap.terms {
+    :haggled(lot) =>
+      @cargo.has(paid) and seller.accepts(paid, bought) and lot <= seller.best_lot(paid, bought)
+    :plain(buyer) => @would_buy(buyer, swap) and seller.accepts(paid, bought)
+    :subsidized(buyer, sweetener) =>
+      @cargo.has(sweetener) and @would_buy(buyer, swap) and seller.accepts(sweetener, bought)
+  }
+}
+
+fn Port.would_buy(self, species: Species, swap: Swap) -> Bool {
+  buyer = @alien(species)
+  species != swap.seller and buyer.hold.has(swap.paid) and buyer.accepts(swap.bought, swap.paid)
+}
+
+// The brief's rule: an alien gets something that it needs, or believes is easier to trade onward.
+spec fn gains(alien: Alien, gets: Good, gives: Good) -> Bool {
+  gets == alien.need or alien.memory.belief(gets) > alien.memory.belief(gives)
+}
+
+// Carries out a swap. `passers_by` see it, as well as those who are sure to.
+pub fn Port.exchange(edit self, swap: Swap, passers_by: [Species]) {
+  claim succeeds == old @allows(swap)
+  claim if fails { identical(self, old self) }
+
+  // No item is created or destroyed.
+  claim every good: Good {
+    held(@aliens, @cargo, good) == old held(@aliens, @cargo, good)
+  }
+
+  // The player's items move only in the player's own deals.
+  claim if swap.terms is :plain(_) { @cargo == old @cargo }
+
+  // The log gains this swap, and only this one.
+  claim if succeeds { @log.size == old @log.size + 1 and @log.last()?.swap == swap }
+
+  // Neither side is forced.
+  spec seller_before = old @aliens[Int(swap.seller)]
+  claim if succeeds {
+    gains(seller_before, swap.paid, swap.bought)
+      or (swap.sweetener() is some(extra) and gains(seller_before, extra, swap.bought))
+  }
+
+  claim if succeeds and swap.buyer() is some(buyer) {
+    gains((old @aliens)[Int(buyer)], swap.bought, swap.paid)
+  }
+
+  if not @allows(swap) { fail Refused {} }
+  @hand_over(swap)
+  @record(Exchange {
+    swap,
+    witnesses: Species.all.filter(
+      species => swap.is_in_view_of(species) or passers_by.has(species)
+    ),
+  })
+}
+
+fn Port.hand_over(edit self, swap: Swap) {
+  proved require @allows(swap)
+  claim identical(self, Port { ..old self, aliens: @aliens, cargo: @cargo })
+
+  seller = Int(swap.seller)
+  @aliens[seller].hold.remove(swap.bought, swap.lot())
+  @aliens[seller].hold.add(swap.paid, 1)
+
+  if swap.buyer() is some(buyer) {
+    @aliens[Int(buyer)].hold.remove(swap.paid, 1)
+    @aliens[Int(buyer)].hold.add(swap.bought, swap.lot())
+  } else {
+    @cargo.remove(swap.paid, 1)
+    @cargo.add(swap.bought, swap.lot())
+  }
+
+  if swap.sweetener() is some(sweetener) {
+    @cargo.remove(sweetener, 1)
+    @aliens[seller].hold.add(sweetener, 1)
+  }
+}
+
+fn Port.record(edit self, exchange: Exchange) {
+  claim @log == old @log + [exchange] and @cargo == old @cargo
+  claim @made == old @made and @used == old @used and @rent_paid == old @rent_paid
+
+  for edit alien in @aliens {
+    if exchange.witnesses.has(alien.species) { alien.memory.witness(exchange.swap.sighting()) }
+  }
+
+  @log.push(exchange)
+}
+
+// Brings new items into an alien's hold, from its workshop or its ship.
+pub fn Port.supply(edit self, species: Species, good: Good, count: Size) {
+  claim @log == old @log and @cargo == old @cargo
+
+  @aliens[Int(species)].hold.add(good, count)
+  @made.add(good, count)
+}
+
+// The alien uses up one of what it needs, if it has any.
+pub fn Port.consume(edit self, species: Species) {
+  claim @log == old @log and @cargo == old @cargo
+
+  need = @alien(species).need
+  if not @alien(species).hold.has(need) { return }
+  @aliens[Int(species)].hold.remove(need, 1)
+  @used.add(need, 1)
+}
+
+pub fn Port.pay_rent(edit self, good: Good) {
+  require @cargo.has(good)
+  claim @log == old @log
+
+  @cargo.remove(good, 1)
+  @rent_paid.add(good, 1)
+}

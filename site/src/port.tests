@@ -1,0 +1,59 @@
+// Each species needs what the next one round the ring makes, and holds three of its own wares. So
+// Ooloo has shells and needs embers, and Krag has embers and needs frost.
+pub fn ring_port(cargo: [Good]) -> Port {
+  var needs = [Good.shell; 12]
+  for berth in 0..12 { needs[berth] = Species.all[(berth + 1) % 12].makes }
+  var port = Port(needs, Stock.holding(cargo))
+  for species in Species.all { port.supply(species, species.makes, 3) }
+  port
+}
+
+fn holds(port: Port, species: Species, items: [Good]) -> Bool {
+  port.alien(species).hold == Stock.holding(items)
+}
+
+test "two aliens swap when each gets what it needs" {
+  var port = ring_port([])
+  port.supply(:ooloo, :frost, 1)
+  port.exchange(Swap { seller: :krag, paid: :frost, bought: :ember, terms: :plain(:ooloo) }, [:nib])
+  expect holds(port, :ooloo, [:shell, :shell, :shell, :ember])
+  expect holds(port, :krag, [:ember, :ember, :frost])
+
+  // It's seen by the two of them, their neighbors and the passer-by.
+  believers = Species.all.filter(species => port.alien(species).memory.belief(:frost) == 1)
+  expect believers == [:ooloo, :krag, :isk, :nib, :hask]
+}
+
+test "a sweetener gets a refused deal done, in front of everyone" {
+  var port = ring_port([:frost, :bone])
+  refused = Swap { seller: :krag, paid: :shell, bought: :ember, terms: :plain(:ooloo) }
+  expect port.exchange(refused, []) fails Refused {}
+  expect not port.allows(Swap { ..refused, terms: :subsidized(:ooloo, :bone) })
+
+  port.exchange(Swap { ..refused, terms: :subsidized(:ooloo, :frost) }, [])
+  expect holds(port, :krag, [:ember, :ember, :shell, :frost])
+  expect holds(port, :ooloo, [:shell, :shell, :ember])
+  expect port.cargo == Stock.holding([:bone])
+  expect port.aliens.all(it => it.memory.belief(:shell) == 1 and it.memory.belief(:frost) == 0)
+}
+
+test "the player haggles for a lot, but no more than the alien has or would give" {
+  var port = ring_port([:frost])
+  port.supply(:krag, :bone, 3)
+  port.supply(:krag, :egg, 1)
+  trade = Swap { seller: :krag, paid: :frost, bought: :ember, terms: :haggled(3) }
+  expect not port.allows(Swap { ..trade, bought: :bone })
+  expect not port.allows(Swap { ..trade, bought: :egg, terms: :haggled(2) })
+
+  port.exchange(trade, [])
+  expect port.cargo == Stock.holding([:ember, :ember, :ember])
+  expect port.log[0].witnesses == [:ooloo, :krag, :isk]
+}
+
+test "nobody pays with what they don't have" {
+  port = ring_port([])
+  trade = Swap { seller: :krag, paid: :frost, bought: :ember, terms: :haggled(1) }
+  expect not port.allows(trade)
+  expect not port.allows(Swap { ..trade, terms: :plain(:ooloo) })
+  expect not port.allows(Swap { ..trade, paid: :shell, terms: :subsidized(:ooloo, :frost) })
+}

@@ -1,0 +1,47 @@
+// A proposed exchange, and who would see it.
+import ./alien { Lot }
+import ./goods { Good, Species }
+import ./memory { Sighting }
+
+pub type Terms =
+  // The player haggles for a lot of one to three items.
+  | haggled(lot: Lot)
+  // Two aliens swap one item for one.
+  | plain(buyer: Species)
+  // The same, but the player slips the seller one more item to get the deal done.
+  | subsidized(buyer: Species, sweetener: Good)
+
+// The buyer hands the seller one item of `paid`, and gets `bought`.
+pub data Swap { seller: Species, paid: Good, bought: Good, terms: Terms }
+
+// Returns none if the buyer is the player.
+pub fn Swap.buyer(self) -> Species? {
+  match @terms {
+    :haggled(_) => none
+    :plain(buyer) | :subsidized(buyer, _) => buyer
+  }
+}
+
+pub fn Swap.lot(self) -> Lot {
+  if @terms is :haggled(lot) { lot } else { 1 }
+}
+
+pub fn Swap.sweetener(self) -> Good? {
+  if @terms is :subsidized(_, sweetener) { sweetener } else { none }
+}
+
+// A sweetener goes under the counter, so it's no part of what onlookers learn.
+pub fn Swap.sighting(self) -> Sighting { Sighting { paid: @paid, bought: @bought } }
+
+// Whether this species is sure to see the swap. The traders and their neighbors always do, and a
+// subsidized deal is announced to the whole port.
+pub fn Swap.is_in_view_of(self, species: Species) -> Bool {
+  match @terms {
+    :haggled(_) => @seller.with_neighbors().has(species)
+    :plain(buyer) => @seller.with_neighbors().has(species) or buyer.with_neighbors().has(species)
+    :subsidized(_, _) => true
+  }
+}
+
+// A swap that has happened.
+pub data Exchange { swap: Swap, witnesses: List<Species> }
