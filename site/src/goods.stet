@@ -39,6 +39,12 @@ pub fn Species.with_neighbors(self) -> List<Species> {
   [Species.all[(Int(self) + 11) % 12], self, Species.all[(Int(self) + 1) % 12]]
 }
 
+pub fn Good.maker(self) -> Species {
+  claim result.makes == self
+
+  Species.all[Int(self)]
+}
+
 // Each good has exactly one maker.
 claim every good: Good { Species.all.count(species => species.makes == good) == 1 }
 

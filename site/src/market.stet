@@ -10,12 +10,17 @@ const most_wares = 6
 const oddments_at_start = 5
 const chance_of_passing_by = 0.4
 
-// Opens a port in which the needs form one long chain. So no two makers need each other's wares,
-// which is the problem that money solves.
-pub fn found_port(cargo: Stock, edit rng: Rng) -> Port {
+// The needs form one long chain. So no two makers need each other's wares, which is the problem
+// that money solves.
+pub fn chain_of_needs(edit rng: Rng) -> [Good; 12] {
   chain = rng.sample(Species.all, 12)
   var needs = [Good.shell; 12]
   for link, species in chain { needs[Int(species)] = chain[(link + 1) % 12].makes }
+  needs
+}
+
+pub fn found_port(needs: [Good; 12], cargo: Stock, edit rng: Rng) -> Port {
+  claim result.cargo == cargo
 
   var port = Port(needs, cargo)
   for species in Species.all {
@@ -31,7 +36,11 @@ pub fn found_port(cargo: Stock, edit rng: Rng) -> Port {
 
 // Each alien in turn walks round the ring, and makes the best swap that it finds.
 pub fn hold_market(edit port: Port, edit rng: Rng) {
+  claim port.cargo == old port.cargo
+
   for buyer in rng.sample(Species.all, 12) {
+    invariant port.cargo == old port.cargo
+
     swaps = rng.sample(Species.all, 12).flat_map(seller => swaps_between(port, buyer, seller))
     best = swaps.max_by(swap => appeal(port, buyer, swap)) else continue
 
@@ -45,6 +54,8 @@ pub fn hold_market(edit port: Port, edit rng: Rng) {
 }
 
 fn swaps_between(port: Port, buyer: Species, seller: Species) -> List<Swap> {
+  claim every swap in result { swap.terms is :plain(_) }
+
   var swaps = List<Swap>()
   on_sale = port.alien(seller).hold.kinds()
   for paid in port.alien(buyer).hold.kinds() {
@@ -66,6 +77,8 @@ fn appeal(port: Port, species: Species, swap: Swap) -> (Int, Int) {
 }
 
 pub fn pass_night(edit port: Port) {
+  claim port.cargo == old port.cargo
+
   for species in Species.all {
     port.consume(species)
     room = most_wares - Int(port.alien(species).hold.count(species.makes))

@@ -3,12 +3,11 @@ import ./web { Web }
 
 test "the needs form one chain through all twelve species" (seed: u32) {
   var rng = random.new(seed)
-  port = found_port(Stock(), edit rng)
+  needs = chain_of_needs(edit rng)
   var species = Species.ooloo, visited = Set<Species>()
   for _ in 0..12 {
     visited.add(species)
-    need = port.alien(species).need
-    species = Species.all.first_where(it => it.makes == need) else panic("nobody makes it")
+    species = needs[Int(species)].maker()
   }
 
   expect visited.size == 12 and species == :ooloo
@@ -28,7 +27,8 @@ test "left alone, most ports go from a web to a star, and not all round the same
   var stars = 0, currencies = Set<Good>()
   for seed in 0..20 {
     var rng = random.new(seed)
-    var port = found_port(Stock(), edit rng)
+    needs = chain_of_needs(edit rng)
+    var port = found_port(needs, Stock(), edit rng)
     for day in 1..=22 {
       hold_market(edit port, edit rng)
       pass_night(edit port)

@@ -85,6 +85,7 @@ pub fn Port.exchange(edit self, swap: Swap, passers_by: [Species]) {
 
   // The player's items move only in the player's own deals.
   claim if swap.terms is :plain(_) { @cargo == old @cargo }
+  claim @cargo.total() <= old @cargo.total() + swap.lot() - 1
 
   // The log gains this swap, and only this one.
   claim if succeeds { @log.size == old @log.size + 1 and @log.last()?.swap == swap }
@@ -163,7 +164,7 @@ pub fn Port.consume(edit self, species: Species) {
 
 pub fn Port.pay_rent(edit self, good: Good) {
   require @cargo.has(good)
-  claim @log == old @log
+  claim @log == old @log and @cargo.total() == old @cargo.total() - 1
 
   @cargo.remove(good, 1)
   @rent_paid.add(good, 1)

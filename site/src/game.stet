@@ -1,0 +1,122 @@
+// A season in the port: the player's moves, storage and rent.
+import random { Rng }
+import ./goods { Good }
+import ./market
+import ./port { Port, Refused }
+import ./stock { Stock }
+import ./swap { Swap }
+import ./wealth { Poll }
+
+pub const season_days = 20
+pub const deals_a_day = 3
+pub const arms = 7
+pub const locker_size = 14
+pub const most_lockers = 3
+const days_before_arrival = 2
+
+pub type Move = deal(Swap) | rent_locker | return_locker | back(Good) | end_day
+
+// How the port stood as a day began, and what the player had just paid in rent.
+pub data Dawn { swaps_so_far: Size, poll: Poll, rent: List<Good> }
+
+pub type Game {
+  pub readonly port: Port,
+  // The good that the player hopes to make into money. It's the last to be spent on rent.
+  pub readonly backed: Good,
+  pub readonly deals_left: Size = deals_a_day,
+  pub readonly lockers: Size = 0,
+  pub readonly dawns: List<Dawn>,
+  rng: Rng,
+}
+  // The player never holds more than seven arms and the rented lockers have room for.
+  claim @port.cargo.total() <= 7 + 14 * @lockers
+
+// The player docks with three of the backed good, and two of what its maker needs.
+pub fn Game.new(seed: Int, backed: Good) -> Game {
+  var rng = random.new(seed)
+  needs = market.chain_of_needs(edit rng)
+  var cargo = Stock()
+  cargo.add(backed, 3)
+  cargo.add(needs[Int(backed.maker())], 2)
+
+  var port = market.found_port(needs, cargo, edit rng)
+  for _ in 0..days_before_arrival {
+    market.hold_market(edit port, edit rng)
+    market.pass_night(edit port)
+  }
+
+  dawn = Dawn { swaps_so_far: port.log.size, poll: Poll(port), rent: [] }
+  Game { port, backed, dawns: [dawn], rng }
+}
+
+pub fn Game.day(self) -> Int { @dawns.size }
+
+pub fn Game.is_over(self) -> Bool { @day() > season_days }
+
+pub fn Game.capacity(self) -> Int { arms + locker_size * @lockers }
+
+pub fn Game.room(self) -> Int { @capacity() - @port.cargo.total() }
+
+pub fn Game.allows(self, move: Move) -> Bool {
+  if @is_over() { return false }
+
+  match move {
+    :deal(swap) => @deals_left > 0
+      and swap.terms is not :plain(_)
+      and swap.lot() <= @room() + 1
+      and @port.allows(swap)
+    :rent_locker => @lockers < most_lockers
+    :return_locker => @lockers > 0 and @room() >= locker_size
+    :back(good) => good != @backed
+    :end_day => true
+  }
+}
+
+pub fn Game.play(edit self, move: Move) {
+  if not @allows(move) { fail Refused {} }
+
+  match move {
+    :deal(swap) => {
+      @port.exchange(swap, [])
+      @deals_left -= 1
+    }
+    :rent_locker => @lockers += 1
+    :return_locker => @lockers -= 1
+    :back(good) => @backed = good
+    :end_day => @end_day()
+  }
+}
+
+fn Game.end_day(edit self) {
+  market.hold_market(edit @port, edit @rng)
+  market.pass_night(edit @port)
+  rent = @collect_rent()
+  @dawns.push(Dawn { swaps_so_far: @port.log.size, poll: Poll(@port), rent })
+  @deals_left = deals_a_day
+}
+
+// Each locker costs one item a night, and one that can't be paid for is taken back.
+fn Game.collect_rent(edit self) -> List<Good> {
+  var rent = List<Good>()
+  while rent.size < @lockers {
+    invariant @port.cargo.total() <= 7 + 14 * @lockers
+
+    good = @easiest_to_spare() else {
+      @lockers = rent.size
+      break
+    }
+
+    @port.pay_rent(good)
+    rent.push(good)
+  }
+
+  rent
+}
+
+fn Game.easiest_to_spare(self) -> Good? {
+  claim if result is none { @port.cargo.total() == 0 }
+
+  poll = Poll(@port)
+  cargo = @port.cargo
+  cargo.kinds().min_by(good => (good == @backed, poll.worth(good), -Int(cargo.count(good))))
+}

@@ -1,0 +1,46 @@
+// Ooloo makes shells, and the player starts with two of what it needs.
+fn buy_shells(game: Game, lot: Int) -> Move {
+  paid = game.port.alien(:ooloo).need
+  :deal(Swap { seller: :ooloo, paid, bought: :shell, terms: :haggled(lot) })
+}
+
+test "a trade uses a deal, and the next day brings three more" {
+  var game = Game(1, :shell)
+  game.play(buy_shells(game, 3))
+  expect game.port.cargo.count(:shell) == 6 and game.room() == 0 and game.deals_left == 2
+  game.play(:end_day)
+  expect game.day() == 2 and game.deals_left == 3
+}
+
+test "a lot that doesn't fit needs a locker, which can't be returned while it's in use" {
+  var game = Game(1, :shell)
+  game.play(buy_shells(game, 3))
+  game.play(:end_day)
+  expect not game.allows(buy_shells(game, 2)) and game.allows(buy_shells(game, 1))
+  game.play(:rent_locker)
+  expect game.allows(:return_locker)
+  game.play(buy_shells(game, 2))
+  expect game.room() == 13 and not game.allows(:return_locker)
+}
+
+test "rent takes the backed good last, and lockers that can't be paid for are lost" {
+  var game = Game(1, :shell)
+  spare = game.port.alien(:ooloo).need
+  for _ in 0..3 { game.play(:rent_locker) }
+  expect not game.allows(:rent_locker)
+
+  game.play(:end_day)
+  expect game.dawns[1].rent == [spare, spare, :shell] and game.lockers == 3
+  game.play(:end_day)
+  expect game.dawns[2].rent == [:shell, :shell] and game.lockers == 2
+}
+
+test "nothing can be done after the twentieth day" (move: Move) {
+  var game = Game(1, :spore)
+  for _ in 0..20 { game.play(:end_day) }
+  expect game.is_over() and not game.allows(move)
+}
+
+test "the player docks in a port that has no money" (seed: u32, backed: Good) {
+  expect Poll(Game(seed, backed).port).money() is none
+}
