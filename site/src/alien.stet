@@ -24,11 +24,11 @@ pub fn Alien.accepts(self, offered: Good, asked: Good) -> Bool {
   asked != @need and (@needs(offered) or @finds_easier(offered, asked))
 }
 
-// A good that's seen under a quarter as often as the busiest isn't worth the trouble. This is what
+// A good that's seen under a third as often as the busiest isn't worth the trouble. This is what
 // starves the last side trades, and turns the web into a star.
 fn Alien.finds_easier(self, offered: Good, asked: Good) -> Bool {
   belief = @memory.belief(offered)
-  belief > @memory.belief(asked) and belief * 4 >= @memory.strongest_belief()
+  belief > @memory.belief(asked) and belief * 3 >= @memory.strongest_belief()
 }
 
 // How many of `asked` the player can haggle out of the alien for one `offered`, if it accepts.

@@ -23,8 +23,8 @@ test "an alien trades up to a busier good, but never sideways or down" {
 }
 
 test "a good that has fallen far behind the busiest is refused" {
-  expect zizz([], shell_swaps(3, :bone) + shell_swaps(1, :cog)).accepts(:cog, :spark)
-  expect not zizz([], shell_swaps(4, :bone) + shell_swaps(1, :cog)).accepts(:cog, :spark)
+  expect zizz([], shell_swaps(2, :bone) + shell_swaps(1, :cog)).accepts(:cog, :spark)
+  expect not zizz([], shell_swaps(3, :bone) + shell_swaps(1, :cog)).accepts(:cog, :spark)
 }
 
 test "an alien gives more of its own wares, and more for what it needs or trusts" {

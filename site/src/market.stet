@@ -41,7 +41,10 @@ pub fn hold_market(edit port: Port, edit rng: Rng) {
   for buyer in rng.sample(Species.all, 12) {
     invariant port.cargo == old port.cargo
 
-    swaps = rng.sample(Species.all, 12).flat_map(seller => swaps_between(port, buyer, seller))
+    // Without the shuffle, ties would go to the goods that are listed first, and those would become
+    // money three times as often as the last.
+    var swaps = Species.all.flat_map(seller => swaps_between(port, buyer, seller))
+    rng.shuffle(edit swaps)
     best = swaps.max_by(swap => appeal(port, buyer, swap)) else continue
 
     var passers_by = List<Species>()

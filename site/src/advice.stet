@@ -1,0 +1,94 @@
+// The seventh arm has a mind of its own, and suggests a move when it's asked. It follows a few
+// rules of thumb and doesn't look ahead, so a player can do better.
+import ./deals
+import ./game { Game, Move, season_days }
+import ./goods { Good }
+import ./swap { Swap }
+
+pub table Reason | text: Str {
+  stock_up       | "Buy from the maker, who never runs out. That grows the hoard and leaves the rest going round."
+  announce       | "The whole port will see your good being accepted."
+  circulate      | "Spend a little. Nobody believes in a good that they never see change hands."
+  restock        | "You need other goods, for sweeteners, for rent and to pay the maker."
+  corner         | "Your ship is about to leave, so gather all that you can."
+  make_room      | "There's a bigger lot on offer than you have room for."
+  save_rent      | "You're paying for a locker that you don't need."
+  wait           | "Nothing else is worth doing today."
+}
+
+pub data Advice { move: Move, reason: Reason }
+
+data Idea { swap: Swap, reason: Reason, merit: F64 }
+
+pub fn advise(game: Game) -> Advice {
+  if game.deals_left > 0 and ideas(game).max_by(idea => idea.merit) is some(best) {
+    if game.allows(:deal(best.swap)) {
+      return Advice { move: :deal(best.swap), reason: best.reason }
+    }
+
+    return Advice { move: :rent_locker, reason: :make_room }
+  }
+
+  if game.allows(:return_locker) { return Advice { move: :return_locker, reason: :save_rent } }
+  Advice { move: :end_day, reason: :wait }
+}
+
+// How the backed good is doing.
+data Outlook { fame: List<F64>, is_safe: Bool, is_scarce: Bool, is_closing: Bool, spare_items: Int }
+
+fn outlook_of(game: Game) -> Outlook {
+  (port, backed) = (game.port, game.backed)
+  beliefs = Good.all.map(good => port.aliens.sum(alien => Int(alien.memory.belief(good))))
+  rival = Good.all.map(good => if good == backed { 1 } else { beliefs[Int(good)] }).max() else 1
+  fame = beliefs.map(belief => F64(belief) / F64(rival))
+  carriers = port.aliens.count(alien => alien.need != backed and alien.hold.has(backed))
+
+  Outlook {
+    is_safe: fame[Int(backed)] >= 1.4,
+    fame,
+    is_scarce: carriers < 4,
+    is_closing: game.day() >= season_days - 1,
+    spare_items: port.cargo.total() - port.cargo.count(backed) - game.lockers,
+  }
+}
+
+fn ideas(game: Game) -> List<Idea> {
+  outlook = outlook_of(game)
+  room = if game.allows(:rent_locker) { 2 } else { game.room() }
+  var found = deals.trades(game.port, room).filter_map(swap => weigh_trade(game, outlook, swap))
+  if outlook.is_safe or outlook.spare_items < 2 { return found }
+
+  for deal in deals.stalled(game.port, game.backed) {
+    sweetener = deal.sweeteners.max_by(good => game.port.cargo.count(good)) else continue
+    merit = 5.0 - 3.0 * outlook.fame[Int(deal.bought)]
+    found.push(Idea { swap: deal.sweetened(sweetener), reason: :announce, merit })
+  }
+
+  found
+}
+
+fn weigh_trade(game: Game, outlook: Outlook, swap: Swap) -> Idea? {
+  maker = game.port.alien(game.backed.maker())
+  lot = F64(swap.lot())
+
+  if swap.bought == game.backed {
+    if outlook.is_closing { return Idea { swap, reason: :corner, merit: 3.0 + lot } }
+    if swap.seller != maker.species or maker.hold.count(game.backed) == swap.lot() { return none }
+    return Idea { swap, reason: :stock_up, merit: 3.0 + lot / 2.0 }
+  }
+
+  if swap.paid == game.backed {
+    is_called_for = not outlook.is_safe or outlook.is_scarce or outlook.spare_items < 2
+    if outlook.is_closing or not is_called_for { return none }
+    return Idea {
+      swap,
+      reason: :circulate,
+      merit: 2.0 + lot / 2.0 - outlook.fame[Int(swap.bought)],
+    }
+  }
+
+  pays_maker = swap.bought == maker.need and not game.port.cargo.has(maker.need)
+  if pays_maker { return Idea { swap, reason: :restock, merit: lot * 0.8 } }
+  if outlook.spare_items >= 4 or swap.lot() == 1 { return none }
+  Idea { swap, reason: :restock, merit: lot * 0.8 - 1.0 }
+}
