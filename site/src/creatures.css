@@ -1,0 +1,15 @@
+.creature { stroke-linecap: round; stroke-linejoin: round }
+.body { fill: var(--good) }
+.limbs { fill: none; stroke: color-mix(in oklab, var(--good) 78%, var(--space)); stroke-width: 3.5 }
+.marks { fill: none; stroke: var(--space); stroke-width: 2; opacity: 0.75 }
+.white { fill: #fff; stroke: var(--space); stroke-width: 1.2 }
+.pupil { fill: var(--space) }
+.eye { transform-box: fill-box; transform-origin: center; animation: blink 7s infinite }
+
+.portrait { flex: none; width: 2.4em; height: 2.4em }
+.portrait .eye { animation: none }
+
+@keyframes blink {
+  0%, 96%, 100% { transform: none }
+  98% { transform: scaleY(0.1) }
+}

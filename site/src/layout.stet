@@ -1,0 +1,33 @@
+// Where things go in the picture of the station, whose center is the origin.
+import ./goods { Good, Species }
+import ./web { Web }
+
+pub const ring_radius = 322.0
+const web_radius = 218.0
+
+pub data Point { x: F64, y: F64 }
+
+pub fn Point.text(self) -> Text { "{@x.to_fixed(1)} {@y.to_fixed(1)}" }
+
+// The berths are laid out like the hours on a clock, from twelve.
+fn on_clock(hour: Int, radius: F64) -> Point {
+  angle = (F64(hour) * 30.0).to_radians()
+  Point { x: radius * angle.sin(), y: -radius * angle.cos() }
+}
+
+pub fn berth(species: Species) -> Point { on_clock(Int(species), ring_radius) }
+
+// A good starts beside its maker at a pull of 0, and is at the center at a pull of 1.
+pub fn node(good: Good, pull: F64) -> Point {
+  on_clock(Int(good.maker()), web_radius * (1.0 - pull))
+}
+
+// The more swaps a good is in, the further it's pulled. Only the hub can go all the way, so two
+// rivals never cover each other.
+pub fn pulls(web: Web) -> List<F64> {
+  hub = web.hub()
+  Good.all.map(good => {
+    pull = F64(web.share(good) - 20) / 60.0
+    pull.clamp(0.0, if good == hub { 1.0 } else { 0.35 })
+  })
+}

@@ -1,0 +1,83 @@
+// The picture of the station: twelve berths in a ring, round the web of exchanges.
+import ./alien { Alien }
+import ./creatures { Creature }
+import ./goods { Good }
+import ./layout
+import ./port { Port }
+import ./tokens { Disc }
+import ./wealth { Poll }
+import ./web { Web }
+
+pub view Station(port: Port) {
+  <svg class="station" viewBox="-400 -392 800 792" role="group" aria-label="The station">
+    <circle class="floor" r={layout.ring_radius}/>
+    <circle class="hull" r={layout.ring_radius}/>
+    <circle class="portholes" r={layout.ring_radius}/>
+    <ExchangeWeb web={Web(port.log)} money={Poll(port).money()}/>
+    for alien in port.aliens key alien.species { <Berth alien={alien}/> }
+  </svg>
+}
+
+view ExchangeWeb(web: Web, money: Good?) {
+  live targets = layout.pulls(web)
+  var pulls = layout.pulls(web)
+  live places = Good.all.map(good => layout.node(good, @pulls[Int(good)]))
+
+  // CSS can't ease the ends of a line, so the goods are moved a frame at a time.
+  task drift {
+    restart on @targets
+
+    from = copy @pulls
+    start = await Window.next_frame()
+    while @pulls != @targets {
+      left = (1.0 - min(1.0, (await Window.next_frame() - start) / 700.0)).pow(3.0)
+      @pulls = List.filled_by(12, at => @targets[at] + (from[at] - @targets[at]) * left)
+    }
+  }
+
+  for strand in web.strands() key (strand.from, strand.to) {
+    from = @places[Int(strand.from)]
+    to = @places[Int(strand.to)]
+    busier = if web.share(strand.to) > web.share(strand.from) { strand.to } else { strand.from }
+    <path
+      class="strand good-{busier.name}"
+      d="M{from.text()} L{to.text()}"
+      stroke-width={1.0 + 1.5 * F64(strand.swaps)}
+    />
+  }
+
+  for good in Good.all {
+    radius = 15.0 + 0.3 * F64(web.share(good))
+    <g
+      class="node good-{good.name}"
+      transform="translate({@places[Int(good)].text()})"
+      role="img"
+      aria-label="{good.many}: in {web.share(good)}% of recent swaps"
+      data-tip="{good.many}: in {web.share(good)}% of recent swaps"
+    >
+      if money == good {
+        <circle class="glow" r={radius + 26.0}/>
+        <circle class="rays" r={radius + 13.0} pathLength="48"/>
+      }
+      <Disc good={good} radius={radius}/>
+    </g>
+  }
+}
+
+view Berth(alien: Alien) {
+  <g class="berth" transform="translate({layout.berth(alien.species).text()})">
+    <circle class="dock" r="47"/>
+    if alien.memory.trusted() is some(good) {
+      <circle class="faith good-{good.name}" r="47"/>
+      <g transform="translate(38 -36)"><Disc good={good} radius={16.0}/></g>
+    }
+    <g transform="translate(0 -3)"><Creature species={alien.species}/></g>
+    <g transform="translate(0 50)">
+      <rect class="plate" x="-46" y="-14" width="92" height="28" rx="14"/>
+      <text x="-11" y="6">{alien.species.title}</text>
+      <g class="need" class.met={not alien.needs(alien.need)} transform="translate(32 0)">
+        <Disc good={alien.need} radius={12.0}/>
+      </g>
+    </g>
+  </g>
+}
