@@ -1,13 +1,27 @@
 import widgets/tooltips
-import ./game { Game }
-import ./station { Station }
+import ./day_bar { DayBar }
+import ./session
+import ./stage { Stage }
+import ./welcome { Welcome }
 
-var game = Game(1, :shell)
+var is_choosing_cargo = false
 
 view Page() {
-  <main class="dark">
-    <h1>"Seven Arms, No Money"</h1>
-    <Station port={@game.port}/>
+  <div class="page dark">
+    <header>
+      <h1>"Seven Arms, No Money"</h1>
+      <nav>
+        <span class="muted">"Port {session.diary.port_number}"</span>
+        <button class="ghost" on.click={@is_choosing_cargo = true}>"New game"</button>
+      </nav>
+      if not session.game.is_over() { <DayBar/> }
+    </header>
+    <main>
+      <Stage/>
+    </main>
+    if @is_choosing_cargo or not session.has_docked {
+      <Welcome on.close={@is_choosing_cargo = false}/>
+    }
     <tooltips.Tooltips/>
-  </main>
+  </div>
 }

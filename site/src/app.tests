@@ -1,8 +1,66 @@
-import test_tabs { css, open_tab }
+import test_tabs { css, open_blank_tab, open_tab, wait }
+import ./helpers { dock, pass_days }
 
 with test_tabs
 
 test "the station has twelve berths, and a node for each good" {
-  tab = open_tab("/")
+  tab = dock()
   expect tab.count(css(".berth")) == 12 and tab.count(css(".node")) == 12
+}
+
+test "a game can't start without a cargo and a real port" {
+  tab = open_tab("/")
+  tab.press("escape")
+  tab.type("Port number", each("", "0", "10000", "moon"))
+  expect tab.is_disabled("Dock with spores")
+  tab.type("Port number", "42")
+  tab.click("Dock with spores")
+  expect tab.is_visible("Port 42") and not tab.is_visible("Dock with spores")
+}
+
+test "the market plays out before the next day, and can't be opened twice" {
+  tab = dock()
+  tab.double_click("End the day")
+  expect tab.is_visible("Day 1 of 20") and tab.is_disabled("End the day")
+  wait(10s)
+  expect tab.is_visible("Day 2 of 20") and not tab.is_disabled("End the day")
+}
+
+test "a reload during the market goes on from the next morning" {
+  tab = dock()
+  tab.click("End the day")
+  tab.reload()
+  expect tab.is_visible("Day 2 of 20") and tab.is_disabled("Undo")
+}
+
+test "a new game can be called off, and stops the market if it isn't" {
+  tab = dock()
+  pass_days(tab, 2)
+  tab.click("New game")
+  tab.click("Keep my current game")
+  expect tab.is_visible("Day 3 of 20")
+
+  tab.click("End the day")
+  tab.click("New game")
+  tab.click("Dock with spores")
+  expect not tab.is_visible("Skip")
+  wait(10s)
+  expect tab.is_visible("Day 1 of 20")
+}
+
+test "two tabs play the same game, even while one is watching the market" {
+  first = dock()
+  second = open_tab("/")
+  first.click("End the day")
+  second.click("End the day")
+  wait(10s)
+  expect first.is_visible("Day 3 of 20") and second.is_visible("Day 3 of 20")
+}
+
+test "a damaged save leads to a new game" {
+  tab = open_blank_tab()
+  tab.store(:local, "season", `{"port_number": -5}`)
+  tab.visit("/")
+  tab.click("Dock with shells")
+  expect tab.is_visible("Day 1 of 20")
 }

@@ -51,6 +51,8 @@ pub fn Game.new(seed: Int, backed: Good) -> Game {
 
 pub fn Game.day(self) -> Int { @dawns.size }
 
+pub fn Game.dawn(self) -> Dawn { @dawns.last() else panic("a game begins with a dawn") }
+
 pub fn Game.is_over(self) -> Bool { @day() > season_days }
 
 pub fn Game.capacity(self) -> Int { arms + locker_size * @lockers }

@@ -13,4 +13,19 @@
 .berth text { fill: var(--foreground); font-size: 16px; font-weight: 600; text-anchor: middle }
 .need.met { opacity: 0.3 }
 
+.handover { pointer-events: none }
+.flight { opacity: 0; animation: fly 0.62s ease-in-out; filter: drop-shadow(0 0 8px #fff) }
+
+.ripple {
+  fill: none;
+  stroke: var(--good);
+  stroke-width: 4;
+  opacity: 0;
+  transform-box: fill-box;
+  transform-origin: center;
+  animation: ripple 0.62s ease-out;
+}
+
+@keyframes fly { from { opacity: 1 } to { opacity: 1; translate: 0 0 } }
+@keyframes ripple { from { opacity: 0.9 } to { scale: 1.4 } }
 @keyframes turn { to { rotate: 360deg } }

@@ -2,19 +2,21 @@
 import ./alien { Alien }
 import ./creatures { Creature }
 import ./goods { Good }
-import ./layout
+import ./layout { Point }
 import ./port { Port }
+import ./swap { Exchange }
 import ./tokens { Disc }
 import ./wealth { Poll }
 import ./web { Web }
 
-pub view Station(port: Port) {
+pub view Station(port: Port, latest: Exchange?) {
   <svg class="station" viewBox="-400 -392 800 792" role="group" aria-label="The station">
     <circle class="floor" r={layout.ring_radius}/>
     <circle class="hull" r={layout.ring_radius}/>
     <circle class="portholes" r={layout.ring_radius}/>
     <ExchangeWeb web={Web(port.log)} money={Poll(port).money()}/>
     for alien in port.aliens key alien.species { <Berth alien={alien}/> }
+    if latest is some(exchange) { <Handover key={port.log.size} exchange={exchange}/> }
   </svg>
 }
 
@@ -78,6 +80,38 @@ view Berth(alien: Alien) {
       <g class="need" class.met={not alien.needs(alien.need)} transform="translate(32 0)">
         <Disc good={alien.need} radius={12.0}/>
       </g>
+    </g>
+  </g>
+}
+
+// The items fly between the traders, and a ripple marks each witness.
+view Handover(exchange: Exchange) {
+  swap = exchange.swap
+  seller = layout.berth(swap.seller)
+  buyer = swap.buyer().map(layout.berth) else layout.gangway
+
+  <g class="handover good-{swap.paid.name}">
+    for witness in exchange.witnesses {
+      <circle class="ripple" cx={layout.berth(witness).x} cy={layout.berth(witness).y} r="47"/>
+    }
+    <Flight good={swap.paid} from={buyer} to={seller}/>
+    for item in 0..swap.lot() {
+      <Flight good={swap.bought} from={seller} to={buyer} turn={item}/>
+    }
+    if swap.sweetener() is some(good) {
+      <Flight good={good} from={layout.gangway} to={seller}/>
+    }
+  </g>
+}
+
+view Flight(good: Good, from: Point, to: Point, turn: Int = 0) {
+  <g transform="translate({to.text()})">
+    <g
+      class="flight"
+      style.translate="{from.x - to.x}px {from.y - to.y}px"
+      style.animation-delay="{turn * 90}ms"
+    >
+      <Disc good={good} radius={19.0}/>
     </g>
   </g>
 }

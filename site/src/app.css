@@ -1,0 +1,23 @@
+.page { --counter-width: 23.5rem; max-width: 106rem; margin-inline: auto; padding: 0 1rem 2rem; background: none }
+header { display: flex; flex-wrap: wrap; align-items: center; gap: 0 1rem; min-height: 4rem; padding-block: 0.5rem }
+h1 { margin: 0; color: var(--gold); font-size: 1.55rem }
+nav { display: flex; flex: 1; align-items: center; gap: 0.25rem; white-space: nowrap }
+nav span { margin-right: 0.5rem }
+
+main {
+  display: grid;
+  grid-template:
+    "you stage counter"
+    "roster roster roster" / 17rem minmax(0, 1fr) var(--counter-width);
+  align-items: start;
+  gap: 1rem;
+}
+
+@media (width < 72rem) {
+  main { grid-template: "stage counter" "you counter" 1fr "roster roster" / minmax(0, 1fr) var(--counter-width) }
+}
+
+@media (width < 48rem) {
+  .page { padding: 0 0.6rem 5rem }
+  main { grid-template: "stage" "counter" "you" "roster" / minmax(0, 1fr) }
+}

@@ -1,0 +1,29 @@
+// The date, the deals that are left, and the bell that ends the day.
+import icons { Icon }
+import ./game { deals_a_day, season_days }
+import ./session
+
+pub fn end_day() {
+  session.play(:end_day)
+
+  // On a phone, the station is usually off the screen by now.
+  Window.scroll_into_view("stage")
+}
+
+pub view DayBar() {
+  <div class="day-bar">
+    <div class="date">
+      <strong>"Day {session.game.day()} of {season_days}"</strong>
+      <small>
+        for deal in 0..deals_a_day { <i class.spent={deal >= session.game.deals_left}></i> }
+        "{session.game.deals_left.with_noun("deal", "deals")} left"
+      </small>
+    </div>
+    <button disabled={not session.diary.can_undo()} on.click={session.undo()}>
+      <Icon name={icons.undo_2}/>"Undo"
+    </button>
+    <button class="primary" disabled={not session.allows(:end_day)} on.click={end_day()}>
+      <Icon name={icons.bell_ring}/>"End the day"
+    </button>
+  </div>
+}

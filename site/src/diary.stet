@@ -1,0 +1,35 @@
+// What's saved of a game. The port is worked out again from the moves, so even a save that was
+// edited by hand can't conjure an item or a belief.
+import json { Json }
+import ./game { Game, Move }
+import ./goods { Good }
+
+pub type PortNumber = Int where 1 <= it <= 9999, "Choose a port from 1 to 9999."
+
+pub data Diary { port_number: PortNumber = 1, cargo: Good = :shell, moves: List<Move> = [] }
+pub Diary is Json
+
+// Plays the moves, passing over any that the rules refuse.
+pub fn Diary.replay(self) -> Game {
+  var game = Game(@port_number, @cargo)
+  for move in @moves {
+    game.play(move) catch _ { continue }
+  }
+
+  game
+}
+
+// The player's own moves involve no chance, so they can be taken back until the day ends.
+pub fn Diary.can_undo(self) -> Bool { @moves.last() is some(move) and move != :end_day }
+
+pub fn Diary.undo(edit self) {
+  if @can_undo() { _ = @moves.pop() }
+}
+
+test "undo goes back as far as the start of the day" {
+  var diary = Diary { moves: [:rent_locker, :end_day, :rent_locker] }
+  for _ in 0..3 { diary.undo() }
+  expect diary.moves == [:rent_locker, :end_day]
+}
+
+expect Diary { moves: [:return_locker, :rent_locker] }.replay().lockers == 1

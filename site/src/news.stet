@@ -1,0 +1,37 @@
+// What's happening in the port, in words.
+import ./game { Dawn }
+import ./goods { Good }
+import ./stock { Stock }
+import ./swap { Exchange }
+import ./wealth { Poll }
+
+pub fn capitalized(words: Str) -> Text { words[..1].upper_ascii() + words[1..] }
+
+pub fn headline(poll: Poll) -> Text {
+  if poll.money() is some(money) { return "{capitalized(money.many)} are money" }
+
+  match Good.all
+      .filter(good => poll.believers(good) >= 3)
+      .sorted_by(good => -poll.believers(good)) {
+    [] => "Nothing is money yet"
+    [only] => "{capitalized(only.many)} are catching on"
+    [first, second, ..] => "The port is torn between {first.many} and {second.many}"
+  }
+}
+
+pub fn report(exchange: Exchange) -> Text {
+  swap = exchange.swap
+  buyer = swap.buyer()?.title else "You"
+  extra = if swap.sweetener() is some(good) { ", and you added {good.counted(1)}" } else { "" }
+  "{buyer} gave {swap.seller.title} {swap.paid.counted(1)} for {swap.bought.counted(swap.lot())}"
+    + "{extra}. {exchange.witnesses.size} saw it."
+}
+
+pub fn morning_report(dawn: Dawn) -> Text {
+  if dawn.rent.is_empty() {
+    return "Each line joins two goods that the aliens have lately swapped."
+  }
+
+  rent = Stock.holding(dawn.rent)
+  "Last night's rent was {rent.kinds().map(good => good.counted(rent.count(good))).join(" and ")}."
+}

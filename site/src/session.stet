@@ -1,0 +1,63 @@
+// The game that's being played, which is kept in the browser and is the same in every tab.
+import storage
+import ./diary { Diary, PortNumber }
+import ./game { Game, Move }
+import ./goods { Good }
+import ./port { Port }
+import ./wealth { Poll }
+
+const time_for_a_swap = 650ms
+
+// A day's market is settled and saved at once, and then shown a swap at a time.
+data Playback { game: Game, port: Port }
+
+var playback: Playback? = none
+
+live saved = storage.slot("season", Diary {}, on.outside_change: skip_market())
+live settled = @saved.value.replay()
+
+pub live diary = @saved.value
+pub live has_docked = @saved.found is not none
+pub live is_market_open = @playback is not none
+
+// The game and the port as they're to be shown, which lag behind while the market is open.
+pub live game = @playback?.game else @settled
+pub live port = @playback?.port else @settled.port
+pub live poll = Poll(@port)
+
+pub fn dock(port_number: PortNumber, cargo: Good) {
+  skip_market()
+  @saved.set(Diary { port_number, cargo })
+}
+
+pub fn allows(move: Move) -> Bool { @has_docked and not @is_market_open and @game.allows(move) }
+
+pub fn play(move: Move) {
+  if not allows(move) { return }
+  if move == :end_day { return end_day() }
+  @saved.change(it => it.moves.push(move))
+}
+
+pub fn undo() {
+  if @diary.can_undo() { @saved.change(it => it.undo()) }
+}
+
+action end_day() {
+  skip if running
+
+  var shown = Playback { game: @settled, port: @settled.port }
+  @saved.change(it => it.moves.push(:end_day))
+  for exchange in copy @settled.port.log[shown.port.log.size..] {
+    // This is only refused if another tab made a move an instant ago.
+    shown.port.exchange(exchange.swap, exchange.witnesses) catch _ { break }
+    @playback = shown
+    await sleep(time_for_a_swap)
+  }
+
+  @playback = none
+}
+
+pub fn skip_market() {
+  end_day.stop()
+  @playback = none
+}

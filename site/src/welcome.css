@@ -1,0 +1,28 @@
+.welcome { width: min(35rem, 100vw - 1.5rem); max-width: none; text-align: center }
+.welcome::backdrop { background: #090b1f99 }
+h2 { margin: 0; color: var(--gold); font-size: clamp(1.6rem, 7vw, 2.3rem); line-height: 1.1 }
+p { margin: 0.7rem 0 0; font-size: 1.02rem; text-wrap: balance }
+p strong { color: var(--foreground) }
+
+.cargoes { display: grid; grid-template-columns: repeat(3, 1fr); gap: 0.6rem; margin: 1.2rem 0 1rem }
+
+.cargoes button {
+  display: grid;
+  align-content: start;
+  justify-items: center;
+  gap: 0.2rem;
+  padding: 0.9rem 0.4rem;
+  border: 1px solid color-mix(in oklab, var(--good) 45%, transparent);
+  border-radius: var(--radius);
+  background: color-mix(in oklab, var(--good) 10%, transparent);
+  text-align: center;
+  white-space: normal;
+}
+
+.cargoes button:hover { background: color-mix(in oklab, var(--good) 24%, transparent) }
+.sample { font-size: 2rem; line-height: 1 }
+small { color: var(--muted-foreground) }
+
+.fine-print, label { display: flex; flex-wrap: wrap; align-items: center; justify-content: center; gap: 0.6rem }
+.fine-print + button { margin-top: 1rem }
+input { width: 4.5rem }

@@ -1,0 +1,63 @@
+// The start of a game, where the player chooses a port and a cargo.
+import widgets/dialog
+import ./diary { PortNumber }
+import ./game { season_days }
+import ./goods { Good }
+import ./news
+import ./session
+import ./tokens { Token }
+
+table Cargo | good: Good | pitch: Str {
+  shells    | :shell     | "They worked on Earth."
+  spores    | :spore     | "Wealth that grows on you."
+  stones    | :stone     | "Sound money."
+}
+
+pub view Welcome(on.close) {
+  var port_number: PortNumber? = 1 + Random.below(9999)
+
+  fn dock(cargo: Good) {
+    session.dock(@port_number else return, cargo)
+    on.close()
+  }
+
+  <dialog.AlertDialog class="welcome" aria-label="Choose your cargo" on.close={on.close()}>
+    <h2>"Seven Arms, No Money"</h2>
+    <p>
+      "Twelve species barter at this port, and none has ever heard of money. But each will take "
+      "something useless if it has seen others take it."
+    </p>
+    <p>
+      <strong>
+        "You have {season_days} days to hoard one thing, and make it what everyone pays with."
+      </strong>
+    </p>
+    <div class="cargoes">
+      for cargo in Cargo.all {
+        <button
+          class="plain good-{cargo.good.name}"
+          aria-label="Dock with {cargo.good.many}"
+          disabled={@port_number is none}
+          on.click={dock(cargo.good)}
+        >
+          <span class="sample"><Token good={cargo.good}/></span>
+          <strong>{news.capitalized(cargo.good.many)}</strong>
+          <small>{cargo.pitch}</small>
+        </button>
+      }
+    </div>
+    <div class="fine-print">
+      <label>"Port number" <input inputmode="numeric" value={edit @port_number}/></label>
+      <small>
+        if @port_number is none {
+          "Choose a port from 1 to 9999."
+        } else {
+          "The same number always gives the same port."
+        }
+      </small>
+    </div>
+    if session.has_docked {
+      <button on.click={on.close()}>"Keep my current game"</button>
+    }
+  </dialog.AlertDialog>
+}
