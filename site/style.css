@@ -27,6 +27,19 @@ body {
     var(--space);
 }
 
+.panel {
+  display: flex;
+  flex-direction: column;
+  gap: 0.5rem;
+  min-width: 0;
+  padding: 0.85rem;
+  border: 1px solid var(--border);
+  border-radius: 14px;
+  background: var(--card);
+}
+
+.panel h2 { margin: 0; font-size: 1.15rem }
+
 .good-shell { --good: #ff9db5 }
 .good-ember { --good: #ff7148 }
 .good-frost { --good: #a5ecff }

@@ -13,6 +13,8 @@ main {
   gap: 1rem;
 }
 
+.you { display: grid; grid-area: you; grid-template-columns: repeat(auto-fit, minmax(16rem, 1fr)); gap: 0.75rem }
+
 @media (width < 72rem) {
   main { grid-template: "stage counter" "you counter" 1fr "roster roster" / minmax(0, 1fr) var(--counter-width) }
 }

@@ -1,5 +1,6 @@
 import widgets/tooltips
 import ./day_bar { DayBar }
+import ./hoard { Hoard }
 import ./session
 import ./stage { Stage }
 import ./welcome { Welcome }
@@ -18,6 +19,9 @@ view Page() {
     </header>
     <main>
       <Stage/>
+      <div class="you">
+        <Hoard/>
+      </div>
     </main>
     if @is_choosing_cargo or not session.has_docked {
       <Welcome on.close={@is_choosing_cargo = false}/>

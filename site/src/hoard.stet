@@ -1,0 +1,97 @@
+// What the player holds, in arms and lockers, and what it's worth.
+import icons { Icon }
+import ./game { arms, locker_size, most_lockers }
+import ./goods { Good }
+import ./session
+import ./tokens { Counted, Disc, Token }
+
+pub view Hoard() {
+  live cargo = session.port.cargo
+  live kinds = @cargo.kinds().sorted_by(good => good != session.game.backed)
+  live items = @kinds.flat_map(good => List.filled(@cargo.count(good), good))
+  live prized = @kinds.filter(good => good == session.game.backed or session.poll.worth(good) > 1)
+  live oddments = @items.count(good => not @prized.has(good))
+
+  <section class="panel hoard" aria-label="Your hoard">
+    <header>
+      <h2 tabindex="0" data-tip="Each item is worth 1, and 1 more for each species that trusts it.">
+        "Your fortune"
+      </h2>
+      <strong class="fortune">"{session.poll.fortune(@cargo)}"</strong>
+    </header>
+    <ul class="ledger">
+      for good in @prized {
+        <li>
+          <Counted good={good} count={@cargo.count(good)}/>
+          <small>" worth {session.poll.worth(good)} each"</small>
+        </li>
+      }
+      if @oddments > 0 {
+        <li>{@oddments.with_noun("other item", "other items")}<small>" worth 1 each"</small></li>
+      }
+    </ul>
+    <Arms items={@items}/>
+    for locker in 0..session.game.lockers {
+      <div class="locker">
+        for slot in 0..locker_size {
+          if @items.get(arms + locker * locker_size + slot) is some(good) {
+            <span role="img" aria-label={good.one} data-tip="{good.one}"><Token good={good}/></span>
+          } else {
+            <i></i>
+          }
+        }
+      </div>
+    }
+    if not session.game.is_over() { <Lease/> }
+  </section>
+}
+
+view Arms(items: [Good]) {
+  <svg viewBox="-128 -52 256 156" role="img" aria-label="Your seven arms">
+    for arm in 0..arms {
+      angle = (180.0 - 30.0 * F64(arm)).to_radians()
+      (x, y) = (108.0 * angle.cos(), 86.0 * angle.sin())
+      <path
+        class="arm"
+        d="M{x * 0.15} 8 C{x * 0.3} {y * 0.5 + 38.0} {x * 0.8 + 12.0} {y * 0.8 - 26.0} {x} {y}"
+      />
+      <g class="hand" transform="translate({x} {y})">
+        <circle r="13"/>
+        if items.get(arm) is some(good) {
+          <g class="held" key={good} data-tip="{good.one}"><Disc good={good} radius={16.0}/></g>
+        }
+      </g>
+    }
+    <path class="head" d="M-24 16q-22-62 24-64q46 2 24 64q-24 12-48 0z"/>
+    for x in [-12, 12] {
+      <circle cx={x} cy="-10" r="8" fill="white"/>
+      <circle cx={x} cy="-8" r="4"/>
+    }
+    <path class="smile" d="M-7 6q9 7 16-2"/>
+  </svg>
+}
+
+view Lease() {
+  <p class="room">"{session.port.cargo.total()} of {session.game.capacity()} places filled"</p>
+  <div class="lease">
+    if session.game.lockers < most_lockers {
+      <button
+        class="small"
+        disabled={not session.allows(:rent_locker)}
+        on.click={session.play(:rent_locker)}
+      >
+        <Icon name={icons.package_plus}/>"Rent a locker"
+      </button>
+    }
+    if session.game.lockers > 0 {
+      <button
+        class="small"
+        disabled={not session.allows(:return_locker)}
+        on.click={session.play(:return_locker)}
+      >
+        "Return one"
+      </button>
+    }
+  </div>
+  <small>"A locker holds {locker_size}, for one item a night."</small>
+}

@@ -1,0 +1,30 @@
+import test_tabs { css }
+import ./helpers { dock, pass_days }
+
+with test_tabs
+
+test "the player docks with five items, in five of the seven arms" {
+  tab = dock()
+  expect tab.count(css(".hand")) == 7 and tab.count(css(".held")) == 5
+  expect tab.count(css(".held .good-shell")) == 3
+  expect tab.texts(css(".ledger li")) == ["3 shells worth 1 each", "2 other items worth 1 each"]
+  expect tab.texts(css(".fortune")) == ["5"]
+}
+
+test "a locker adds fourteen places, and costs an item each night until it's returned" {
+  tab = dock()
+  tab.click("Rent a locker")
+  expect tab.is_visible("5 of 21 places filled")
+  pass_days(tab, 1)
+  expect tab.is_visible("Last night's rent was 1 old bone.")
+  tab.click("Return one")
+  pass_days(tab, 1)
+  expect tab.is_visible("4 of 7 places filled")
+}
+
+test "renting can be undone" {
+  tab = dock()
+  tab.click("Rent a locker")
+  tab.click("Undo")
+  expect tab.is_visible("5 of 7 places filled") and tab.is_disabled("Undo")
+}
