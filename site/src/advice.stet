@@ -58,10 +58,10 @@ fn ideas(game: Game) -> List<Idea> {
   var found = deals.trades(game.port, room).filter_map(swap => weigh_trade(game, outlook, swap))
   if outlook.is_safe or outlook.spare_items < 2 { return found }
 
-  for deal in deals.stalled(game.port, game.backed) {
-    sweetener = deal.sweeteners.max_by(good => game.port.cargo.count(good)) else continue
-    merit = 5.0 - 3.0 * outlook.fame[Int(deal.bought)]
-    found.push(Idea { swap: deal.sweetened(sweetener), reason: :announce, merit })
+  for bid in deals.bids(game.port, game.backed) {
+    sweetener = bid.sweeteners.max_by(good => game.port.cargo.count(good)) else continue
+    merit = 5.0 - 3.0 * outlook.fame[Int(bid.bought)]
+    found.push(Idea { swap: bid.sweetened(sweetener), reason: :announce, merit })
   }
 
   found

@@ -22,32 +22,25 @@ pub fn trades(port: Port, room: Int) -> List<Swap> {
   swaps
 }
 
-// A deal that the buyer wants and the seller refuses, with the player's goods that would each
-// change the seller's mind.
-pub data Stalled {
-  buyer: Species,
-  seller: Species,
-  paid: Good,
-  bought: Good,
-  sweeteners: List<Good>,
-}
+// A swap that the buyer wants, with each of the player's goods that would win the seller over.
+pub data Bid { buyer: Species, seller: Species, paid: Good, bought: Good, sweeteners: List<Good> }
 
-pub fn Stalled.sweetened(self, sweetener: Good) -> Swap {
+pub fn Bid.sweetened(self, sweetener: Good) -> Swap {
   Swap { seller: @seller, paid: @paid, bought: @bought, terms: :subsidized(@buyer, sweetener) }
 }
 
-// Every stalled deal in which an alien is trying to pay with `paid`, and the player could help.
-pub fn stalled(port: Port, paid: Good) -> List<Stalled> {
-  var deals = List<Stalled>()
+// Every bid in which an alien is trying to pay with `paid`, and the player could help.
+pub fn bids(port: Port, paid: Good) -> List<Bid> {
+  var found = List<Bid>()
   for buyer in Species.all {
     for seller in port.aliens {
-      for bought in seller.hold.kinds().filter(good => not seller.accepts(paid, good)) {
-        var deal = Stalled { buyer, seller: seller.species, paid, bought, sweeteners: [] }
-        deal.sweeteners = port.cargo.kinds().filter(good => port.allows(deal.sweetened(good)))
-        if not deal.sweeteners.is_empty() { deals.push(deal) }
+      for bought in seller.hold.kinds() {
+        var bid = Bid { buyer, seller: seller.species, paid, bought, sweeteners: [] }
+        bid.sweeteners = port.cargo.kinds().filter(good => port.allows(bid.sweetened(good)))
+        if not bid.sweeteners.is_empty() { found.push(bid) }
       }
     }
   }
 
-  deals
+  found
 }

@@ -18,9 +18,14 @@ test "a trade is for the largest lot that the seller has and the player can carr
   expect trades(small_port([], 5), 7).is_empty()
 }
 
-test "a stalled deal is listed only if the player has a sweetener for it" {
-  expect stalled(small_port([:frost, :bone], 5), :shell) == [
-    Stalled { buyer: :ooloo, seller: :krag, paid: :shell, bought: :ember, sweeteners: [:frost] },
-  ]
-  expect stalled(small_port([:bone], 5), :shell).is_empty()
+test "a bid is listed only if the player has a sweetener for it" {
+  expect bids(small_port([:frost, :bone], 5), :shell)
+    == [Bid { buyer: :ooloo, seller: :krag, paid: :shell, bought: :ember, sweeteners: [:frost] }]
+  expect bids(small_port([:bone], 5), :shell).is_empty()
+}
+
+test "a bid that the seller would take anyway can be subsidized too, to have it announced" {
+  var port = small_port([:frost], 5)
+  port.supply(:ooloo, :frost, 1)
+  expect bids(port, :frost).map(bid => bid.bought) == [:ember]
 }
