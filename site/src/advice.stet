@@ -56,10 +56,11 @@ fn ideas(game: Game) -> List<Idea> {
   outlook = outlook_of(game)
   room = if game.allows(:rent_locker) { 2 } else { game.room() }
   var found = deals.trades(game.port, room).filter_map(swap => weigh_trade(game, outlook, swap))
-  if outlook.is_safe or outlook.spare_items < 2 { return found }
+  if outlook.is_safe or outlook.spare_items < 3 { return found }
 
   for bid in deals.bids(game.port, game.backed) {
-    sweetener = bid.sweeteners.max_by(good => game.port.cargo.count(good)) else continue
+    others = bid.sweeteners.filter(good => good != game.backed)
+    sweetener = others.max_by(good => game.port.cargo.count(good)) else continue
     merit = 5.0 - 3.0 * outlook.fame[Int(bid.bought)]
     found.push(Idea { swap: bid.sweetened(sweetener), reason: :announce, merit })
   }
