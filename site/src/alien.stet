@@ -40,3 +40,7 @@ pub fn Alien.best_lot(self, offered: Good, asked: Good) -> Lot {
   if trusted == asked and lot > 1 { lot -= 1 }
   lot
 }
+
+pub fn Alien.lot_on_offer(self, offered: Good, asked: Good) -> Int {
+  min(Int(@best_lot(offered, asked)), @hold.count(asked))
+}

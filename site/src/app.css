@@ -13,6 +13,7 @@ main {
   gap: 1rem;
 }
 
+.counter { grid-area: counter; height: max(36rem, 100dvh - 5rem); overflow-y: auto }
 .you { display: grid; grid-area: you; grid-template-columns: repeat(auto-fit, minmax(16rem, 1fr)); gap: 0.75rem }
 
 @media (width < 72rem) {
@@ -21,5 +22,6 @@ main {
 
 @media (width < 48rem) {
   .page { padding: 0 0.6rem 5rem }
+  .counter { height: auto }
   main { grid-template: "stage" "counter" "you" "roster" / minmax(0, 1fr) }
 }

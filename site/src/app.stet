@@ -1,5 +1,7 @@
 import widgets/tooltips
+import ./counter { Counter }
 import ./day_bar { DayBar }
+import ./hint { Hint }
 import ./hoard { Hoard }
 import ./session
 import ./stage { Stage }
@@ -19,6 +21,12 @@ view Page() {
     </header>
     <main>
       <Stage/>
+      <section class="panel counter" aria-label="Your counter">
+        if not session.game.is_over() {
+          <Hint/>
+          <Counter/>
+        }
+      </section>
       <div class="you">
         <Hoard/>
       </div>

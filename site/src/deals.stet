@@ -5,21 +5,25 @@ import ./port { Port }
 import ./swap { Swap }
 
 // Every trade that an alien would make with the player, each for the largest lot that it would
-// give and that `room` spare places can take.
+// give and that `room` spare places can take. The most generous come first.
 pub fn trades(port: Port, room: Int) -> List<Swap> {
   var swaps = List<Swap>()
   for seller in port.aliens {
     for paid in port.cargo.kinds() {
       for bought in seller.hold.kinds() {
-        most = min(Int(seller.best_lot(paid, bought)), seller.hold.count(bought))
-        lot = Lot.of(min(most, room + 1)) else continue
+        lot = Lot.of(min(seller.lot_on_offer(paid, bought), room + 1)) else continue
         swap = Swap { seller: seller.species, paid, bought, terms: :haggled(lot) }
         if port.allows(swap) { swaps.push(swap) }
       }
     }
   }
 
-  swaps
+  swaps.sorted_by(swap => -full_lot(port, swap))
+}
+
+// What the trade would bring if the player had room for it all.
+pub fn full_lot(port: Port, swap: Swap) -> Int {
+  port.alien(swap.seller).lot_on_offer(swap.paid, swap.bought)
 }
 
 // A swap that the buyer wants, with each of the player's goods that would win the seller over.

@@ -2,7 +2,7 @@
 import ./game { Dawn }
 import ./goods { Good }
 import ./stock { Stock }
-import ./swap { Exchange }
+import ./swap { Exchange, Swap }
 import ./wealth { Poll }
 
 pub fn capitalized(words: Str) -> Text { words[..1].upper_ascii() + words[1..] }
@@ -34,4 +34,13 @@ pub fn morning_report(dawn: Dawn) -> Text {
 
   rent = Stock.holding(dawn.rent)
   "Last night's rent was {rent.kinds().map(good => good.counted(rent.count(good))).join(" and ")}."
+}
+
+pub fn proposal(swap: Swap) -> Text {
+  terms = "{swap.seller.title} {swap.paid.counted(1)} for {swap.bought.counted(swap.lot())}"
+  match swap.terms {
+    :haggled(_) => "Give {terms}"
+    :plain(buyer) => "{buyer.title} gives {terms}"
+    :subsidized(buyer, good) => "Add {good.counted(1)} so that {buyer.title} gives {terms}"
+  }
 }

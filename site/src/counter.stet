@@ -1,0 +1,92 @@
+// Where the player makes deals.
+import widgets/tabs
+import ./deal_rows { BidRow, TradeRow }
+import ./deals
+import ./goods { Good }
+import ./session
+import ./swap { Swap }
+
+table Desk  | title: Str {
+  gather    | "Gather"
+  spend     | "Spend"
+  barter    | "Barter"
+  subsidize | "Subsidize"
+}
+
+fn Desk.purpose(self, backed: Good) -> Text {
+  match self {
+    :gather => "Hoard {backed.many}, but leave some to go round."
+    :spend => "Pay with {backed.many}. The seller and both its neighbors will see."
+    :barter => "Swap other goods, for rent and sweeteners."
+    :subsidize => "Add a sweetener when an alien pays with {backed.many}. All twelve will see."
+  }
+}
+
+fn Desk.excuse(self, backed: Good, makers_need: Good) -> Text {
+  match self {
+    :gather => "No {backed.many} are on offer. {backed.maker().title} makes them, and needs {makers_need.counted(1)} a day."
+    :spend => "You have no {backed.many} that anyone will take."
+    :barter => "You have nothing else that anyone will take."
+    :subsidize => "There's no bid in {backed.many} that your goods could sweeten."
+  }
+}
+
+fn desk_for(swap: Swap, backed: Good) -> Desk {
+  if swap.bought == backed { :gather } else if swap.paid == backed { :spend } else { :barter }
+}
+
+var desk = Desk.gather
+
+pub view Counter() {
+  if session.is_market_open {
+    <p class="notice">"The aliens are trading…"</p>
+  } else if session.port.cargo.total() == 0 {
+    <p class="notice">
+      "All seven arms are empty. You can watch the season out, or start a new game."
+    </p>
+  } else if session.game.deals_left == 0 {
+    <p class="notice">"Your arms are tired. End the day, and see what the aliens do."</p>
+  } else {
+    <Desks/>
+  }
+}
+
+view Desks() {
+  live backed = session.game.backed
+  live trades = deals.trades(session.game.port, session.game.room())
+  live bids = deals.bids(session.game.port, @backed)
+
+  fn count_at(desk: Desk) -> Int {
+    if desk == :subsidize {
+      @bids.size
+    } else {
+      @trades.count(swap => desk_for(swap, @backed) == desk)
+    }
+  }
+
+  <tabs.Tabs
+    id="desks"
+    class="desks"
+    aria-label="Deals"
+    items={Desk.all}
+    selected={@desk}
+    on.select={@desk = value}
+  >
+    view label(each_desk) { "{each_desk.title} " <small>"{count_at(each_desk)}"</small> }
+  </tabs.Tabs>
+  <tabs.Panel id="desks" class="desk">
+    <p class="purpose">{@desk.purpose(@backed)}</p>
+    if count_at(@desk) == 0 {
+      <p class="notice">{@desk.excuse(@backed, session.port.alien(@backed.maker()).need)}</p>
+    }
+    <ul key={@desk} tabindex="-1">
+      if @desk == :subsidize {
+        for bid in @bids key (bid.buyer, bid.seller, bid.bought) { <BidRow bid={bid}/> }
+      }
+      for swap in @trades.filter(it => desk_for(it, @backed) == @desk)
+          key (swap.seller, swap.paid, swap.bought) {
+        <TradeRow swap={swap}/>
+      }
+    </ul>
+  </tabs.Panel>
+}
