@@ -1,6 +1,8 @@
 import widgets/tooltips
 import ./counter { Counter }
 import ./day_bar { DayBar }
+import ./dossier { Dossier }
+import ./focus
 import ./hint { Hint }
 import ./hoard { Hoard }
 import ./session
@@ -22,8 +24,9 @@ view Page() {
     <main>
       <Stage/>
       <section class="panel counter" aria-label="Your counter">
+        <Dossier/>
         if not session.game.is_over() {
-          <Hint/>
+          if focus.subject is none { <Hint/> }
           <Counter/>
         }
       </section>

@@ -2,6 +2,7 @@
 import widgets/tabs
 import ./deal_rows { BidRow, TradeRow }
 import ./deals
+import ./focus
 import ./goods { Good }
 import ./session
 import ./swap { Swap }
@@ -53,8 +54,10 @@ pub view Counter() {
 
 view Desks() {
   live backed = session.game.backed
-  live trades = deals.trades(session.game.port, session.game.room())
-  live bids = deals.bids(session.game.port, @backed)
+  live trades =
+    deals.trades(session.game.port, session.game.room()).filter(swap => focus.includes(swap))
+  live bids =
+    deals.bids(session.game.port, @backed).filter(bid => focus.includes(bid.unsweetened()))
 
   fn count_at(desk: Desk) -> Int {
     if desk == :subsidize {
@@ -76,7 +79,9 @@ view Desks() {
   </tabs.Tabs>
   <tabs.Panel id="desks" class="desk">
     <p class="purpose">{@desk.purpose(@backed)}</p>
-    if count_at(@desk) == 0 {
+    if count_at(@desk) == 0 and focus.subject is not none {
+      <p class="notice">"No deal here matches what you've picked."</p>
+    } else if count_at(@desk) == 0 {
       <p class="notice">{@desk.excuse(@backed, session.port.alien(@backed.maker()).need)}</p>
     }
     <ul key={@desk} tabindex="-1">

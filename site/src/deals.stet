@@ -29,8 +29,12 @@ pub fn full_lot(port: Port, swap: Swap) -> Int {
 // A swap that the buyer wants, with each of the player's goods that would win the seller over.
 pub data Bid { buyer: Species, seller: Species, paid: Good, bought: Good, sweeteners: List<Good> }
 
+pub fn Bid.unsweetened(self) -> Swap {
+  Swap { seller: @seller, paid: @paid, bought: @bought, terms: :plain(@buyer) }
+}
+
 pub fn Bid.sweetened(self, sweetener: Good) -> Swap {
-  Swap { seller: @seller, paid: @paid, bought: @bought, terms: :subsidized(@buyer, sweetener) }
+  Swap { ..@unsweetened(), terms: :subsidized(@buyer, sweetener) }
 }
 
 // Every bid in which an alien is trying to pay with `paid`, and the player could help.

@@ -15,9 +15,9 @@ fn describe(move: Move) -> Text {
   }
 }
 
-pub view Hint() {
-  var is_wanted: Bool? = none
+var is_wanted: Bool? = none
 
+pub view Hint() {
   if session.is_market_open { return }
   if @is_wanted else (session.game.day() == 1) {
     suggestion = advice.advise(session.game)

@@ -1,4 +1,5 @@
 // What's happening in the port, in words.
+import ./alien { Alien }
 import ./game { Dawn }
 import ./goods { Good }
 import ./stock { Stock }
@@ -43,4 +44,9 @@ pub fn proposal(swap: Swap) -> Text {
     :plain(buyer) => "{buyer.title} gives {terms}"
     :subsidized(buyer, good) => "Add {good.counted(1)} so that {buyer.title} gives {terms}"
   }
+}
+
+pub fn introduction(alien: Alien) -> Text {
+  trusted = alien.memory.trusted()?.many else "nothing"
+  "{alien.species.title} makes {alien.species.makes.many}, needs {alien.need.many} and trusts {trusted}"
 }

@@ -13,6 +13,12 @@
 .berth text { fill: var(--foreground); font-size: 16px; font-weight: 600; text-anchor: middle }
 .need.met { opacity: 0.3 }
 
+[role=button] { outline: none; cursor: pointer }
+.halo { fill: transparent; stroke: #fff; stroke-width: 3; opacity: 0; transition: opacity 0.15s }
+:hover > .halo { opacity: 0.35 }
+[aria-pressed=true] > .halo { opacity: 1 }
+:focus-visible > .halo { stroke-dasharray: 7 5; opacity: 1 }
+
 .handover { pointer-events: none }
 .flight { opacity: 0; animation: fly 0.62s ease-in-out; filter: drop-shadow(0 0 8px #fff) }
 

@@ -1,8 +1,10 @@
 // The picture of the station: twelve berths in a ring, round the web of exchanges.
 import ./alien { Alien }
 import ./creatures { Creature }
+import ./focus
 import ./goods { Good }
 import ./layout { Point }
+import ./news
 import ./port { Port }
 import ./swap { Exchange }
 import ./tokens { Disc }
@@ -50,24 +52,30 @@ view ExchangeWeb(web: Web, money: Good?) {
 
   for good in Good.all {
     radius = 15.0 + 0.3 * F64(web.share(good))
-    <g
+    <Pickable
       class="node good-{good.name}"
-      transform="translate({@places[Int(good)].text()})"
-      role="img"
-      aria-label="{good.many}: in {web.share(good)}% of recent swaps"
-      data-tip="{good.many}: in {web.share(good)}% of recent swaps"
+      subject={:good(good)}
+      at={@places[Int(good)]}
+      label="{news.capitalized(good.many)} are in {web.share(good)}% of recent swaps"
     >
+      <circle class="halo" r={radius + 6.0}/>
       if money == good {
         <circle class="glow" r={radius + 26.0}/>
         <circle class="rays" r={radius + 13.0} pathLength="48"/>
       }
       <Disc good={good} radius={radius}/>
-    </g>
+    </Pickable>
   }
 }
 
 view Berth(alien: Alien) {
-  <g class="berth" transform="translate({layout.berth(alien.species).text()})">
+  <Pickable
+    class="berth"
+    subject={:species(alien.species)}
+    at={layout.berth(alien.species)}
+    label={news.introduction(alien)}
+  >
+    <circle class="halo" r="55"/>
     <circle class="dock" r="47"/>
     if alien.memory.trusted() is some(good) {
       <circle class="faith good-{good.name}" r="47"/>
@@ -81,6 +89,24 @@ view Berth(alien: Alien) {
         <Disc good={alien.need} radius={12.0}/>
       </g>
     </g>
+  </Pickable>
+}
+
+// A part of the picture that works as a toggle button.
+view Pickable(subject: focus.Subject, at: Point, label: Str, children: view(), ...g) {
+  <g
+    transform="translate({at.text()})"
+    role="button"
+    tabindex="0"
+    aria-label={label}
+    aria-pressed={focus.subject == subject}
+    data-tip="{label}"
+    on.click={focus.toggle(subject)}
+    on.keydown.enter={focus.toggle(subject)}
+    on.keydown.space.prevent={focus.toggle(subject)}
+    ...
+  >
+    children()
   </g>
 }
 

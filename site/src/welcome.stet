@@ -1,6 +1,7 @@
 // The start of a game, where the player chooses a port and a cargo.
 import widgets/dialog
 import ./diary { PortNumber }
+import ./focus
 import ./game { season_days }
 import ./goods { Good }
 import ./news
@@ -18,6 +19,7 @@ pub view Welcome(on.close) {
 
   fn dock(cargo: Good) {
     session.dock(@port_number else return, cargo)
+    focus.clear()
     on.close()
   }
 
