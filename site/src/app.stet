@@ -5,6 +5,7 @@ import ./dossier { Dossier }
 import ./focus
 import ./hint { Hint }
 import ./hoard { Hoard }
+import ./race { Race }
 import ./session
 import ./stage { Stage }
 import ./welcome { Welcome }
@@ -31,6 +32,7 @@ view Page() {
         }
       </section>
       <div class="you">
+        <Race/>
         <Hoard/>
       </div>
     </main>

@@ -6,6 +6,7 @@ import ./port { Port, Refused }
 import ./stock { Stock }
 import ./swap { Swap }
 import ./wealth { Poll }
+import ./web { Web }
 
 pub const season_days = 20
 pub const deals_a_day = 3
@@ -52,6 +53,8 @@ pub fn Game.new(seed: Int, backed: Good) -> Game {
 pub fn Game.day(self) -> Int { @dawns.size }
 
 pub fn Game.dawn(self) -> Dawn { @dawns.last() else panic("a game begins with a dawn") }
+
+pub fn Game.web_at(self, dawn: Dawn) -> Web { Web(@port.log[..dawn.swaps_so_far]) }
 
 pub fn Game.is_over(self) -> Bool { @day() > season_days }
 

@@ -25,12 +25,12 @@ pub fn node(good: Good, pull: F64) -> Point {
   on_clock(Int(good.maker()), web_radius * (1.0 - pull))
 }
 
-// The more swaps a good is in, the further it's pulled. Only the hub can go all the way, so two
-// rivals never cover each other.
-pub fn pulls(web: Web) -> List<F64> {
+// The more swaps a good is in, the further it's pulled, and money is pulled hardest. Only the
+// hub can go all the way, so two rivals don't meet in the middle.
+pub fn pulls(web: Web, money: Good?) -> List<F64> {
   hub = web.hub()
   Good.all.map(good => {
-    pull = F64(web.share(good) - 20) / 60.0
+    pull = if money == good { 1.0 } else { F64(web.share(good) - 20) / 60.0 }
     pull.clamp(0.0, if good == hub { 1.0 } else { 0.35 })
   })
 }

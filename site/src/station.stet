@@ -23,8 +23,8 @@ pub view Station(port: Port, latest: Exchange?) {
 }
 
 view ExchangeWeb(web: Web, money: Good?) {
-  live targets = layout.pulls(web)
-  var pulls = layout.pulls(web)
+  live targets = layout.pulls(web, money)
+  var pulls = layout.pulls(web, money)
   live places = Good.all.map(good => layout.node(good, @pulls[Int(good)]))
 
   // CSS can't ease the ends of a line, so the goods are moved a frame at a time.

@@ -1,0 +1,15 @@
+import test_tabs { css }
+import ./helpers { dock }
+
+with test_tabs
+
+test "backing another good sorts the deals by that one" {
+  tab = dock()
+  tab.type(css("select"), "cogs")
+  expect tab.texts(css(".runner")) == ["cogs trusted by 0"]
+  expect tab.texts(css(".deal .named")) == ["1 shell", "2 cogs", "1 old bone", "2 cogs"]
+  expect tab.is_visible("3 deals left")
+
+  tab.click("Undo")
+  expect tab.value(css("select")) == "shell"
+}
