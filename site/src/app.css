@@ -14,6 +14,7 @@ main {
 }
 
 .counter { grid-area: counter; height: max(36rem, 100dvh - 5rem); overflow-y: auto }
+.roster { grid-area: roster; width: 100%; max-width: 56rem; margin: 1rem auto 0 }
 .you { display: grid; grid-area: you; grid-template-columns: repeat(auto-fit, minmax(16rem, 1fr)); gap: 0.75rem }
 
 @media (width < 72rem) {

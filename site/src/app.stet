@@ -6,6 +6,7 @@ import ./focus
 import ./hint { Hint }
 import ./hoard { Hoard }
 import ./race { Race }
+import ./roster { Roster }
 import ./session
 import ./stage { Stage }
 import ./welcome { Welcome }
@@ -35,6 +36,7 @@ view Page() {
         <Race/>
         <Hoard/>
       </div>
+      <section class="panel roster"><Roster/></section>
     </main>
     if @is_choosing_cargo or not session.has_docked {
       <Welcome on.close={@is_choosing_cargo = false}/>

@@ -5,11 +5,11 @@ with test_tabs
 
 test "backing another good sorts the deals by that one" {
   tab = dock()
-  tab.type(css("select"), "cogs")
+  tab.type("You're backing", "cogs")
   expect tab.texts(css(".runner")) == ["cogs trusted by 0"]
   expect tab.texts(css(".deal .named")) == ["1 shell", "2 cogs", "1 old bone", "2 cogs"]
   expect tab.is_visible("3 deals left")
 
   tab.click("Undo")
-  expect tab.value(css("select")) == "shell"
+  expect tab.value("You're backing") == "shell"
 }
