@@ -9,7 +9,8 @@ pub table Reason | text: Str {
   stock_up       | "Buy from the maker, who never runs out. That grows the hoard and leaves the rest going round."
   announce       | "The whole port will see your good being accepted."
   circulate      | "Spend a little. Nobody believes in a good that they never see change hands."
-  restock        | "You need other goods, for sweeteners, for rent and to pay the maker."
+  supply_maker   | "The maker of your good needs one of these every day."
+  restock        | "You need other goods, for sweeteners and for rent."
   corner         | "Your ship is about to leave, so gather all that you can."
   make_room      | "There's a bigger lot on offer than you have room for."
   save_rent      | "You're paying for a locker that you don't need."
@@ -18,6 +19,7 @@ pub table Reason | text: Str {
 
 pub data Advice { move: Move, reason: Reason }
 
+// The merits were tuned by playing a few hundred seasons.
 data Idea { swap: Swap, reason: Reason, merit: F64 }
 
 pub fn advise(game: Game) -> Advice {
@@ -33,20 +35,19 @@ pub fn advise(game: Game) -> Advice {
   Advice { move: :end_day, reason: :wait }
 }
 
-// How the backed good is doing.
-data Outlook { fame: List<F64>, is_safe: Bool, is_scarce: Bool, is_closing: Bool, spare_items: Int }
+// How the backed good is doing. A good's fame is how much the port believes in it, where 1 is the
+// backed good's strongest rival.
+data Outlook { fame: List<F64>, is_safe: Bool, is_closing: Bool, spare_items: Int }
 
 fn outlook_of(game: Game) -> Outlook {
   (port, backed) = (game.port, game.backed)
   beliefs = Good.all.map(good => port.aliens.sum(alien => Int(alien.memory.belief(good))))
   rival = Good.all.map(good => if good == backed { 1 } else { beliefs[Int(good)] }).max() else 1
   fame = beliefs.map(belief => F64(belief) / F64(rival))
-  carriers = port.aliens.count(alien => alien.need != backed and alien.hold.has(backed))
 
   Outlook {
-    is_safe: fame[Int(backed)] >= 1.4,
+    is_safe: fame[Int(backed)] >= 1.8,
     fame,
-    is_scarce: carriers < 4,
     is_closing: game.day() >= season_days - 1,
     spare_items: port.cargo.total() - port.cargo.count(backed) - game.lockers,
   }
@@ -61,7 +62,7 @@ fn ideas(game: Game) -> List<Idea> {
   for bid in deals.bids(game.port, game.backed) {
     others = bid.sweeteners.filter(good => good != game.backed)
     sweetener = others.max_by(good => game.port.cargo.count(good)) else continue
-    merit = 5.0 - 3.0 * outlook.fame[Int(bid.bought)]
+    merit = 6.5 - 4.0 * outlook.fame[Int(bid.bought)]
     found.push(Idea { swap: bid.sweetened(sweetener), reason: :announce, merit })
   }
 
@@ -78,8 +79,12 @@ fn weigh_trade(game: Game, outlook: Outlook, swap: Swap) -> Idea? {
     return Idea { swap, reason: :stock_up, merit: 3.0 + lot / 2.0 }
   }
 
+  if swap.bought == maker.need and not game.port.cargo.has(maker.need) and not outlook.is_closing {
+    return Idea { swap, reason: :supply_maker, merit: 2.0 + lot * 0.8 }
+  }
+
   if swap.paid == game.backed {
-    is_called_for = not outlook.is_safe or outlook.is_scarce or outlook.spare_items < 2
+    is_called_for = not outlook.is_safe or outlook.spare_items < 2
     if outlook.is_closing or not is_called_for { return none }
     return Idea {
       swap,
@@ -88,8 +93,6 @@ fn weigh_trade(game: Game, outlook: Outlook, swap: Swap) -> Idea? {
     }
   }
 
-  pays_maker = swap.bought == maker.need and not game.port.cargo.has(maker.need)
-  if pays_maker { return Idea { swap, reason: :restock, merit: lot * 0.8 } }
   if outlook.spare_items >= 4 or swap.lot() == 1 { return none }
   Idea { swap, reason: :restock, merit: lot * 0.8 - 1.0 }
 }

@@ -2,6 +2,7 @@ import widgets/tooltips
 import ./counter { Counter }
 import ./day_bar { DayBar }
 import ./dossier { Dossier }
+import ./ending { Ending }
 import ./focus
 import ./hint { Hint }
 import ./hoard { Hoard }
@@ -27,7 +28,9 @@ view Page() {
       <Stage/>
       <section class="panel counter" aria-label="Your counter">
         <Dossier/>
-        if not session.game.is_over() {
+        if session.game.is_over() {
+          <Ending on.restart={@is_choosing_cargo = true}/>
+        } else {
           if focus.subject is none { <Hint/> }
           <Counter/>
         }

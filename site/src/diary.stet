@@ -19,6 +19,18 @@ pub fn Diary.replay(self) -> Game {
   game
 }
 
+// The diary as it stood when this many days had ended.
+pub fn Diary.first_days(self, days: Int) -> Diary {
+  var moves = List<Move>(), ended = 0
+  for move in @moves {
+    if ended == days { break }
+    moves.push(move)
+    if move == :end_day { ended += 1 }
+  }
+
+  Diary { ..self, moves }
+}
+
 // The player's own moves involve no chance, so they can be taken back until the day ends.
 pub fn Diary.can_undo(self) -> Bool { @moves.last() is some(move) and move != :end_day }
 

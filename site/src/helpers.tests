@@ -1,4 +1,7 @@
-import test_tabs { BrowserTab, open_tab }
+import json
+import test_tabs { BrowserTab, open_blank_tab, open_tab }
+import ./advice
+import ./diary { Diary }
 
 // Opens the page, and starts a game with shells.
 pub fn dock(port_number: Str = "1") -> BrowserTab {
@@ -14,4 +17,25 @@ pub fn pass_days(tab: BrowserTab, days: Int) {
     tab.click("End the day")
     if tab.is_visible("Skip") { tab.click("Skip") }
   }
+}
+
+// A game in which the player has done as the seventh arm said for this many days.
+pub fn advised_diary(days: Int) -> Diary {
+  var diary = Diary { port_number: 7, cargo: :stone }
+  var game = diary.replay()
+  while game.day() <= days {
+    move = advice.advise(game).move
+    game.play(move)
+    diary.moves.push(move)
+  }
+
+  diary
+}
+
+pub fn resume(diary: Diary) -> BrowserTab {
+  tab = open_blank_tab()
+  tab.store(:local, "season", json.encode(diary))
+  tab.visit("/")
+  tab.set_frame_rate(4)
+  tab
 }

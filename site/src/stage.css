@@ -3,3 +3,5 @@ h2 { margin: 0; font-size: 1.35rem; font-style: italic; font-weight: 500; text-a
 h2.has-money { color: var(--gold); font-weight: 700; text-shadow: 0 0 18px #ffc85c88 }
 .ticker { display: flex; align-items: center; justify-content: center; gap: 0.75rem; min-height: 2.8rem; text-align: center }
 .ticker p { margin: 0; color: var(--muted-foreground) }
+.ticker input { flex: 1; min-width: 0; max-width: 18rem }
+.when { width: 6rem }

@@ -1,0 +1,49 @@
+import test_tabs { css, wait }
+import ./diary { Diary }
+import ./game { Move }
+import ./helpers { advised_diary, pass_days, resume }
+
+with test_tabs
+
+test "a season that's played well ends with the player at the center" {
+  diary = advised_diary(20)
+  port = diary.replay().port
+  tab = resume(diary)
+  stones = port.cargo.count(:stone)
+  expect tab.is_visible("The center is yours") and tab.count(css(".heap .token")) == stones
+
+  // Each item counts once, and once more for each alien that trusts it.
+  trusted = port.aliens.filter_map(alien => alien.memory.trusted())
+  fortune = port.cargo.total() + trusted.sum(good => Int(port.cargo.count(good)))
+  expect tab.is_visible("With a fortune of {fortune}, you leave as a")
+  expect tab.texts(css(".fortune")) == ["{fortune}"]
+  expect tab.texts(css(".ledger li"))[0]
+    == "{stones} humming stones worth {1 + trusted.count(it => it == :stone)} each"
+  expect tab.texts(css("tbody tr:first-child td"))
+    == ["You", "–", "–", "–", "{port.cargo.total()}", "{fortune}"]
+}
+
+test "an idle season ends after day 20, with an alien at the center" {
+  tab = resume(Diary { moves: List.filled(19, Move.end_day) })
+  expect tab.is_visible("Day 20 of 20")
+  pass_days(tab, 1)
+  expect tab.is_visible("Zizz holds the center") and tab.is_visible("Stowaway")
+  expect not tab.is_visible("End the day") and not tab.is_visible("Rent a locker")
+
+  tab.click("Play again")
+  tab.click("Dock with spores")
+  expect tab.is_visible("Day 1 of 20") and tab.value("You're backing") == "spore"
+}
+
+test "the replay runs from the arrival, and stops when the slider is moved" {
+  tab = resume(Diary { moves: List.filled(20, Move.end_day) })
+  expect tab.is_visible("Sparks are money")
+  tab.click("Replay")
+  expect tab.is_visible("On arrival") and tab.is_visible("Nothing is money yet")
+  wait(1300ms)
+  expect tab.is_visible("After day 2")
+
+  tab.type("Days since you docked", "19")
+  wait(2s)
+  expect tab.is_visible("After day 19") and tab.is_visible("Sparks are money")
+}
