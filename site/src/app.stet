@@ -4,6 +4,7 @@ import ./day_bar { DayBar }
 import ./dossier { Dossier }
 import ./ending { Ending }
 import ./focus
+import ./help { Help }
 import ./hint { Hint }
 import ./hoard { Hoard }
 import ./race { Race }
@@ -13,6 +14,7 @@ import ./stage { Stage }
 import ./welcome { Welcome }
 
 var is_choosing_cargo = false
+var is_reading_help = false
 
 view Page() {
   <div class="page dark">
@@ -20,6 +22,7 @@ view Page() {
       <h1>"Seven Arms, No Money"</h1>
       <nav>
         <span class="muted">"Port {session.diary.port_number}"</span>
+        <button class="ghost" on.click={@is_reading_help = true}>"How to play"</button>
         <button class="ghost" on.click={@is_choosing_cargo = true}>"New game"</button>
       </nav>
       if not session.game.is_over() { <DayBar/> }
@@ -44,6 +47,7 @@ view Page() {
     if @is_choosing_cargo or not session.has_docked {
       <Welcome on.close={@is_choosing_cargo = false}/>
     }
+    if @is_reading_help { <Help on.close={@is_reading_help = false}/> }
     <tooltips.Tooltips/>
   </div>
 }

@@ -64,3 +64,11 @@ test "a damaged save leads to a new game" {
   tab.click("Dock with shells")
   expect tab.is_visible("Day 1 of 20")
 }
+
+test "the guide opens and closes" {
+  tab = dock()
+  tab.click("How to play")
+  expect tab.is_visible("How aliens think")
+  tab.press("escape")
+  expect not tab.is_visible("How aliens think")
+}

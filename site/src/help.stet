@@ -1,0 +1,50 @@
+// How to play.
+import widgets/dialog
+import ./game { deals_a_day, season_days }
+import ./wealth { believers_for_money }
+import ./web { swaps_in_web }
+
+pub view Help(on.close) {
+  <dialog.Dialog class="help" aria-label="Port guide" on.close={on.close()}>
+    <h2 tabindex="-1" autofocus>"How to invent money"</h2>
+    <p>
+      "A good is money while {believers_for_money} of the twelve species trust it. You win if you "
+      "hold more of it than anyone else when day {season_days} ends. Each day you make up to "
+      "{deals_a_day} deals, and then the aliens trade among themselves."
+    </p>
+    <h3>"How aliens think"</h3>
+    <ul>
+      <li>
+        "An alien takes only what it needs, or what it has lately seen swapped more often than the thing it gives up."
+      </li>
+      <li>
+        "It doesn't bother with a good that it has seen under a third as often as the busiest, unless it needs it."
+      </li>
+      <li>
+        "It sees its own swaps, its neighbors' and some others in passing. It forgets the oldest."
+      </li>
+      <li>"It trusts the good that it has seen most, once that fills two fifths of its memory."</li>
+      <li>
+        "You get one extra item for something that it needs or trusts, and one extra if it pays in "
+        "its own wares. It holds back an extra if it's paying in the good that it trusts."
+      </li>
+    </ul>
+    <h3>"Reading the station"</h3>
+    <ul>
+      <li>
+        "Each alien has the color of the good that it makes. Its nameplate shows what it needs, which dims once it has one."
+      </li>
+      <li>"A ring round its berth shows the good that it trusts."</li>
+      <li>
+        "The lines are the aliens' last {swaps_in_web} swaps. The busiest good is pulled to the center."
+      </li>
+    </ul>
+    <h3>"From an old hand"</h3>
+    <ul>
+      <li>"Bring your good's maker what it needs, every day."</li>
+      <li>"Subsidize early. A swap advertises both its goods, so keep clear of your rival."</li>
+      <li>"If you buy up every last one, nobody will see it change hands."</li>
+    </ul>
+    <button class="primary" on.click={on.close()}>"Back to the port"</button>
+  </dialog.Dialog>
+}
