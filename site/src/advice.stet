@@ -49,7 +49,7 @@ fn outlook_of(game: Game) -> Outlook {
     is_safe: fame[Int(backed)] >= 1.8,
     fame,
     is_closing: game.day() >= season_days - 1,
-    spare_items: port.cargo.total() - port.cargo.count(backed) - game.lockers,
+    spare_items: game.spare_items(),
   }
 }
 

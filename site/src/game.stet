@@ -62,6 +62,9 @@ pub fn Game.capacity(self) -> Int { arms + locker_size * @lockers }
 
 pub fn Game.room(self) -> Int { @capacity() - @port.cargo.total() }
 
+// How many items the player has beyond the backed good and tonight's rent. It can be negative.
+pub fn Game.spare_items(self) -> Int { @port.cargo.total() - @port.cargo.count(@backed) - @lockers }
+
 pub fn Game.allows(self, move: Move) -> Bool {
   if @is_over() { return false }
 

@@ -4,6 +4,8 @@ header { display: flex; align-items: baseline; justify-content: space-between }
 .ledger li { display: flex; align-items: center; justify-content: space-between }
 small { color: var(--muted-foreground); text-align: center }
 
+.caution { color: var(--gold) }
+
 svg { width: 100%; max-width: 17rem; margin-inline: auto; --skin: #e2596f }
 .head { fill: var(--skin) }
 .arm { fill: none; stroke: var(--skin); stroke-width: 9; stroke-linecap: round }

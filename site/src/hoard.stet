@@ -7,7 +7,7 @@ import ./tokens { Counted, Disc, Token }
 
 pub view Hoard() {
   live cargo = session.port.cargo
-  live kinds = @cargo.kinds().sorted_by(good => good != session.game.backed)
+  live kinds = [session.game.backed] + @cargo.kinds().filter(good => good != session.game.backed)
   live items = @kinds.flat_map(good => List.filled(@cargo.count(good), good))
   live prized = @kinds.filter(good => good == session.game.backed or session.poll.worth(good) > 1)
   live oddments = @items.count(good => not @prized.has(good))
@@ -94,4 +94,7 @@ view Lease() {
     }
   </div>
   <small>"A locker holds {locker_size}, for one item a night."</small>
+  if session.game.spare_items() < 0 and session.game.port.cargo.has(session.game.backed) {
+    <small class="caution">"Tonight's rent will eat into your {session.game.backed.many}."</small>
+  }
 }

@@ -28,3 +28,16 @@ test "renting can be undone" {
   tab.click("Undo")
   expect tab.is_visible("5 of 7 places filled") and tab.is_disabled("Undo")
 }
+
+test "the player is warned before rent takes the hoard, and told when nothing is left" {
+  warning = "Tonight's rent will eat into your shells."
+  tab = dock()
+  for _ in 0..2 { tab.click("Rent a locker") }
+  expect not tab.is_visible(warning)
+  pass_days(tab, 1)
+  expect tab.is_visible(warning)
+
+  pass_days(tab, 3)
+  expect tab.is_visible("0 of 7 places filled")
+  expect tab.has_text(css(".notice"), "All seven arms are empty.")
+}
