@@ -1,6 +1,6 @@
 // Where the player makes deals.
 import widgets/tabs
-import ./deal_rows { BidRow, TradeRow }
+import ./deal_rows { BidRow, ExchangeRow, TradeRow }
 import ./deals
 import ./focus
 import ./goods { Good }
@@ -40,7 +40,7 @@ var desk = Desk.gather
 
 pub view Counter() {
   if session.is_market_open {
-    <p class="notice">"The aliens are trading…"</p>
+    <MarketReport/>
   } else if session.port.cargo.total() == 0 {
     <p class="notice">
       "All seven arms are empty. You can watch the season out, or start a new game."
@@ -50,6 +50,15 @@ pub view Counter() {
   } else {
     <Desks/>
   }
+}
+
+view MarketReport() {
+  <h2>"The aliens are trading…"</h2>
+  <ul>
+    for turn, exchange in session.port.log[session.game.port.log.size..] key turn {
+      <ExchangeRow exchange={exchange}/>
+    }
+  </ul>
 }
 
 view Desks() {

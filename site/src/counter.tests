@@ -1,4 +1,5 @@
-import test_tabs { css }
+import test_tabs { css, wait }
+import ./game { Game }
 import ./helpers { dock, pass_days }
 
 with test_tabs
@@ -65,7 +66,7 @@ test "a double click makes one deal" {
 test "nothing can be traded or rented while the market is open" {
   tab = dock()
   tab.click("End the day")
-  expect tab.count(css(".deal")) == 0 and tab.is_disabled("Rent a locker")
+  expect tab.count(css("button.deal")) == 0 and tab.is_disabled("Rent a locker")
   expect not tab.is_visible("Do it")
 }
 
@@ -78,4 +79,19 @@ test "the seventh arm speaks up on the first day, and after that when it's asked
   expect not tab.is_visible("Do it")
   tab.click("Ask your seventh arm")
   expect tab.is_visible("Do it")
+}
+
+test "the market's swaps are listed one by one, as they happen" {
+  var season = Game(1, :shell)
+  before = season.port.log.size
+  season.play(:end_day)
+  swaps = season.port.log[before..before + 3].map(exchange => exchange.swap)
+
+  tab = dock()
+  tab.click("End the day")
+  wait(1500ms)
+  expect tab.texts(css(".deal .named"))
+    == swaps.flat_map(it => ["1 {it.paid.one}", "1 {it.bought.one}"])
+  expect tab.count(css(".flight .good-{swaps[2].paid.name}")) == 1
+  expect tab.count(css(".ripple")) == season.port.log[before + 2].witnesses.size
 }

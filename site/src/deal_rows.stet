@@ -6,7 +6,7 @@ import ./deals { Bid }
 import ./goods { Good }
 import ./news
 import ./session
-import ./swap { Swap }
+import ./swap { Exchange, Swap }
 import ./tokens { Counted }
 
 fn motive(alien: Alien, offered: Good, asked: Good) -> Text {
@@ -60,6 +60,19 @@ pub view BidRow(bid: Bid) {
           </button>
         }
       </span>
+    </span>
+  </li>
+}
+
+pub view ExchangeRow(exchange: Exchange) {
+  swap = exchange.swap
+  buyer = swap.buyer() else return
+
+  <li class="deal">
+    <Portrait species={buyer}/>
+    <span class="details">
+      <Terms paid={swap.paid} bought={swap.bought} lot={1}/>
+      <small>"{buyer.title} with {swap.seller.title}, seen by {exchange.witnesses.size}"</small>
     </span>
   </li>
 }
