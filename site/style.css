@@ -2,7 +2,8 @@
 
 @palette { color: #ffc85c; gray: cool }
 
-:root, :root .dark {
+/* It's always night in space, so index.html fixes the page in the dark scheme. */
+:root.dark {
   --space: #090b1f;
   --background: #090b1f;
   --card: #13162f;
@@ -21,11 +22,13 @@
 /* Two tiles of stars, whose sizes share no factor, so the sky doesn't visibly repeat. */
 body {
   background:
-    radial-gradient(1px 1px at 30px 50px, #fffa, transparent) 0 0 / 137px 149px,
-    radial-gradient(1.6px 1.6px at 110px 20px, #bcf9, transparent) 0 0 / 223px 191px,
+    radial-gradient(1px 1px at 30px 50px, #fffa, transparent) 0 0 / 197px 263px,
+    radial-gradient(1.6px 1.6px at 110px 20px, #bcf9, transparent) 0 0 / 353px 311px,
     radial-gradient(60rem 40rem at 48% 24rem, #221a55, transparent) no-repeat,
     var(--space);
 }
+
+h2, h3 { font-family: var(--font-heading) }
 
 .panel {
   display: flex;

@@ -1,4 +1,4 @@
-.page { --counter-width: 23.5rem; max-width: 106rem; margin-inline: auto; padding: 0 1rem 2rem; background: none }
+.page { --counter-width: 23.5rem; max-width: 106rem; margin-inline: auto; padding: 0 1rem 2rem }
 header { display: flex; flex-wrap: wrap; align-items: center; gap: 0 1rem; min-height: 4rem; padding-block: 0.5rem }
 h1 { margin: 0; color: var(--gold); font-size: 1.55rem }
 nav { display: flex; flex: 1; align-items: center; gap: 0.25rem; white-space: nowrap }
@@ -14,6 +14,8 @@ main {
 }
 
 .counter { grid-area: counter; height: max(36rem, 100dvh - 5rem); overflow-y: auto }
+.roster :global(tr:not(:hover)) { --row-background: var(--card) }
+.roster :global(th) { background: var(--card) }
 .roster { grid-area: roster; width: 100%; max-width: 56rem; margin: 1rem auto 0 }
 .you { display: grid; grid-area: you; grid-template-columns: repeat(auto-fit, minmax(16rem, 1fr)); gap: 0.75rem }
 
@@ -23,6 +25,7 @@ main {
 
 @media (width < 48rem) {
   .page { padding: 0 0.6rem 5rem }
+  header { flex-direction: column }
   .counter { height: auto }
   main { grid-template: "stage" "counter" "you" "roster" / minmax(0, 1fr) }
 }

@@ -17,7 +17,7 @@ var is_choosing_cargo = false
 var is_reading_help = false
 
 view Page() {
-  <div class="page dark">
+  <div class="page">
     <header>
       <h1>"Seven Arms, No Money"</h1>
       <nav>

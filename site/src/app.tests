@@ -1,5 +1,5 @@
 import test_tabs { css, open_blank_tab, open_tab, wait }
-import ./helpers { dock, pass_days }
+import ./helpers { advised_diary, dock, pass_days, resume }
 
 with test_tabs
 
@@ -71,4 +71,23 @@ test "the guide opens and closes" {
   expect tab.is_visible("How aliens think")
   tab.press("escape")
   expect not tab.is_visible("How aliens think")
+}
+
+test "the page fits a phone, a tablet and a laptop, and the bell stays in reach" {
+  set_time_limit(120s)
+  tab = resume(advised_diary(8))
+  for (width, height) in [(360, 700), (800, 1000), (1280, 640)] {
+    tab.resize(width, height)
+    pass_days(tab, 1)
+    expect not tab.overflows_horizontally(css("html"))
+    expect not tab.overflows_horizontally(css(".day-bar"))
+    expect tab.bounding_box("End the day").y >= 0.0
+  }
+}
+
+test "clicking at random breaks nothing" {
+  set_time_limit(120s)
+  tab = dock()
+  tab.run_random_steps(80)
+  expect tab.count(css(".berth")) == 12
 }

@@ -1,4 +1,4 @@
-.day-bar { display: flex; align-items: center; gap: 0.5rem; width: var(--counter-width) }
+.day-bar { display: flex; align-items: center; gap: 0.5rem; width: var(--counter-width); margin-left: auto }
 .date { display: grid; flex: 1; line-height: 1.25; white-space: nowrap }
 small { display: flex; align-items: center; color: var(--muted-foreground) }
 i { width: 0.55rem; height: 0.55rem; margin-right: 0.2rem; border: 1px solid var(--gold); border-radius: 50%; background: var(--gold) }

@@ -20,7 +20,7 @@ test "a season that's played well ends with the player at the center" {
   expect tab.texts(css(".ledger li"))[0]
     == "{stones} humming stones worth {1 + trusted.count(it => it == :stone)} each"
   expect tab.texts(css("tbody tr:first-child td"))
-    == ["You", "–", "–", "–", "{port.cargo.total()}", "{fortune}"]
+    == ["You", "{fortune}", "–", "–", "–", "{port.cargo.total()}"]
 }
 
 test "an idle season ends after day 20, with an alien at the center" {
@@ -46,4 +46,11 @@ test "the replay runs from the arrival, and stops when the slider is moved" {
   tab.type("Days since you docked", "19")
   wait(2s)
   expect tab.is_visible("After day 19") and tab.is_visible("Sparks are money")
+}
+
+test "a deal can still be made on the last day" {
+  tab = resume(advised_diary(19))
+  tab.click(css("[role=tab]:nth-child(2)"))
+  tab.click(css("li:first-child > button.deal"))
+  expect tab.is_visible("Day 20 of 20") and tab.is_visible("2 deals left")
 }

@@ -8,7 +8,7 @@ pub view Help(on.close) {
   <dialog.Dialog class="help" aria-label="Port guide" on.close={on.close()}>
     <h2 tabindex="-1" autofocus>"How to invent money"</h2>
     <p>
-      "A good is money while {believers_for_money} of the twelve species trust it. You win if you "
+      "A good is money while {believers_for_money} or more species trust it. You win if you "
       "hold more of it than anyone else when day {season_days} ends. Each day you make up to "
       "{deals_a_day} deals, and then the aliens trade among themselves."
     </p>

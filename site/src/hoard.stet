@@ -31,6 +31,7 @@ pub view Hoard() {
       }
     </ul>
     <Arms items={@items}/>
+    if not session.game.is_over() { <Lease/> }
     for locker in 0..session.game.lockers {
       <div class="locker">
         for slot in 0..locker_size {
@@ -42,7 +43,6 @@ pub view Hoard() {
         }
       </div>
     }
-    if not session.game.is_over() { <Lease/> }
   </section>
 }
 

@@ -16,7 +16,7 @@ pub fn headline(poll: Poll) -> Text {
       .sorted_by(good => -poll.believers(good)) {
     [] => "Nothing is money yet"
     [only] => "{capitalized(only.many)} are catching on"
-    [first, second, ..] => "The port is torn between {first.many} and {second.many}"
+    [first, second, ..] => "{capitalized(first.many)} or {second.many}?"
   }
 }
 
@@ -30,7 +30,7 @@ pub fn report(exchange: Exchange) -> Text {
 
 pub fn morning_report(dawn: Dawn) -> Text {
   if dawn.rent.is_empty() {
-    return "Each line joins two goods that the aliens have lately swapped."
+    return "Lines join goods that were lately swapped. Pick an alien to read its mind."
   }
 
   rent = Stock.holding(dawn.rent)

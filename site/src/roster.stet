@@ -20,11 +20,11 @@ pub Trader is fields.Fields
 
 const columns = [
   data_table.column("name", "Trader"),
+  data_table.column("fortune", "Fortune", numeric: true),
   data_table.column("makes", "Makes"),
   data_table.column("needs", "Needs"),
   data_table.column("trusts", "Trusts"),
   data_table.column("items", "Items", numeric: true),
-  data_table.column("fortune", "Fortune", numeric: true),
 ]
 
 live player = Trader {

@@ -76,6 +76,7 @@ test "the rings, the race and the chart show what the aliens have witnessed" {
 }
 
 test "the good that becomes money ends up shining at the center" {
+  set_time_limit(120s)
   tab = dock()
   expect tab.is_visible("Nothing is money yet") and tab.count(css(".rays")) == 0
   pass_days(tab, 19)

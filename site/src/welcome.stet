@@ -1,16 +1,17 @@
 // The start of a game, where the player chooses a port and a cargo.
 import widgets/dialog
+import ./creatures { Portrait }
 import ./diary { PortNumber }
 import ./focus
 import ./game { season_days }
-import ./goods { Good }
+import ./goods { Good, Species }
 import ./news
 import ./session
 import ./tokens { Token }
 
 table Cargo | good: Good | pitch: Str {
   shells    | :shell     | "They worked on Earth."
-  spores    | :spore     | "Wealth that grows on you."
+  spores    | :spore     | "A growth asset."
   stones    | :stone     | "Sound money."
 }
 
@@ -24,6 +25,9 @@ pub view Welcome(on.close) {
   }
 
   <dialog.AlertDialog class="welcome" aria-label="Choose your cargo" on.close={on.close()}>
+    <div class="parade">
+      for species in Species.all { <Portrait species={species}/> }
+    </div>
     <h2>"Seven Arms, No Money"</h2>
     <p>
       "Twelve species barter at this port, and none has ever heard of money. But each will take "
