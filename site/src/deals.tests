@@ -1,3 +1,4 @@
+import ./game { Game, Move }
 import ./stock { Stock }
 
 // Ooloo has shells and needs embers. Krag has embers, and needs frost, as everyone else does.
@@ -28,4 +29,35 @@ test "a bid that the seller would take anyway can be subsidized too, to have it 
   var port = small_port([:frost], 5)
   port.supply(:ooloo, :frost, 1)
   expect bids(port, :frost).map(bid => bid.bought) == [:ember]
+}
+
+type Choices = List<u16> where it.size <= 80
+
+test "however the player plays, each listed deal goes through on its terms" (
+  seed: u16,
+  choices: Choices,
+) {
+  var season = Game(seed, :spore)
+  for choice in choices {
+    if season.deals_left == 0 or choice % 8 == 0 { season.play(:end_day) }
+    if season.is_over() { return }
+    storage: Move = if choice % 5 == 1 { :rent_locker } else { :return_locker }
+    if season.allows(storage) { season.play(storage) }
+
+    subsidies =
+      bids(season.port, :spore).flat_map(bid => bid.sweeteners.map(it => bid.sweetened(it)))
+    listed = trades(season.port, season.room()) + subsidies
+    if listed.is_empty() { continue }
+    swap = listed[choice % listed.size]
+
+    var expected = copy season.port.cargo
+    if swap.terms is :subsidized(_, sweetener) { expected.remove(sweetener, 1) }
+    if swap.terms is :haggled(lot) {
+      expected.remove(swap.paid, 1)
+      expected.add(swap.bought, lot)
+    }
+
+    season.play(:deal(swap))
+    expect season.port.cargo == expected
+  }
 }
