@@ -95,3 +95,13 @@ test "the market's swaps are listed one by one, as they happen" {
   expect tab.count(css(".flight .good-{swaps[2].paid.name}")) == 1
   expect tab.count(css(".ripple")) == season.port.log[before + 2].witnesses.size
 }
+
+test "a double click on the day's last suggestion doesn't end the day" {
+  tab = dock()
+  while not tab.is_visible("Call it a day") { tab.click("Do it") }
+  tab.click("Undo")
+  tab.double_click("Do it")
+  expect tab.is_visible("Call it a day") and not tab.is_visible("Skip")
+  tab.click("Do it")
+  expect tab.is_visible("Skip")
+}

@@ -15,6 +15,11 @@ fn describe(move: Move) -> Text {
   }
 }
 
+// Ending the day can't be undone, so the second half of a double click mustn't do it.
+fn follow(event: PointerEvent, move: Move) {
+  if move != :end_day or event.click_count <= 1 { session.play(move) }
+}
+
 var is_wanted: Bool? = none
 
 pub view Hint() {
@@ -26,7 +31,7 @@ pub view Hint() {
       <strong>{describe(suggestion.move)}</strong>
       <small>{suggestion.reason.text}</small>
       <div class="row">
-        <button class="small" on.click={session.play(suggestion.move)}>"Do it"</button>
+        <button class="small" on.click={follow(event, suggestion.move)}>"Do it"</button>
         <button class="small ghost" on.click={@is_wanted = false}>"Hush"</button>
       </div>
     </aside>
