@@ -1,6 +1,7 @@
 import test_tabs { css, wait }
 import ./diary { Diary }
 import ./game { Move }
+import ./goods { Good }
 import ./helpers { advised_diary, pass_days, resume }
 
 with test_tabs
@@ -11,6 +12,11 @@ test "a season that's played well ends with the player at the center" {
   tab = resume(diary)
   stones = port.cargo.count(:stone)
   expect tab.is_visible("The center is yours") and tab.count(css(".heap .token")) == stones
+
+  for good in Good.all {
+    drawn = tab.count(css(".held .good-{good.name}, .locker .good-{good.name}"))
+    expect drawn == port.cargo.count(good)
+  }
 
   // Each item counts once, and once more for each alien that trusts it.
   trusted = port.aliens.filter_map(alien => alien.memory.trusted())
@@ -28,6 +34,7 @@ test "an idle season ends after day 20, with an alien at the center" {
   expect tab.is_visible("Day 20 of 20")
   pass_days(tab, 1)
   expect tab.is_visible("Zizz holds the center") and tab.is_visible("Stowaway")
+  expect tab.is_visible("The port pays in sparks. Zizz has 6, and you have 0.")
   expect not tab.is_visible("End the day") and not tab.is_visible("Rent a locker")
 
   tab.click("Play again")

@@ -89,3 +89,11 @@ test "the good that becomes money ends up shining at the center" {
   expect tab.count(css(".node.good-{money.name} .rays")) == 1
   expect place_of(tab, money).replace("-", "") == "0.0 0.0"
 }
+
+test "a nameplate shows what the alien needs, and dims once it has one" {
+  tab = dock()
+  expect tab.texts(css(".berth:has(.need .good-bone) text")) == ["Ooloo"]
+  expect tab.texts(css(".berth:has(.need.met) text")) == ["Murl"]
+  tab.click("Give Ooloo 1 old bone for 3 shells")
+  expect tab.texts(css(".berth:has(.need.met) text")) == ["Ooloo", "Murl"]
+}
