@@ -9,17 +9,27 @@ pub type Lot = Int where 1 <= it <= 3
 pub data Alien { species: Species, need: Good, hold: Stock, memory: Memory }
 
 // An alien uses up one item each night, so it stops looking once it has one.
-pub fn Alien.needs(self, good: Good) -> Bool { good == @need and not @hold.has(good) }
+pub fn Alien.needs(self, good: Good) -> Bool {
+  claim result == (good == @need and @hold.count(good) == 0)
+
+  good == @need and not @hold.has(good)
+}
 
 // Whether the alien would take `offered` in exchange for `asked`.
 pub fn Alien.accepts(self, offered: Good, asked: Good) -> Bool {
   claim if result {
-    offered == @need or @memory.belief(offered) > @memory.belief(asked)
+    (offered == @need and @hold.count(offered) == 0)
+      or @memory.belief(offered) > @memory.belief(asked)
   }
 
   // It's never talked out of what it lives on, and never turns that down while it has none.
   claim if asked == @need { not result }
   claim if offered == @need and asked != @need and @hold.count(@need) == 0 { result }
+
+  // It does trade up, unless it has seen some good over three times as often as the one offered.
+  spec belief = @memory.belief(offered)
+  spec is_busy = every good: Good { @memory.belief(good) <= 3 * belief }
+  claim if asked != @need and belief > @memory.belief(asked) and is_busy { result }
 
   asked != @need and (@needs(offered) or @finds_easier(offered, asked))
 }

@@ -69,8 +69,10 @@ fn Port.would_buy(self, species: Species, swap: Swap) -> Bool {
 }
 
 // The brief's rule: an alien gets something that it needs, or believes is easier to trade onward.
+// It only needs a good while it has none, and it never parts with that good.
 spec fn gains(alien: Alien, gets: Good, gives: Good) -> Bool {
-  gets == alien.need or alien.memory.belief(gets) > alien.memory.belief(gives)
+  is_needed = gets == alien.need and alien.hold.count(gets) == 0
+  gives != alien.need and (is_needed or alien.memory.belief(gets) > alien.memory.belief(gives))
 }
 
 // Carries out a swap. `passers_by` see it, as well as those who are sure to.
@@ -90,13 +92,9 @@ pub fn Port.exchange(edit self, swap: Swap, passers_by: [Species]) {
   // The log gains this swap, and only this one.
   claim if succeeds { @log.size == old @log.size + 1 and @log.last()?.swap == swap }
 
-  // Neither side is forced.
-  spec seller_before = old @aliens[Int(swap.seller)]
-  claim if succeeds {
-    gains(seller_before, swap.paid, swap.bought)
-      or (swap.sweetener() is some(extra) and gains(seller_before, extra, swap.bought))
-  }
-
+  // Neither side is forced. Where there's a sweetener, that's what wins the seller over.
+  spec lure = if swap.terms is :subsidized(_, sweetener) { sweetener } else { swap.paid }
+  claim if succeeds { gains(old @aliens[Int(swap.seller)], lure, swap.bought) }
   claim if succeeds and swap.buyer() is some(buyer) {
     gains((old @aliens)[Int(buyer)], swap.bought, swap.paid)
   }

@@ -57,3 +57,18 @@ test "nobody pays with what they don't have" {
   expect not port.allows(Swap { ..trade, terms: :plain(:ooloo) })
   expect not port.allows(Swap { ..trade, paid: :shell, terms: :subsidized(:ooloo, :frost) })
 }
+
+test "an alien that already has what it needs isn't won over by another, on either side" {
+  port = ring_port([:frost])
+  trade = Swap { seller: :krag, paid: :frost, bought: :ember, terms: :haggled(1) }
+  subsidy = Swap { ..trade, paid: :shell, terms: :subsidized(:ooloo, :frost) }
+  expect port.allows(trade) and port.allows(subsidy)
+
+  var sated_seller = copy port
+  sated_seller.supply(:krag, :frost, 1)
+  expect not sated_seller.allows(trade) and not sated_seller.allows(subsidy)
+
+  var sated_buyer = copy port
+  sated_buyer.supply(:ooloo, :ember, 1)
+  expect not sated_buyer.allows(subsidy)
+}
