@@ -47,7 +47,11 @@ pub fn Port.new(needs: [Good; 12], cargo: Stock) -> Port {
   Port { aliens, cargo, made: cargo }
 }
 
-pub fn Port.alien(self, species: Species) -> read Alien { @aliens[Int(species)] }
+pub fn Port.alien(self, species: Species) -> read Alien {
+  claim result.species == species
+
+  @aliens[Int(species)]
+}
 
 // Whether everyone has what they'd hand over, and each alien is willing.
 pub fn Port.allows(self, swap: Swap) -> Bool {
@@ -75,6 +79,17 @@ spec fn gains(alien: Alien, gets: Good, gives: Good) -> Bool {
   gives != alien.need and (is_needed or alien.memory.belief(gets) > alien.memory.belief(gives))
 }
 
+// Each trader has got just what the swap promised, and nobody else's items have moved.
+pub spec fn is_delivered(swap: Swap, was: Port, now: Port) -> Bool {
+  every good: Good {
+    now.cargo.count(good) == was.cargo.count(good) + swap.net_for(none, good)
+      and every species: Species {
+        now.alien(species).hold.count(good)
+          == was.alien(species).hold.count(good) + swap.net_for(species, good)
+      }
+  }
+}
+
 // Carries out a swap. `passers_by` see it, as well as those who are sure to.
 pub fn Port.exchange(edit self, swap: Swap, passers_by: [Species]) {
   claim succeeds == old @allows(swap)
@@ -84,6 +99,8 @@ pub fn Port.exchange(edit self, swap: Swap, passers_by: [Species]) {
   claim every good: Good {
     held(@aliens, @cargo, good) == old held(@aliens, @cargo, good)
   }
+
+  claim if succeeds { is_delivered(swap, old self, self) }
 
   // The player's items move only in the player's own deals.
   claim if swap.terms is :plain(_) { @cargo == old @cargo }
@@ -112,6 +129,8 @@ pub fn Port.exchange(edit self, swap: Swap, passers_by: [Species]) {
 fn Port.hand_over(edit self, swap: Swap) {
   proved require @allows(swap)
   claim identical(self, Port { ..old self, aliens: @aliens, cargo: @cargo })
+  claim is_delivered(swap, old self, self)
+  claim @cargo.total() <= old @cargo.total() + swap.lot() - 1
 
   seller = Int(swap.seller)
   @aliens[seller].hold.remove(swap.bought, swap.lot())
@@ -134,6 +153,7 @@ fn Port.hand_over(edit self, swap: Swap) {
 fn Port.record(edit self, exchange: Exchange) {
   claim @log == old @log + [exchange] and @cargo == old @cargo
   claim @made == old @made and @used == old @used and @rent_paid == old @rent_paid
+  claim every berth in 0..12 { @aliens[berth].hold == (old @aliens)[berth].hold }
 
   for edit alien in @aliens {
     if exchange.witnesses.has(alien.species) { alien.memory.witness(exchange.swap.sighting()) }

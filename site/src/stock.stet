@@ -15,15 +15,26 @@ pub fn Stock.count(self, good: Good) -> Size { @counts[Int(good)] }
 
 pub fn Stock.has(self, good: Good) -> Bool { @count(good) > 0 }
 
-pub fn Stock.total(self) -> Int { @counts.sum(count => Int(count)) }
+pub fn Stock.total(self) -> Int {
+  claim result == Good.all.sum(good => Int(@count(good)))
+
+  @counts.sum(count => Int(count))
+}
 
 // Returns each good that's in the pile, once.
 pub fn Stock.kinds(self) -> List<Good> { Good.all.filter(good => @has(good)) }
 
-pub fn Stock.add(edit self, good: Good, count: Size) { @counts[Int(good)] += count }
+pub fn Stock.add(edit self, good: Good, count: Size) {
+  claim @count(good) == old @count(good) + count and @total() == old @total() + count
+  claim every other: Good { other == good or @count(other) == (old self).count(other) }
+
+  @counts[Int(good)] += count
+}
 
 pub fn Stock.remove(edit self, good: Good, count: Size) {
   proved require count <= @count(good)
+  claim @count(good) == old @count(good) - count and @total() == old @total() - count
+  claim every other: Good { other == good or @count(other) == (old self).count(other) }
 
   @counts[Int(good)] -= count
 }

@@ -30,6 +30,22 @@ pub fn Swap.sweetener(self) -> Good? {
   if @terms is :subsidized(_, sweetener) { sweetener } else { none }
 }
 
+// How many more of this good a trader has after the swap. The trader none is the player.
+pub spec fn Swap.net_for(self, trader: Species?, good: Good) -> Int {
+  paid = if good == @paid { 1 } else { 0 }
+  bought = if good == @bought { 1 } else { 0 }
+  sweetener = if @terms is :subsidized(_, extra) and extra == good { 1 } else { 0 }
+
+  match @terms {
+    :haggled(lot) if trader is none => lot * bought - paid
+    :haggled(lot) if trader == @seller => paid - lot * bought
+    :plain(buyer) | :subsidized(buyer, _) if trader == buyer => bought - paid
+    :plain(_) | :subsidized(_, _) if trader == @seller => paid + sweetener - bought
+    :subsidized(_, _) if trader is none => -sweetener
+    else => 0
+  }
+}
+
 // A sweetener goes under the counter, so it's no part of what onlookers learn.
 pub fn Swap.sighting(self) -> Sighting { Sighting { paid: @paid, bought: @bought } }
 
