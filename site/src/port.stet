@@ -4,7 +4,7 @@ import ./alien { Alien }
 import ./goods { Good, Species }
 import ./memory { Memory }
 import ./stock { Stock }
-import ./swap { Exchange, Swap }
+import ./swap { Exchange, Swap, is_sure_to_see }
 
 pub data Refused {}
 
@@ -26,6 +26,15 @@ pub type Port {
   }
   // An alien remembers the exchanges that it witnessed, in order, and nothing else.
   claim every alien in @aliens { alien.memory.seen == seen_by(alien.species, @log) }
+  claim every alien in @aliens { alien.memory.span == alien.species.memory_span }
+  // What's been logged is never changed, so nobody is made a witness afterward.
+  claim every method {
+    @log.size >= old @log.size and @log[..old @log.size] == old @log
+  }
+  // An alien can't be talked into a swap by changing what it needs.
+  claim every method {
+    every berth in 0..12 { @aliens[berth].need == (old @aliens)[berth].need }
+  }
 
 spec fn held(aliens: [Alien], cargo: Stock, good: Good) -> Int {
   aliens.sum(alien => Int(alien.hold.count(good))) + cargo.count(good)
@@ -108,6 +117,13 @@ pub fn Port.exchange(edit self, swap: Swap, passers_by: [Species]) {
 
   // The log gains this swap, and only this one.
   claim if succeeds { @log.size == old @log.size + 1 and @log.last()?.swap == swap }
+  claim if succeeds { @log == old @log + [@log[old @log.size]] }
+
+  // Its witnesses are those who are sure to see it and the passers-by, and nobody else.
+  claim if succeeds {
+    @log[old @log.size].witnesses
+      == Species.all.filter(species => is_sure_to_see(species, swap) or passers_by.has(species))
+  }
 
   // Neither side is forced. Where there's a sweetener, that's what wins the seller over.
   spec lure = if swap.terms is :subsidized(_, sweetener) { sweetener } else { swap.paid }

@@ -47,11 +47,29 @@ pub spec fn Swap.net_for(self, trader: Species?, good: Good) -> Int {
 }
 
 // A sweetener goes under the counter, so it's no part of what onlookers learn.
-pub fn Swap.sighting(self) -> Sighting { Sighting { paid: @paid, bought: @bought } }
+pub fn Swap.sighting(self) -> Sighting {
+  claim result.paid == @paid and result.bought == @bought
 
-// Whether this species is sure to see the swap. The traders and their neighbors always do, and a
-// subsidized deal is announced to the whole port.
+  Sighting { paid: @paid, bought: @bought }
+}
+
+// Two berths are at most one step apart, either way round the ring of twelve.
+spec fn are_near(one: Species, other: Species) -> Bool {
+  steps = max(Int(one), Int(other)) - min(Int(one), Int(other))
+  min(steps, 12 - steps) <= 1
+}
+
+// The traders and their neighbors always see a swap, and a subsidized deal is announced to the
+// whole port.
+pub spec fn is_sure_to_see(species: Species, swap: Swap) -> Bool {
+  are_near(species, swap.seller)
+    or (swap.terms is :plain(buyer) and are_near(species, buyer))
+    or swap.terms is :subsidized(_, _)
+}
+
 pub fn Swap.is_in_view_of(self, species: Species) -> Bool {
+  claim result == is_sure_to_see(species, self)
+
   match @terms {
     :haggled(_) => @seller.with_neighbors().has(species)
     :plain(buyer) => @seller.with_neighbors().has(species) or buyer.with_neighbors().has(species)
