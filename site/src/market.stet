@@ -1,7 +1,7 @@
 // What the aliens do by themselves: trade by day, and make and use things by night.
 import random { Rng }
 import ./goods { Good, Species }
-import ./port { Port }
+import ./port { Port, has_same_items }
 import ./stock { Stock }
 import ./swap { Swap }
 
@@ -34,26 +34,63 @@ pub fn found_port(needs: [Good; 12], cargo: Stock, edit rng: Rng) -> Port {
   port
 }
 
+// All that the log has gained is swaps between aliens, with no help from the player.
+pub spec fn only_aliens_traded(was: Port, now: Port) -> Bool {
+  now.log.size >= was.log.size
+    and now.log[..was.log.size] == was.log
+    and every exchange in now.log[was.log.size..] { exchange.swap.terms is :plain(_) }
+}
+
+// Each hold has changed by just what the newly logged swaps brought it and took from it.
+spec fn holds_follow_log(was: Port, now: Port) -> Bool {
+  now.log.size >= was.log.size and every species: Species {
+    every good: Good {
+      now.alien(species).hold.count(good)
+        == was.alien(species).hold.count(good)
+          + now.log[was.log.size..].sum(exchange => exchange.swap.net_for(species, good))
+    }
+  }
+}
+
 // Each alien in turn walks round the ring, and makes the best swap that it finds.
 pub fn hold_market(edit port: Port, edit rng: Rng) {
   claim port.cargo == old port.cargo
+  claim has_same_items(old port, port)
+  claim only_aliens_traded(old port, port)
+  claim holds_follow_log(old port, port)
+
+  // Only chance makes a passer-by.
+  claim before Port.exchange(_, _, passers_by) {
+    last draw_passers_by returned drawn and drawn == passers_by
+  }
 
   for buyer in rng.sample(Species.all, 12) {
     invariant port.cargo == old port.cargo
+    invariant only_aliens_traded(old port, port)
+    invariant holds_follow_log(old port, port)
 
-    // Without the shuffle, ties would go to the goods that are listed first, and those would become
-    // money three times as often as the last.
-    var swaps = Species.all.flat_map(seller => swaps_between(port, buyer, seller))
-    rng.shuffle(edit swaps)
-    best = swaps.max_by(swap => appeal(port, buyer, swap)) else continue
-
-    var passers_by = List<Species>()
-    for species in Species.all {
-      if rng.chance(chance_of_passing_by) { passers_by.push(species) }
-    }
-
-    port.exchange(best, passers_by) catch _ { panic("the port allowed this swap") }
+    best = best_swap(port, buyer, edit rng) else continue
+    port.exchange(best, draw_passers_by(edit rng)) catch _ { panic("the port allowed this swap") }
   }
+}
+
+fn best_swap(port: Port, buyer: Species, edit rng: Rng) -> Swap? {
+  claim if result is some(swap) { swap.terms is :plain(_) }
+
+  // Without the shuffle, ties would go to the goods that are listed first, and those would become
+  // money three times as often as the last.
+  var swaps = Species.all.flat_map(seller => swaps_between(port, buyer, seller))
+  rng.shuffle(edit swaps)
+  swaps.max_by(swap => appeal(port, buyer, swap))
+}
+
+fn draw_passers_by(edit rng: Rng) -> List<Species> {
+  var passers_by = List<Species>()
+  for species in Species.all {
+    if rng.chance(chance_of_passing_by) { passers_by.push(species) }
+  }
+
+  passers_by
 }
 
 fn swaps_between(port: Port, buyer: Species, seller: Species) -> List<Swap> {

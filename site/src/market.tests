@@ -1,3 +1,4 @@
+import ./swap { Exchange }
 import ./wealth { Poll }
 import ./web { Web }
 
@@ -41,4 +42,25 @@ test "left alone, most ports go from a web to a star, and not all round the same
   }
 
   expect stars >= 15 and currencies.size >= 6
+}
+
+test "each species passes by about two in five of the swaps that are out of its view" {
+  var log = List<Exchange>()
+  for seed in 0..10 {
+    var rng = random.new(seed)
+    needs = chain_of_needs(edit rng)
+    var port = found_port(needs, Stock(), edit rng)
+    for _ in 0..22 {
+      hold_market(edit port, edit rng)
+      pass_night(edit port)
+    }
+
+    log.extend(port.log)
+  }
+
+  for species in Species.all {
+    distant = log.filter(exchange => not exchange.swap.is_in_view_of(species))
+    percent_seen = 100 * distant.count(exchange => exchange.witnesses.has(species)) / distant.size
+    expect distant.size >= 1000 and 35 <= percent_seen <= 45
+  }
 }

@@ -99,16 +99,22 @@ pub spec fn is_delivered(swap: Swap, was: Port, now: Port) -> Bool {
   }
 }
 
+// No item has been created or destroyed.
+pub spec fn has_same_items(was: Port, now: Port) -> Bool {
+  now.made == was.made
+    and now.used == was.used
+    and now.rent_paid == was.rent_paid
+    and every good: Good {
+      held(now.aliens, now.cargo, good) == held(was.aliens, was.cargo, good)
+    }
+}
+
 // Carries out a swap. `passers_by` see it, as well as those who are sure to.
 pub fn Port.exchange(edit self, swap: Swap, passers_by: [Species]) {
   claim succeeds == old @allows(swap)
   claim if fails { identical(self, old self) }
 
-  // No item is created or destroyed.
-  claim every good: Good {
-    held(@aliens, @cargo, good) == old held(@aliens, @cargo, good)
-  }
-
+  claim has_same_items(old self, self)
   claim if succeeds { is_delivered(swap, old self, self) }
 
   // The player's items move only in the player's own deals.

@@ -32,6 +32,8 @@ pub fn Swap.sweetener(self) -> Good? {
 
 // How many more of this good a trader has after the swap. The trader none is the player.
 pub spec fn Swap.net_for(self, trader: Species?, good: Good) -> Int {
+  opaque
+
   paid = if good == @paid { 1 } else { 0 }
   bought = if good == @bought { 1 } else { 0 }
   sweetener = if @terms is :subsidized(_, extra) and extra == good { 1 } else { 0 }
