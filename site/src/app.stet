@@ -7,11 +7,17 @@ import ./focus
 import ./help { Help }
 import ./hint { Hint }
 import ./hoard { Hoard }
+import ./market
+import ./port { Port }
 import ./race { Race }
 import ./roster { Roster }
 import ./session
 import ./stage { Stage }
 import ./welcome { Welcome }
+
+// Nothing on the page makes an item, or uses one up, except at the port's founding and at night.
+claim never uses Port.supply except [market.found_port, market.pass_night]
+claim never uses Port.consume except [market.pass_night]
 
 var is_choosing_cargo = false
 var is_reading_help = false

@@ -1,5 +1,6 @@
 // What the aliens do by themselves: trade by day, and make and use things by night.
 import random { Rng }
+import ./alien { Alien }
 import ./goods { Good, Species }
 import ./port { Port, has_same_items }
 import ./stock { Stock }
@@ -20,7 +21,7 @@ pub fn chain_of_needs(edit rng: Rng) -> [Good; 12] {
 }
 
 pub fn found_port(needs: [Good; 12], cargo: Stock, edit rng: Rng) -> Port {
-  claim result.cargo == cargo
+  claim result.cargo == cargo and result.log.is_empty()
 
   var port = Port(needs, cargo)
   for species in Species.all {
@@ -116,10 +117,34 @@ fn appeal(port: Port, species: Species, swap: Swap) -> (Int, Int) {
   (needs_met, Int(buyer.memory.belief(swap.bought)) + seller.memory.belief(swap.paid))
 }
 
-pub fn pass_night(edit port: Port) {
-  claim port.cargo == old port.cargo
+// An alien uses up one of what it needs, if it can, and then makes three of its wares, up to six.
+spec fn held_by_morning(alien: Alien, good: Good) -> Int {
+  left = if good == alien.need {
+    max(0, alien.hold.count(good) - 1)
+  } else {
+    alien.hold.count(good)
+  }
 
-  for species in Species.all {
+  if good == alien.species.makes and left < 6 { min(left + 3, 6) } else { left }
+}
+
+pub fn pass_night(edit port: Port) {
+  claim port.cargo == old port.cargo and port.log == old port.log
+  claim every species: Species {
+    every good: Good {
+      port.alien(species).hold.count(good) == held_by_morning((old port).alien(species), good)
+    }
+  }
+
+  for berth, species in Species.all {
+    invariant every other: Species {
+      every good: Good {
+        was = (old port).alien(other)
+        port.alien(other).hold.count(good)
+          == if Int(other) < berth { held_by_morning(was, good) } else { was.hold.count(good) }
+      }
+    }
+
     port.consume(species)
     room = most_wares - Int(port.alien(species).hold.count(species.makes))
     port.supply(species, species.makes, room.clamp(0, wares_made_nightly))

@@ -152,6 +152,7 @@ fn Port.hand_over(edit self, swap: Swap) {
   proved require @allows(swap)
   claim identical(self, Port { ..old self, aliens: @aliens, cargo: @cargo })
   claim is_delivered(swap, old self, self)
+  claim if swap.terms is :plain(_) { @cargo == old @cargo }
   claim @cargo.total() <= old @cargo.total() + swap.lot() - 1
 
   seller = Int(swap.seller)
