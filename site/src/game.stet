@@ -2,7 +2,7 @@
 import random { Rng }
 import ./goods { Good }
 import ./market
-import ./port { Port, Refused }
+import ./port { Port, Refused, has_same_items, is_delivered, is_logged, is_willing }
 import ./stock { Stock }
 import ./swap { Swap }
 import ./wealth { Poll }
@@ -31,6 +31,10 @@ pub type Game {
 }
   // The player never holds more than seven arms and the rented lockers have room for.
   claim @port.cargo.total() <= 7 + 14 * @lockers
+  // Nothing is made or used up unless a day ends.
+  claim every method {
+    @day() > old @day() or (@port.made == old @port.made and @port.used == old @port.used)
+  }
 
 // The player docks with three of the backed good, and two of what its maker needs.
 pub fn Game.new(seed: Int, backed: Good) -> Game {
@@ -81,6 +85,24 @@ pub fn Game.allows(self, move: Move) -> Bool {
 }
 
 pub fn Game.play(edit self, move: Move) {
+  claim succeeds == old @allows(move)
+  claim if fails { identical(self, old self) }
+
+  // A deal is one swap and nothing more. It makes no item, and has no passers-by.
+  claim if succeeds and move is :deal(swap) {
+    is_willing(swap, old @port)
+      and is_delivered(swap, old @port, @port)
+      and has_same_items(old @port, @port)
+      and is_logged(swap, [], old @port, @port)
+  }
+
+  claim if move is :rent_locker | :return_locker | :back(_) { identical(@port, old @port) }
+
+  // A day ends with one market and one night, and no other move has either.
+  spec days_ended = if succeeds and move == :end_day { 1 } else { 0 }
+  claim @day() == old @day() + days_ended
+  claim market.hold_market.calls.size == days_ended and market.pass_night.calls.size == days_ended
+
   if not @allows(move) { fail Refused {} }
 
   match move {
@@ -96,6 +118,9 @@ pub fn Game.play(edit self, move: Move) {
 }
 
 fn Game.end_day(edit self) {
+  claim market.only_aliens_traded(old @port, @port)
+  claim never uses Port.exchange except [market.hold_market]
+
   market.hold_market(edit @port, edit @rng)
   market.pass_night(edit @port)
   rent = @collect_rent()
@@ -105,6 +130,8 @@ fn Game.end_day(edit self) {
 
 // Each locker costs one item a night, and one that can't be paid for is taken back.
 fn Game.collect_rent(edit self) -> List<Good> {
+  claim @port.log == old @port.log and @port.aliens == old @port.aliens
+
   var rent = List<Good>()
   while rent.size < @lockers {
     invariant @port.cargo.total() <= 7 + 14 * @lockers

@@ -88,6 +88,17 @@ spec fn gains(alien: Alien, gets: Good, gives: Good) -> Bool {
   gives != alien.need and (is_needed or alien.memory.belief(gets) > alien.memory.belief(gives))
 }
 
+// Neither side is forced. Where there's a sweetener, that's what wins the seller over.
+pub spec fn is_willing(swap: Swap, port: Port) -> Bool {
+  (seller, paid, bought) = (port.alien(swap.seller), swap.paid, swap.bought)
+  match swap.terms {
+    :haggled(_) => gains(seller, paid, bought)
+    :plain(buyer) => gains(seller, paid, bought) and gains(port.alien(buyer), bought, paid)
+    :subsidized(buyer, sweetener) =>
+      gains(seller, sweetener, bought) and gains(port.alien(buyer), bought, paid)
+  }
+}
+
 // Each trader has got just what the swap promised, and nobody else's items have moved.
 pub spec fn is_delivered(swap: Swap, was: Port, now: Port) -> Bool {
   every good: Good {
@@ -109,6 +120,16 @@ pub spec fn has_same_items(was: Port, now: Port) -> Bool {
     }
 }
 
+// The log has gained this swap, and only this one. Its witnesses are those who are sure to see it
+// and the passers-by, and nobody else.
+pub spec fn is_logged(swap: Swap, passers_by: [Species], was: Port, now: Port) -> Bool {
+  exchange = now.log.last() else return false
+  now.log == was.log + [exchange]
+    and exchange.swap == swap
+    and exchange.witnesses
+      == Species.all.filter(species => is_sure_to_see(species, swap) or passers_by.has(species))
+}
+
 // Carries out a swap. `passers_by` see it, as well as those who are sure to.
 pub fn Port.exchange(edit self, swap: Swap, passers_by: [Species]) {
   claim succeeds == old @allows(swap)
@@ -116,27 +137,12 @@ pub fn Port.exchange(edit self, swap: Swap, passers_by: [Species]) {
 
   claim has_same_items(old self, self)
   claim if succeeds { is_delivered(swap, old self, self) }
+  claim if succeeds { is_logged(swap, passers_by, old self, self) }
+  claim if succeeds { is_willing(swap, old self) }
 
   // The player's items move only in the player's own deals.
   claim if swap.terms is :plain(_) { @cargo == old @cargo }
   claim @cargo.total() <= old @cargo.total() + swap.lot() - 1
-
-  // The log gains this swap, and only this one.
-  claim if succeeds { @log.size == old @log.size + 1 and @log.last()?.swap == swap }
-  claim if succeeds { @log == old @log + [@log[old @log.size]] }
-
-  // Its witnesses are those who are sure to see it and the passers-by, and nobody else.
-  claim if succeeds {
-    @log[old @log.size].witnesses
-      == Species.all.filter(species => is_sure_to_see(species, swap) or passers_by.has(species))
-  }
-
-  // Neither side is forced. Where there's a sweetener, that's what wins the seller over.
-  spec lure = if swap.terms is :subsidized(_, sweetener) { sweetener } else { swap.paid }
-  claim if succeeds { gains(old @aliens[Int(swap.seller)], lure, swap.bought) }
-  claim if succeeds and swap.buyer() is some(buyer) {
-    gains((old @aliens)[Int(buyer)], swap.bought, swap.paid)
-  }
 
   if not @allows(swap) { fail Refused {} }
   @hand_over(swap)
