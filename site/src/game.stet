@@ -4,7 +4,7 @@ import ./goods { Good }
 import ./market
 import ./port { Port, Refused, has_same_items, is_delivered, is_logged, is_willing }
 import ./stock { Stock }
-import ./swap { Swap }
+import ./swap { Exchange, Swap }
 import ./wealth { Poll }
 import ./web { Web }
 
@@ -31,10 +31,31 @@ pub type Game {
 }
   // The player never holds more than seven arms and the rented lockers have room for.
   claim @port.cargo.total() <= 7 + 14 * @lockers
+  // The dawns divide the log into days.
+  claim @dawns.size >= 1 and every dawn in @dawns { dawn.swaps_so_far <= @port.log.size }
+  // The log has at most three of the player's deals for each day that has ended. Today's deals and
+  // those that are left come to three.
+  claim every day in 1..@dawns.size {
+    (start, end) = (@dawns[day - 1].swaps_so_far, @dawns[day].swaps_so_far)
+    start <= end and deals_in(@port.log[start..end]) <= 3
+  }
+  claim deals_in(@port.log[@dawns[@dawns.size - 1].swaps_so_far..]) + @deals_left == 3
   // Nothing is made or used up unless a day ends.
   claim every method {
     @day() > old @day() or (@port.made == old @port.made and @port.used == old @port.used)
   }
+
+spec fn deals_in(log: [Exchange]) -> Int {
+  log.count(exchange => exchange.swap.terms is not :plain(_))
+}
+
+proof fn market_adds_no_deals(was: Port, now: Port, start: Size) {
+  require market.only_aliens_traded(was, now) and start <= was.log.size
+  claim deals_in(now.log[start..]) == deals_in(was.log[start..])
+
+  prove now.log[start..] == was.log[start..] + now.log[was.log.size..]
+  prove deals_in(now.log[was.log.size..]) == 0
+}
 
 // The player docks with three of the backed good, and two of what its maker needs.
 pub fn Game.new(seed: Int, backed: Good) -> Game {
@@ -96,6 +117,7 @@ pub fn Game.play(edit self, move: Move) {
       and is_logged(swap, [], old @port, @port)
   }
 
+  claim if succeeds and move is :deal(_) { @deals_left == old @deals_left - 1 }
   claim if move is :rent_locker | :return_locker | :back(_) { identical(@port, old @port) }
 
   // A day ends with one market and one night, and no other move has either.
@@ -118,11 +140,13 @@ pub fn Game.play(edit self, move: Move) {
 }
 
 fn Game.end_day(edit self) {
+  claim @day() == old @day() + 1
   claim market.only_aliens_traded(old @port, @port)
   claim never uses Port.exchange except [market.hold_market]
 
   market.hold_market(edit @port, edit @rng)
   market.pass_night(edit @port)
+  proof market_adds_no_deals(old @port, @port, old @dawn().swaps_so_far)
   rent = @collect_rent()
   @dawns.push(Dawn { swaps_so_far: @port.log.size, poll: Poll(@port), rent })
   @deals_left = deals_a_day

@@ -1,3 +1,5 @@
+import ./deals
+
 // Ooloo makes shells, and the player starts with two of what it needs.
 fn buy_shells(game: Game, lot: Int) -> Move {
   paid = game.port.alien(:ooloo).need
@@ -43,4 +45,17 @@ test "nothing can be done after the twentieth day" (move: Move) {
 
 test "the player docks in a port that has no money" (seed: u32, backed: Good) {
   expect Poll(Game(seed, backed).port).money() is none
+}
+
+test "a fourth deal is refused, whatever other moves come between" {
+  var game = Game(1, :shell)
+  for other in [Move.rent_locker, :back(:cog), :rent_locker] {
+    game.play(:deal(deals.trades(game.port, 0)[0]))
+    game.play(other)
+  }
+
+  game.play(:return_locker)
+  fourth = deals.trades(game.port, 0)[0]
+  expect game.port.allows(fourth)
+  expect game.play(:deal(fourth)) fails Refused {}
 }
