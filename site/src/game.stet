@@ -91,6 +91,16 @@ pub fn Game.room(self) -> Int { @capacity() - @port.cargo.total() }
 pub fn Game.spare_items(self) -> Int { @port.cargo.total() - @port.cargo.count(@backed) - @lockers }
 
 pub fn Game.allows(self, move: Move) -> Bool {
+  spec is_open = @dawns.size <= 20
+  claim if not is_open { not result }
+  claim if is_open and move == :end_day { result }
+
+  // A deal that the port allows is refused only for want of room, or of a deal to spend on it.
+  claim if is_open and move is :deal(swap) and swap.terms is not :plain(_) and @port.allows(swap) {
+    gained = if swap.terms is :haggled(lot) { lot - 1 } else { -1 }
+    result == (@deals_left > 0 and @port.cargo.total() + gained <= 7 + 14 * @lockers)
+  }
+
   if @is_over() { return false }
 
   match move {

@@ -62,8 +62,34 @@ pub fn Port.alien(self, species: Species) -> read Alien {
   @aliens[Int(species)]
 }
 
+spec fn has_the_goods(swap: Swap, port: Port) -> Bool {
+  on_sale = port.alien(swap.seller).hold.count(swap.bought)
+  match swap.terms {
+    :haggled(lot) => on_sale >= lot and port.cargo.count(swap.paid) >= 1
+    :plain(buyer) => on_sale >= 1 and port.alien(buyer).hold.count(swap.paid) >= 1
+    :subsidized(buyer, sweetener) => on_sale >= 1
+      and port.alien(buyer).hold.count(swap.paid) >= 1
+      and port.cargo.count(sweetener) >= 1
+  }
+}
+
+spec fn is_agreed(swap: Swap, port: Port) -> Bool {
+  (seller, paid, bought) = (port.alien(swap.seller), swap.paid, swap.bought)
+  match swap.terms {
+    :haggled(lot) => seller.accepts(paid, bought) and lot <= seller.best_lot(paid, bought)
+    :plain(buyer) => buyer != swap.seller
+      and port.alien(buyer).accepts(bought, paid)
+      and seller.accepts(paid, bought)
+    :subsidized(buyer, sweetener) => buyer != swap.seller
+      and port.alien(buyer).accepts(bought, paid)
+      and seller.accepts(sweetener, bought)
+  }
+}
+
 // Whether everyone has what they'd hand over, and each alien is willing.
 pub fn Port.allows(self, swap: Swap) -> Bool {
+  claim result == (has_the_goods(swap, self) and is_agreed(swap, self))
+
   (seller, paid, bought) = (@alien(swap.seller), swap.paid, swap.bought)
   if seller.hold.count(bought) < swap.lot() { return false }
 
