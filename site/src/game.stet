@@ -115,6 +115,16 @@ pub fn Game.allows(self, move: Move) -> Bool {
   }
 }
 
+// The player has lost the items in `rent` and nothing else. That's one for each locker that's kept,
+// and a locker is only taken back when there's nothing left to pay with.
+spec fn is_rent_paid(rent: [Good], was: Game, now: Game) -> Bool {
+  now.lockers == min(Int(was.lockers), was.port.cargo.total())
+    and rent.size == now.lockers
+    and every good: Good {
+      now.port.cargo.count(good) == was.port.cargo.count(good) - rent.count(item => item == good)
+    }
+}
+
 pub fn Game.play(edit self, move: Move) {
   claim succeeds == old @allows(move)
   claim if fails { identical(self, old self) }
@@ -134,6 +144,7 @@ pub fn Game.play(edit self, move: Move) {
   spec days_ended = if succeeds and move == :end_day { 1 } else { 0 }
   claim @day() == old @day() + days_ended
   claim market.hold_market.calls.size == days_ended and market.pass_night.calls.size == days_ended
+  claim if succeeds and move == :end_day { is_rent_paid(@dawn().rent, old self, self) }
 
   if not @allows(move) { fail Refused {} }
 
@@ -151,6 +162,7 @@ pub fn Game.play(edit self, move: Move) {
 
 fn Game.end_day(edit self) {
   claim @day() == old @day() + 1
+  claim is_rent_paid(@dawn().rent, old self, self)
   claim market.only_aliens_traded(old @port, @port)
   claim never uses Port.exchange except [market.hold_market]
 
@@ -165,10 +177,17 @@ fn Game.end_day(edit self) {
 // Each locker costs one item a night, and one that can't be paid for is taken back.
 fn Game.collect_rent(edit self) -> List<Good> {
   claim @port.log == old @port.log and @port.aliens == old @port.aliens
+  claim is_rent_paid(result, old self, self)
+
+  // The backed good goes last.
+  claim if result.has(@backed) { has_only(@port.cargo, @backed) }
 
   var rent = List<Good>()
   while rent.size < @lockers {
     invariant @port.cargo.total() <= 7 + 14 * @lockers
+    invariant every good: Good {
+      @port.cargo.count(good) == (old @port.cargo).count(good) - rent.count(item => item == good)
+    }
 
     good = @easiest_to_spare() else {
       @lockers = rent.size
@@ -182,8 +201,13 @@ fn Game.collect_rent(edit self) -> List<Good> {
   rent
 }
 
+spec fn has_only(stock: Stock, kept: Good) -> Bool {
+  every good: Good { good == kept or stock.count(good) == 0 }
+}
+
 fn Game.easiest_to_spare(self) -> Good? {
   claim if result is none { @port.cargo.total() == 0 }
+  claim if result == @backed { has_only(@port.cargo, @backed) }
 
   poll = Poll(@port)
   cargo = @port.cargo

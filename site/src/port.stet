@@ -238,6 +238,9 @@ pub fn Port.consume(edit self, species: Species) {
 pub fn Port.pay_rent(edit self, good: Good) {
   require @cargo.has(good)
   claim @log == old @log and @cargo.total() == old @cargo.total() - 1
+  claim every other: Good {
+    @cargo.count(other) == (old @cargo).count(other) - if other == good { 1 } else { 0 }
+  }
 
   @cargo.remove(good, 1)
   @rent_paid.add(good, 1)
