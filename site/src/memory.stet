@@ -38,6 +38,11 @@ pub fn Memory.strongest_belief(self) -> Size { @tallies.max() else panic("there 
 // An alien trusts the good that it has seen most, once that fills two fifths of its memory. While
 // two goods are level, it trusts neither.
 pub fn Memory.trusted(self) -> Good? {
+  claim every good: Good {
+    is_ahead = every other: Good { other == good or @belief(other) < @belief(good) }
+    (result == good) == (is_ahead and 5 * @belief(good) >= 2 * @span)
+  }
+
   strongest = @strongest_belief()
   if strongest * 5 < @span * 2 or @tallies.count(tally => tally == strongest) > 1 { return none }
   Good.all.first_where(good => @belief(good) == strongest)

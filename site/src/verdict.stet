@@ -6,6 +6,18 @@ pub type Verdict = no_money | held_by(Species, Good) | yours(Good)
 
 // The center is the player's if they hold more of the port's money than any alien does.
 pub fn judge(port: Port, money: Good?) -> Verdict {
+  claim match result {
+    :no_money => money is none
+    :yours(good) => money == good
+      and every alien in port.aliens { alien.hold.count(good) < port.cargo.count(good) }
+    :held_by(species, good) => {
+      most = port.alien(species).hold.count(good)
+      money == good
+        and port.cargo.count(good) <= most
+        and every alien in port.aliens { alien.hold.count(good) <= most }
+    }
+  }
+
   good = money else return :no_money
   rival = port.aliens.max_by(alien => alien.hold.count(good)) else panic("the port has no aliens")
   if port.cargo.count(good) > rival.hold.count(good) { return :yours(good) }

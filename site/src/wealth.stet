@@ -7,14 +7,21 @@ pub const believers_for_money = 9
 
 // The good that each species trusts, if it trusts any.
 pub type Poll { votes: List<Good> }
+  claim @votes.size <= 12
 
 pub fn Poll.new(port: Port) -> Poll {
+  claim every good: Good {
+    result.believers(good) == port.aliens.count(alien => alien.memory.trusted() == good)
+  }
+
   Poll { votes: port.aliens.filter_map(alien => alien.memory.trusted()) }
 }
 
 pub fn Poll.believers(self, good: Good) -> Int { @votes.count(vote => vote == good) }
 
 pub fn Poll.money(self) -> Good? {
+  claim every good: Good { (result == good) == (@believers(good) >= 9) }
+
   Good.all.first_where(good => @believers(good) >= believers_for_money)
 }
 
