@@ -96,6 +96,27 @@ test "the market's swaps are listed one by one, as they happen" {
   expect tab.count(css(".ripple")) == season.port.log[before + 2].witnesses.size
 }
 
+test "the whole market is shown, with its true witnesses, and no item comes or goes meanwhile" {
+  var season = Game(1, :shell)
+  before = season.port.log.size
+  items = season.port.cargo.total() + season.port.aliens.sum(alien => alien.hold.total())
+  season.play(:end_day)
+
+  tab = dock()
+  tab.click("End the day")
+  wait(300ms)
+  var rows = List<Text>()
+  for exchange in season.port.log[before..] {
+    buyer = exchange.swap.buyer() else panic("the player isn't in the market")
+    rows.push("{buyer.title} with {exchange.swap.seller.title}, seen by {exchange.witnesses.size}")
+    expect tab.texts(css(".deal small")) == rows
+    expect tab.texts(css("tbody td:last-child")).filter_map(it => it.to_int()).sum() == items
+    wait(650ms)
+  }
+
+  expect tab.is_visible("Day 2 of 20")
+}
+
 test "a double click on the day's last suggestion doesn't end the day" {
   tab = dock()
   while not tab.is_visible("Call it a day") { tab.click("Do it") }

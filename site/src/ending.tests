@@ -42,6 +42,11 @@ test "an idle season ends after day 20, with an alien at the center" {
   expect tab.is_visible("Day 1 of 20") and tab.value("You're backing") == "spore"
 }
 
+test "nobody wins in a port that couldn't agree" {
+  tab = resume(Diary { port_number: 31, moves: List.filled(20, Move.end_day) })
+  expect tab.texts(css(".ending h2")) == ["Still no money"] and tab.count(css(".rays")) == 0
+}
+
 test "the replay runs from the arrival, and stops when the slider is moved" {
   tab = resume(Diary { moves: List.filled(20, Move.end_day) })
   expect tab.is_visible("Sparks are money")

@@ -1,0 +1,37 @@
+import ./deals
+
+// Two days in port 7, as the page saved them.
+const two_days = `{"port_number":7,"cargo":"stone","moves":[`
+  + `{"deal":{"seller":"dromm","paid":"spore","bought":"stone","terms":{"haggled":3}}},`
+  + `"rent_locker",`
+  + `{"deal":{"seller":"dromm","paid":"spore","bought":"stone","terms":{"haggled":2}}},`
+  + `{"deal":{"seller":"isk","paid":"stone","bought":"frost","terms":{"haggled":3}}},`
+  + `"end_day",`
+  + `{"deal":{"seller":"isk","paid":"stone","bought":"frost","terms":{"haggled":3}}},`
+  + `{"deal":{"seller":"isk","paid":"stone","bought":"tear",`
+  + `"terms":{"subsidized":["zizz","frost"]}}},`
+  + `{"deal":{"seller":"krag","paid":"stone","bought":"shell",`
+  + `"terms":{"subsidized":["nib","frost"]}}},`
+  + `"end_day"]}`
+
+// The figures were recorded from the first version. If they change, so do people's saved games.
+test "a saved game plays out as it did when it was saved" {
+  var diary = json.decode<Diary>(two_days)
+  diary.moves += List.filled(18, Move.end_day)
+  port = diary.replay().port
+  expect port.log.size == 206 and port.log.sum(exchange => Int(exchange.witnesses.size)) == 1599
+  expect port.aliens.map(alien => alien.hold.total()) == [8, 7, 8, 6, 7, 6, 7, 6, 7, 10, 7, 6]
+}
+
+test "a save that was edited by hand gains no fourth deal, and no twenty-first day" {
+  var diary = json.decode<Diary>(two_days)
+  _ = diary.moves.pop()
+  port = diary.replay().port
+  diary.moves.push(:deal(deals.trades(port, 0)[0]))
+  expect diary.replay().port == port
+
+  diary.moves += List.filled(19, Move.end_day)
+  ended = diary.replay()
+  diary.moves.push(:end_day)
+  expect ended.is_over() and diary.replay().port == ended.port
+}
