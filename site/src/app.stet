@@ -4,6 +4,7 @@ import ./day_bar { DayBar }
 import ./dossier { Dossier }
 import ./ending { Ending }
 import ./focus
+import ./game { Game }
 import ./help { Help }
 import ./hint { Hint }
 import ./hoard { Hoard }
@@ -18,6 +19,11 @@ import ./welcome { Welcome }
 // Nothing on the page makes an item, or uses one up, except at the port's founding and at night.
 claim never uses Port.supply except [market.found_port, market.pass_night]
 claim never uses Port.consume except [market.pass_night]
+
+// Nothing else gets to name a swap's witnesses, or to charge rent. session.end_day only repeats the
+// market's swaps on a copy of the port, to show them.
+claim never uses Port.exchange except [Game.play, market.hold_market, session.end_day]
+claim never uses Port.pay_rent except [Game.play]
 
 var is_choosing_cargo = false
 var is_reading_help = false
