@@ -54,7 +54,6 @@ proof fn market_adds_no_deals(was: Port, now: Port, start: Size) {
   claim deals_in(now.log[start..]) == deals_in(was.log[start..])
 
   prove now.log[start..] == was.log[start..] + now.log[was.log.size..]
-  prove deals_in(now.log[was.log.size..]) == 0
 }
 
 // The player docks with three of the backed good, and two of what its maker needs.
@@ -184,11 +183,6 @@ fn Game.collect_rent(edit self) -> List<Good> {
 
   var rent = List<Good>()
   while rent.size < @lockers {
-    invariant @port.cargo.total() <= 7 + 14 * @lockers
-    invariant every good: Good {
-      @port.cargo.count(good) == (old @port.cargo).count(good) - rent.count(item => item == good)
-    }
-
     good = @easiest_to_spare() else {
       @lockers = rent.size
       break

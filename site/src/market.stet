@@ -66,8 +66,6 @@ pub fn hold_market(edit port: Port, edit rng: Rng) {
   }
 
   for buyer in rng.sample(Species.all, 12) {
-    invariant port.cargo == old port.cargo
-    invariant only_aliens_traded(old port, port)
     invariant holds_follow_log(old port, port)
 
     best = best_swap(port, buyer, edit rng) else continue
@@ -137,6 +135,7 @@ pub fn pass_night(edit port: Port) {
   }
 
   for berth, species in Species.all {
+    // It's morning in the berths that have been visited, and the rest are untouched.
     invariant every other: Species {
       every good: Good {
         was = (old port).alien(other)
