@@ -1,5 +1,5 @@
 import test_tabs { css, open_blank_tab, open_tab, wait }
-import ./helpers { advised_diary, dock, pass_days, resume }
+import ./helpers { advised_diary, before_quiet_market, dock, pass_days, resume }
 
 with test_tabs
 
@@ -26,6 +26,13 @@ test "the market plays out before the next day, and can't be opened twice" {
   expect tab.is_visible("Day 2 of 20") and not tab.is_disabled("End the day")
 }
 
+test "a double click ends just one day, even if nobody trades" {
+  tab = resume(before_quiet_market())
+  tab.double_click("End the day")
+  wait(10s)
+  expect tab.texts(css(".date strong")) == ["Day 17 of 20"]
+}
+
 test "a reload during the market goes on from the next morning" {
   tab = dock()
   tab.click("End the day")
@@ -46,6 +53,14 @@ test "a new game can be called off, and stops the market if it isn't" {
   expect not tab.is_visible("Skip")
   wait(10s)
   expect tab.is_visible("Day 1 of 20")
+}
+
+test "pressing Enter twice on New game doesn't erase the game" {
+  tab = resume(advised_diary(2))
+  tab.press_in("New game", "enter")
+  tab.press("enter")
+  tab.reload()
+  expect tab.texts(css(".date strong")) == ["Day 3 of 20"]
 }
 
 test "two tabs play the same game, even while one is watching the market" {

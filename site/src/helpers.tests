@@ -1,7 +1,7 @@
 import json
 import test_tabs { BrowserTab, open_blank_tab, open_tab }
 import ./advice
-import ./diary { Diary }
+import ./diary { Diary, PortNumber }
 
 // Opens the page, and starts a game with shells.
 pub fn dock(port_number: Str = "1") -> BrowserTab {
@@ -20,8 +20,8 @@ pub fn pass_days(tab: BrowserTab, days: Int) {
 }
 
 // A game in which the player has done as the seventh arm said for this many days.
-pub fn advised_diary(days: Int) -> Diary {
-  var diary = Diary { port_number: 7, cargo: :stone }
+pub fn advised_diary(days: Int, port_number: PortNumber = 7) -> Diary {
+  var diary = Diary { port_number, cargo: :stone }
   var game = diary.replay()
   while game.day() <= days {
     move = advice.advise(game).move
@@ -29,6 +29,15 @@ pub fn advised_diary(days: Int) -> Diary {
     diary.moves.push(move)
   }
 
+  diary
+}
+
+// It's day 16, and the deals have been made. The aliens will find nothing to swap today.
+pub fn before_quiet_market() -> Diary {
+  var diary = advised_diary(16, port_number: 116)
+  swaps = diary.replay().port.log.size
+  _ = diary.moves.pop()
+  expect diary.replay().port.log.size == swaps
   diary
 }
 
