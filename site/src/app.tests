@@ -29,6 +29,7 @@ test "the market plays out before the next day, and can't be opened twice" {
 test "a double click ends just one day, even if nobody trades" {
   tab = resume(before_quiet_market())
   tab.double_click("End the day")
+  expect tab.is_visible("The aliens find nothing to swap")
   wait(10s)
   expect tab.texts(css(".date strong")) == ["Day 17 of 20"]
 }

@@ -53,9 +53,17 @@ pub view Counter() {
 }
 
 view MarketReport() {
-  <h2>"The aliens are trading…"</h2>
+  live exchanges = session.port.log[session.game.port.log.size..]
+
+  <h2>
+    if @exchanges.is_empty() {
+      "The aliens find nothing to swap"
+    } else {
+      "The aliens are trading…"
+    }
+  </h2>
   <ul>
-    for turn, exchange in session.port.log[session.game.port.log.size..] key turn {
+    for turn, exchange in @exchanges key turn {
       <ExchangeRow exchange={exchange}/>
     }
   </ul>

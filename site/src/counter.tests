@@ -126,3 +126,11 @@ test "a double click on the day's last suggestion doesn't end the day" {
   tab.click("Do it")
   expect tab.is_visible("Skip")
 }
+
+test "after the day's last suggestion, the keyboard is one Tab from ending the day" {
+  tab = dock()
+  while not tab.is_visible("Call it a day") { tab.press_in("Do it", "enter") }
+  tab.press("tab")
+  tab.press("enter")
+  expect tab.is_visible("Skip")
+}

@@ -15,23 +15,25 @@ fn describe(move: Move) -> Text {
   }
 }
 
-// Ending the day can't be undone, so the second half of a double click mustn't do it.
-fn follow(event: PointerEvent, move: Move) {
-  if move != :end_day or event.click_count <= 1 { session.play(move) }
-}
-
 var is_wanted: Bool? = none
 
 pub view Hint() {
   if session.is_market_open { return }
   if @is_wanted else (session.game.day() == 1) {
     suggestion = advice.advise(session.game)
-    <aside class="hint">
+    <aside class="hint" tabindex="-1">
       <small class="source">"Your seventh arm has an idea"</small>
       <strong>{describe(suggestion.move)}</strong>
       <small>{suggestion.reason.text}</small>
       <div class="row">
-        <button class="small" on.click={follow(event, suggestion.move)}>"Do it"</button>
+        // Ending the day can't be undone, so it gets a new button, which a repeated press misses.
+        <button
+          class="small"
+          key={suggestion.move == :end_day}
+          on.click={session.play(suggestion.move)}
+        >
+          "Do it"
+        </button>
         <button class="small ghost" on.click={@is_wanted = false}>"Hush"</button>
       </div>
     </aside>

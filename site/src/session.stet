@@ -7,6 +7,7 @@ import ./port { Port }
 import ./wealth { Poll }
 
 const time_for_a_swap = 650ms
+const time_for_a_quiet_market = 2s
 
 // A day's market is settled and saved at once, and then shown a swap at a time.
 data Playback { game: Game, port: Port }
@@ -47,7 +48,15 @@ action end_day() {
 
   var shown = Playback { game: @settled, port: @settled.port }
   @saved.change(it => it.moves.push(:end_day))
-  for exchange in copy @settled.port.log[shown.port.log.size..] {
+  exchanges = copy @settled.port.log[shown.port.log.size..]
+
+  // The market opens even if nobody trades, or a second press would end the next day too.
+  if exchanges.is_empty() {
+    @playback = shown
+    await sleep(time_for_a_quiet_market)
+  }
+
+  for exchange in exchanges {
     // This is only refused if another tab made a move an instant ago.
     shown.port.exchange(exchange.swap, exchange.witnesses) catch _ { break }
     @playback = shown

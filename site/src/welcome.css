@@ -2,7 +2,7 @@
 .welcome::backdrop { background: #090b1f99 }
 .parade { display: grid; grid-template-columns: repeat(12, 1fr); margin-bottom: 0.8rem }
 .parade :global(svg) { width: 100%; height: auto }
-h2 { margin: 0; color: var(--gold); font-size: clamp(1.6rem, 7vw, 2.3rem); line-height: 1.1 }
+h2 { margin: 0; outline: none; color: var(--gold); font-size: clamp(1.6rem, 7vw, 2.3rem); line-height: 1.1 }
 p { margin: 0.7rem 0 0; font-size: 1.02rem; text-wrap: balance }
 p strong { color: var(--foreground) }
 

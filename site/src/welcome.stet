@@ -28,7 +28,8 @@ pub view Welcome(on.close) {
     <div class="parade">
       for species in Species.all { <Portrait species={species}/> }
     </div>
-    <h2>"Seven Arms, No Money"</h2>
+    // If a cargo had the focus, a second Enter on "New game" would erase the current one.
+    <h2 tabindex="-1" autofocus>"Seven Arms, No Money"</h2>
     <p>
       "Twelve species barter at this port, and none has ever heard of money. But each will take "
       "something useless if it has seen others take it."
