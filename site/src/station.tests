@@ -3,7 +3,7 @@
 import test_tabs { BrowserTab, css, wait }
 import ./game { Game }
 import ./goods { Species }
-import ./helpers { dock, pass_days }
+import ./helpers { advised_diary, dock, pass_days, resume }
 import ./swap { Swap }
 
 with test_tabs
@@ -88,6 +88,14 @@ test "the good that becomes money ends up shining at the center" {
   expect tab.texts(css("#stage h2")).map(it => it.lower_ascii()) == ["{money.many} are money"]
   expect tab.count(css(".node.good-{money.name} .rays")) == 1
   expect place_of(tab, money).replace("-", "") == "0.0 0.0"
+}
+
+test "the money is at the center, even if another good has lately been busier" {
+  tab = resume(advised_diary(20, port_number: 341))
+  expect tab.is_visible("Humming stones are money") and tab.is_visible("The center is yours")
+  expect tab.is_visible("Humming stones are in 50% of recent swaps")
+  expect tab.is_visible("Feathers are in 56% of recent swaps")
+  expect place_of(tab, :stone).replace("-", "") == "0.0 0.0"
 }
 
 test "a nameplate shows what the alien needs, and dims once it has one" {
