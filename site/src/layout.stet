@@ -28,6 +28,14 @@ pub fn node(good: Good, pull: F64) -> Point {
 // The more swaps a good is in, the further it's pulled, and money is pulled hardest. Only the
 // hub can go all the way, so two rivals don't meet in the middle.
 pub fn pulls(web: Web, money: Good?) -> List<F64> {
+  // The money is at the center, and every other good is less than halfway there.
+  claim result.size == 12
+  claim if money is some(center) {
+    every good: Good {
+      if good == center { result[Int(good)] == 1.0 } else { result[Int(good)] < 0.5 }
+    }
+  }
+
   hub = web.hub()
   Good.all.map(good => {
     pull = if money == good { 1.0 } else { F64(web.share(good) - 20) / 60.0 }
