@@ -36,7 +36,7 @@ pub view Help(on.close) {
       </li>
       <li>"A ring round its berth shows the good that it trusts."</li>
       <li>
-        "The lines are the aliens' last {swaps_in_web} swaps. The busiest good is pulled to the center."
+        "The lines are the aliens' last {swaps_in_web} swaps. Busy goods are pulled inward, and money sits at the center."
       </li>
     </ul>
     <h3>"From an old hand"</h3>

@@ -25,8 +25,8 @@ pub fn node(good: Good, pull: F64) -> Point {
   on_clock(Int(good.maker()), web_radius * (1.0 - pull))
 }
 
-// The more swaps a good is in, the further it's pulled, and money is pulled hardest. Only the
-// hub can go all the way, so two rivals don't meet in the middle.
+// The more swaps a good is in, the further it's pulled. Only one can go all the way, so that two
+// rivals don't meet in the middle. That's the money, or the hub while there's none.
 pub fn pulls(web: Web, money: Good?) -> List<F64> {
   // The money is at the center, and every other good is less than halfway there.
   claim result.size == 12
@@ -36,9 +36,12 @@ pub fn pulls(web: Web, money: Good?) -> List<F64> {
     }
   }
 
-  hub = web.hub()
-  Good.all.map(good => {
-    pull = if money == good { 1.0 } else { F64(web.share(good) - 20) / 60.0 }
-    pull.clamp(0.0, if good == hub { 1.0 } else { 0.35 })
-  })
+  leader = money else web.hub()
+  Good.all.map(good => if money == good { 1.0 } else { pull_for(web.share(good), good == leader) })
+}
+
+fn pull_for(share: Int, is_leader: Bool) -> F64 {
+  claim is_leader or result < 0.5
+
+  (F64(share - 20) / 60.0).clamp(0.0, if is_leader { 1.0 } else { 0.35 })
 }
