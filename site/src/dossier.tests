@@ -1,5 +1,5 @@
 import test_tabs { css, role }
-import ./helpers { dock }
+import ./helpers { advised_diary, dock, resume }
 
 with test_tabs
 
@@ -30,4 +30,12 @@ test "picking a good shows only the deals that have it" {
   tab.click(css(".node.good-cog"))
   expect tab.is_visible("Made by Tokk, and needed by Nib. Trusted by 0 species, so worth 1 each.")
   expect tab.texts(css("[role=tab]")) == ["Gather 0", "Spend 1", "Barter 1", "Subsidize 0"]
+}
+
+test "a good that's picked in the replay is described as it was on that day" {
+  tab = resume(advised_diary(20))
+  tab.type("Days since you docked", "0")
+  tab.click(css(".node.good-stone"))
+  expect tab.texts(css(".dossier p"))
+    == ["Made by Dromm, and needed by Isk. Trusted by 0 species, so worth 1 each."]
 }
