@@ -1,5 +1,7 @@
-import test_tabs { css, role }
-import ./helpers { advised_diary, dock, resume }
+import test_tabs { BrowserTab, css, role, wait }
+import ./diary { Diary }
+import ./port { Port }
+import ./helpers { advised_diary, dock, pass_days, resume }
 
 with test_tabs
 
@@ -38,4 +40,56 @@ test "a good that's picked in the replay is described as it was on that day" {
   tab.click(css(".node.good-stone"))
   expect tab.texts(css(".dossier p"))
     == ["Made by Dromm, and needed by Isk. Trusted by 0 species, so worth 1 each."]
+}
+
+// Picks each alien and each good, and expects both it and the picture to tell of this port.
+fn expect_dossiers_of(port: Port, tab: BrowserTab) {
+  for alien in port.aliens {
+    tab.press_in(role(:button, news.introduction(alien)), "enter")
+    expect tab.texts(css(".hold [role=img]"))
+      == alien.hold.kinds().map(good => "{alien.hold.count(good)}")
+    beliefs = Good.all.map(good => "{good.many} {alien.memory.belief(good)}")
+    expect tab.texts(css(".belief")).count(shown => beliefs.has(shown)) == 3
+  }
+
+  for good in Good.all {
+    tab.press_in(css(".node.good-{good.name}"), "enter")
+    rings = tab.count(css(".faith.good-{good.name}"))
+    expect tab.has_text(css(".dossier p"), "Trusted by {rings} species, so worth {rings + 1} each.")
+  }
+}
+
+test "what's picked is described as it's pictured, on any day of the replay" {
+  set_time_limit(120s)
+  days = each(0, 7, 14, 20)
+  tab = resume(advised_diary(20))
+  tab.type("Days since you docked", "{days}")
+  expect_dossiers_of(advised_diary(days).replay().port, tab)
+}
+
+test "what's picked is described as it's pictured, in the middle of a market" {
+  var port = advised_diary(7).replay().port
+  ended = Diary { ..advised_diary(7), moves: advised_diary(7).moves + [:end_day] }.replay().port
+  first = ended.log[port.log.size]
+  port.exchange(first.swap, first.witnesses)
+
+  tab = resume(advised_diary(7))
+  tab.click("End the day")
+  expect_dossiers_of(port, tab)
+}
+
+test "what's picked is described as it's pictured, in the season after a replay" {
+  set_time_limit(120s)
+  tab = resume(advised_diary(20))
+  tab.click("Replay")
+  wait(1s)
+  tab.click("Play again")
+  tab.type("Port number", "1")
+  tab.click("Dock with shells")
+  expect_dossiers_of(Diary {}.replay().port, tab)
+
+  pass_days(tab, 20)
+  wait(1s)
+  expect tab.is_visible("After day 20")
+  expect_dossiers_of(Diary { moves: List.filled(20, :end_day) }.replay().port, tab)
 }
