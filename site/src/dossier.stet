@@ -4,9 +4,10 @@ import ./alien { Alien }
 import ./creatures { Portrait }
 import ./focus
 import ./goods { Good, Species }
+import ./hindsight
 import ./news
-import ./session
 import ./tokens { Named, Token }
+import ./wealth { Poll }
 
 table rumor_about(species: Species) -> Str {
   :ooloo => "Moves house three times a night."
@@ -31,7 +32,7 @@ pub view Dossier() {
       <Icon name={icons.x}/>
     </button>
     match subject {
-      :species(species) => <AboutAlien alien={session.port.alien(species)}/>
+      :species(species) => <AboutAlien alien={hindsight.port.alien(species)}/>
       :good(good) => <AboutGood good={good}/>
     }
   </div>
@@ -74,12 +75,13 @@ view AboutAlien(alien: Alien) {
 }
 
 view AboutGood(good: Good) {
+  live poll = Poll(hindsight.port)
   live users =
-    session.port.aliens.filter(alien => alien.need == good).map(alien => alien.species.title)
+    hindsight.port.aliens.filter(alien => alien.need == good).map(alien => alien.species.title)
 
   <header><Token good={good}/><h2>{news.capitalized(good.many)}</h2></header>
   <p>
     "Made by {good.maker().title}, and needed by {@users.join(" and ")}. "
-    "Trusted by {session.poll.believers(good)} species, so worth {session.poll.worth(good)} each."
+    "Trusted by {@poll.believers(good)} species, so worth {@poll.worth(good)} each."
   </p>
 }

@@ -1,6 +1,7 @@
 // The middle of the page: the station, with the news above and below it.
 import icons { Icon }
 import ./game { season_days }
+import ./hindsight
 import ./news
 import ./port { Port }
 import ./session
@@ -33,37 +34,23 @@ view Today() {
   </div>
 }
 
-// Once the season is over, the player can wind back through it.
 view Hindsight() {
-  var days = season_days
-  live port = session.diary.first_days(@days).replay().port
-
-  action run_through() {
-    restart if running
-
-    for day in 0..=season_days {
-      @days = day
-      await sleep(600ms)
-    }
-  }
-
-  <Headline port={@port}/>
-  <Station port={@port} latest={none}/>
+  <Headline port={hindsight.port}/>
+  <Station port={hindsight.port} latest={none}/>
   <div class="ticker">
-    <button class="small" on.click={run_through()}><Icon name={icons.play}/>"Replay"</button>
+    <button class="small" on.click={hindsight.run_through()}>
+      <Icon name={icons.play}/>"Replay"
+    </button>
     <input
       type="range"
       aria-label="Days since you docked"
       min="0"
       max={season_days}
-      value={@days}
-      on.input={
-        run_through.stop()
-        @days = value
-      }
+      value={hindsight.days}
+      on.input={hindsight.wind_to(value)}
     />
     <p class="when">
-      if @days == 0 { "On arrival" } else { "After day {@days}" }
+      if hindsight.days == 0 { "On arrival" } else { "After day {hindsight.days}" }
     </p>
   </div>
 }
