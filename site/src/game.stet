@@ -144,6 +144,7 @@ pub fn Game.play(edit self, move: Move) {
   claim @day() == old @day() + days_ended
   claim market.hold_market.calls.size == days_ended and market.pass_night.calls.size == days_ended
   claim if succeeds and move == :end_day { is_rent_paid(@dawn().rent, old self, self) }
+  claim if succeeds and move == :end_day { market.traded_then_slept(old @port, @port) }
 
   if not @allows(move) { fail Refused {} }
 
@@ -163,6 +164,7 @@ fn Game.end_day(edit self) {
   claim @day() == old @day() + 1
   claim is_rent_paid(@dawn().rent, old self, self)
   claim market.only_aliens_traded(old @port, @port)
+  claim market.traded_then_slept(old @port, @port)
   claim never uses Port.exchange except [market.hold_market]
 
   market.hold_market(edit @port, edit @rng)

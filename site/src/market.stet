@@ -116,14 +116,25 @@ fn appeal(port: Port, species: Species, swap: Swap) -> (Int, Int) {
 }
 
 // An alien uses up one of what it needs, if it can, and then makes three of its wares, up to six.
-spec fn held_by_morning(alien: Alien, good: Good) -> Int {
-  left = if good == alien.need {
-    max(0, alien.hold.count(good) - 1)
-  } else {
-    alien.hold.count(good)
-  }
-
+spec fn after_night(alien: Alien, good: Good, at_dusk: Int) -> Int {
+  left = if good == alien.need { max(0, at_dusk - 1) } else { at_dusk }
   if good == alien.species.makes and left < 6 { min(left + 3, 6) } else { left }
+}
+
+spec fn held_by_morning(alien: Alien, good: Good) -> Int {
+  after_night(alien, good, alien.hold.count(good))
+}
+
+// Each hold has changed by the newly logged swaps, then by one night, and in no other way.
+pub spec fn traded_then_slept(was: Port, now: Port) -> Bool {
+  now.log.size >= was.log.size and every species: Species {
+    every good: Good {
+      alien = was.alien(species)
+      traded = now.log[was.log.size..].sum(exchange => exchange.swap.net_for(species, good))
+      now.alien(species).hold.count(good)
+        == after_night(alien, good, alien.hold.count(good) + traded)
+    }
+  }
 }
 
 pub fn pass_night(edit port: Port) {
