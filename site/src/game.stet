@@ -100,6 +100,12 @@ pub fn Game.allows(self, move: Move) -> Bool {
     result == (@deals_left > 0 and @port.cargo.total() + gained <= 7 + 14 * @lockers)
   }
 
+  // Nobody has to go on paying for a locker that they can do without.
+  claim if is_open and move == :rent_locker { result == (@lockers < 3) }
+  claim if is_open and move == :return_locker {
+    result == (@lockers > 0 and @port.cargo.total() <= 7 + 14 * (@lockers - 1))
+  }
+
   if @is_over() { return false }
 
   match move {
@@ -138,6 +144,17 @@ pub fn Game.play(edit self, move: Move) {
 
   claim if succeeds and move is :deal(_) { @deals_left == old @deals_left - 1 }
   claim if move is :rent_locker | :return_locker | :back(_) { identical(@port, old @port) }
+
+  // By day, the lockers change only when the player says so. The same goes for what's backed.
+  claim if succeeds and move != :end_day {
+    @lockers - old @lockers == match move {
+      :rent_locker => 1
+      :return_locker => -1
+      else => 0
+    }
+  }
+
+  claim @backed == if succeeds and move is :back(good) { good } else { old @backed }
 
   // A day ends with one market and one night, and no other move has either.
   spec days_ended = if succeeds and move == :end_day { 1 } else { 0 }
@@ -180,8 +197,9 @@ fn Game.collect_rent(edit self) -> List<Good> {
   claim @port.log == old @port.log and @port.aliens == old @port.aliens
   claim is_rent_paid(result, old self, self)
 
-  // The backed good goes last.
+  // The backed good goes last, and nothing else is kept that's worth less than what was paid.
   claim if result.has(@backed) { has_only(@port.cargo, @backed) }
+  claim every paid in result { is_cheapest(paid, @port, @backed) }
 
   var rent = List<Good>()
   while rent.size < @lockers {
@@ -201,7 +219,16 @@ spec fn has_only(stock: Stock, kept: Good) -> Bool {
   every good: Good { good == kept or stock.count(good) == 0 }
 }
 
+spec fn is_cheapest(paid: Good, port: Port, backed: Good) -> Bool {
+  every kept: Good {
+    kept == backed
+      or port.cargo.count(kept) == 0
+      or wealth.trusting(port.aliens, paid) <= wealth.trusting(port.aliens, kept)
+  }
+}
+
 fn Game.easiest_to_spare(self) -> Good? {
+  claim if result is some(good) { is_cheapest(good, @port, @backed) }
   claim if result is none { @port.cargo.total() == 0 }
   claim if result == @backed { has_only(@port.cargo, @backed) }
 

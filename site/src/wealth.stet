@@ -1,4 +1,5 @@
 // Which good is money, and what that makes everyone's holdings worth.
+import ./alien { Alien }
 import ./goods { Good }
 import ./port { Port }
 import ./stock { Stock }
@@ -9,10 +10,12 @@ pub const believers_for_money = 9
 pub type Poll { votes: List<Good> }
   claim @votes.size <= 12
 
+pub spec fn trusting(aliens: [Alien], good: Good) -> Int {
+  aliens.count(alien => alien.memory.trusted() == good)
+}
+
 pub fn Poll.new(port: Port) -> Poll {
-  claim every good: Good {
-    result.believers(good) == port.aliens.count(alien => alien.memory.trusted() == good)
-  }
+  claim every good: Good { result.believers(good) == trusting(port.aliens, good) }
 
   Poll { votes: port.aliens.filter_map(alien => alien.memory.trusted()) }
 }
