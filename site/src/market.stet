@@ -22,6 +22,7 @@ pub fn chain_of_needs(edit rng: Rng) -> [Good; 12] {
 
 pub fn found_port(needs: [Good; 12], cargo: Stock, edit rng: Rng) -> Port {
   claim result.cargo == cargo and result.log.is_empty()
+  claim every berth in 0..12 { result.aliens[berth].need == needs[berth] }
 
   var port = Port(needs, cargo)
   for species in Species.all {

@@ -14,6 +14,14 @@ test "the needs form one chain through all twelve species" (seed: u32) {
   expect visited.size == 12 and species == :ooloo
 }
 
+test "in each of the 9999 ports, every species needs a good that it doesn't make" {
+  for port_number in 1..=9999 {
+    var rng = random.new(port_number)
+    needs = chain_of_needs(edit rng)
+    expect Species.all.all(species => needs[Int(species)] != species.makes)
+  }
+}
+
 test "at night an alien uses one of what it needs, and makes three wares, up to six" {
   var port = Port([Good.bone; 12], Stock())
   port.supply(:ooloo, :bone, 2)

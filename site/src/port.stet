@@ -46,6 +46,8 @@ spec fn seen_by(species: Species, log: [Exchange]) -> [memory.Sighting] {
 
 // Opens a port whose aliens have empty holds and have seen nothing. `needs` is in berth order.
 pub fn Port.new(needs: [Good; 12], cargo: Stock) -> Port {
+  claim every berth in 0..12 { result.aliens[berth].need == needs[berth] }
+
   aliens = Species.all.map(species => Alien {
     species,
     need: needs[Int(species)],
