@@ -35,6 +35,12 @@ pub fn Diary.first_days(self, days: Int) -> Diary {
 pub fn Diary.can_undo(self) -> Bool { @moves.last() is some(move) and move != :end_day }
 
 pub fn Diary.undo(edit self) {
+  // It takes back just the last move, and never reopens a day whose market has been seen.
+  claim match (old @moves).last() {
+    none | some(:end_day) => identical(self, old self)
+    some(last) => old @moves == @moves + [last]
+  }
+
   if @can_undo() { _ = @moves.pop() }
 }
 

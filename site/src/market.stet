@@ -74,8 +74,22 @@ pub fn hold_market(edit port: Port, edit rng: Rng) {
   }
 }
 
+spec fn is_refused(port: Port, buyer: Species, seller: Species, paid: Good, bought: Good) -> Bool {
+  not port.allows(Swap { seller, paid, bought, terms: :plain(buyer) })
+}
+
+spec fn has_no_swap(port: Port, buyer: Species, seller: Species) -> Bool {
+  every paid: Good {
+    every bought: Good { is_refused(port, buyer, seller, paid, bought) }
+  }
+}
+
 fn best_swap(port: Port, buyer: Species, edit rng: Rng) -> Swap? {
-  claim if result is some(swap) { swap.terms is :plain(_) }
+  // An alien only goes home empty-handed if there's no swap that it could make.
+  claim if result is some(swap) { swap.terms == :plain(buyer) and port.allows(swap) }
+  claim if result is none {
+    every seller: Species { has_no_swap(port, buyer, seller) }
+  }
 
   // Without the shuffle, ties would go to the goods that are listed first, and those would become
   // money three times as often as the last.
@@ -94,12 +108,24 @@ fn draw_passers_by(edit rng: Rng) -> List<Species> {
 }
 
 fn swaps_between(port: Port, buyer: Species, seller: Species) -> List<Swap> {
-  claim every swap in result { swap.terms is :plain(_) }
+  claim every swap in result { swap.terms == :plain(buyer) and port.allows(swap) }
+  claim if result.is_empty() { has_no_swap(port, buyer, seller) }
 
   var swaps = List<Swap>()
   on_sale = port.alien(seller).hold.kinds()
-  for paid in port.alien(buyer).hold.kinds() {
-    for bought in on_sale {
+  in_hand = port.alien(buyer).hold.kinds()
+  for row, paid in in_hand {
+    invariant if swaps.is_empty() {
+      every tried in in_hand[..row] {
+        every bought in on_sale { is_refused(port, buyer, seller, tried, bought) }
+      }
+    }
+
+    for column, bought in on_sale {
+      invariant if swaps.is_empty() {
+        every tried in on_sale[..column] { is_refused(port, buyer, seller, paid, tried) }
+      }
+
       swap = Swap { seller, paid, bought, terms: :plain(buyer) }
       if port.allows(swap) { swaps.push(swap) }
     }

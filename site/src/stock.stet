@@ -22,7 +22,11 @@ pub fn Stock.total(self) -> Int {
 }
 
 // Returns each good that's in the pile, once.
-pub fn Stock.kinds(self) -> List<Good> { Good.all.filter(good => @has(good)) }
+pub fn Stock.kinds(self) -> List<Good> {
+  claim every good: Good { result.has(good) == (@count(good) > 0) }
+
+  Good.all.filter(good => @has(good))
+}
 
 pub fn Stock.add(edit self, good: Good, count: Size) {
   claim @count(good) == old @count(good) + count and @total() == old @total() + count
