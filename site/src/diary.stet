@@ -3,6 +3,7 @@
 import json { Json }
 import ./game { Game, Move }
 import ./goods { Good }
+import ./stock { Stock }
 
 pub type PortNumber = Int where 1 <= it <= 9999, "Choose a port from 1 to 9999."
 
@@ -11,6 +12,9 @@ pub Diary is Json
 
 // Plays the moves, passing over any that the rules refuse.
 pub fn Diary.replay(self) -> Game {
+  // No save and no move can crash the rules, short of a pile of 2^56 items.
+  claim never panics except [Stock.add]
+
   var game = Game(@port_number, @cargo)
   for move in @moves {
     game.play(move) catch _ { continue }
