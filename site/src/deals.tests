@@ -1,4 +1,5 @@
 import ./game { Game, Move }
+import ./helpers { advised_diary }
 import ./stock { Stock }
 
 // Ooloo has shells and needs embers. Krag has embers, and needs frost, as everyone else does.
@@ -59,5 +60,30 @@ test "however the player plays, each listed deal goes through on its terms" (
 
     season.play(:deal(swap))
     expect season.port.cargo == expected
+  }
+}
+
+test "every deal that the rules allow is listed, at its largest lot" {
+  set_time_limit(120s)
+  season = advised_diary(each(0, 5, 12, 19), port_number: each(7, 116)).replay()
+  listed = trades(season.port, season.room())
+  expect not listed.is_empty()
+
+  for paid in Good.all {
+    subsidies = bids(season.port, paid).flat_map(bid => bid.sweeteners.map(it => bid.sweetened(it)))
+    for seller in Species.all {
+      for bought in Good.all {
+        trade = Swap { seller, paid, bought, terms: :haggled(1) }
+        lots = [trade, Swap { ..trade, terms: :haggled(2) }, Swap { ..trade, terms: :haggled(3) }]
+        if lots.last_where(it => season.allows(:deal(it))) is some(best) { expect listed.has(best) }
+
+        for buyer in Species.all {
+          for sweetener in Good.all {
+            subsidy = Swap { ..trade, terms: :subsidized(buyer, sweetener) }
+            if season.allows(:deal(subsidy)) { expect subsidies.has(subsidy) }
+          }
+        }
+      }
+    }
   }
 }
