@@ -61,6 +61,10 @@ pub fn hold_market(edit port: Port, edit rng: Rng) {
   claim only_aliens_traded(old port, port)
   claim holds_follow_log(old port, port)
 
+  // There are twelve turns, and a swap that's found is made.
+  claim best_swap.calls.size == 12
+  claim after best_swap(_, _, _) returned some(found) { Port.exchange(swap: found) called }
+
   // Only chance makes a passer-by.
   claim before Port.exchange(_, _, passers_by) {
     last draw_passers_by returned drawn and drawn == passers_by
