@@ -66,3 +66,26 @@ test "a deal can still be made on the last day" {
   tab.click(css("li:first-child > button.deal"))
   expect tab.is_visible("Day 20 of 20") and tab.is_visible("2 deals left")
 }
+
+test "whoever leads as the last market closes has won" {
+  tab = resume(advised_diary(20, port_number: 299))
+  expect tab.texts(css(".ending h2")) == ["The center is yours"]
+  expect tab.is_visible("The port pays in humming stones, and you have 6. That's more than anyone.")
+  expect tab.is_visible("With a fortune of 83, you leave as a")
+
+  // The replay's last picture is of the same moment.
+  tab.click("Replay")
+  wait(13s)
+  expect tab.is_visible("After day 20")
+  tab.press_in(css(".berth[aria-label^=Dromm]"), "enter")
+  expect tab.count(css(".hold [aria-label='4 humming stones']")) == 1
+}
+
+test "the last day has no rent, even for a locker that's rented that day" {
+  tab = resume(Diary { moves: List.filled(19, Move.end_day) })
+  for _ in 0..2 { tab.click("Rent a locker") }
+  pass_days(tab, 1)
+  expect tab.is_visible("With a fortune of 5, you leave as a")
+  expect tab.count(css(".held .good-shell")) == 3 and tab.count(css(".held .good-bone")) == 2
+  expect tab.is_visible("The port pays in sparks. Zizz has 5, and you have 0.")
+}

@@ -1,5 +1,7 @@
 import test_tabs { css }
-import ./helpers { dock, pass_days }
+import ./diary { Diary }
+import ./game { Move }
+import ./helpers { dock, pass_days, resume }
 
 with test_tabs
 
@@ -40,4 +42,15 @@ test "the player is warned before rent takes the hoard, and told when nothing is
   pass_days(tab, 3)
   expect tab.is_visible("0 of 7 places filled")
   expect tab.has_text(css(".notice"), "All seven arms are empty.")
+}
+
+test "the eve of the last day warns of rent, and the last day doesn't" {
+  tab = resume(Diary { moves: List.filled(18, Move.end_day) + List.filled(3, Move.rent_locker) })
+  expect tab.texts(css(".caution")) == ["Tonight's rent will eat into your shells."]
+  expect tab.is_visible("A locker holds 14, for one item a night.")
+
+  pass_days(tab, 1)
+  expect tab.is_visible("Day 20 of 20") and tab.count(css(".held")) == 2
+  expect tab.count(css(".caution")) == 0
+  expect tab.is_visible("A locker holds 14, and is free on the last day.")
 }
