@@ -23,6 +23,9 @@ pub data Advice { move: Move, reason: Reason }
 data Idea { swap: Swap, reason: Reason, merit: F64 }
 
 pub fn advise(game: Game) -> Advice {
+  // No rent is due on the last day, so there's none to save.
+  claim if game.day() == 20 { result.move != :return_locker }
+
   if game.deals_left > 0 and ideas(game).max_by(idea => idea.merit) is some(best) {
     if game.allows(:deal(best.swap)) {
       return Advice { move: :deal(best.swap), reason: best.reason }

@@ -1,3 +1,4 @@
+import ./helpers { advised_diary }
 import ./port { Refused }
 import ./wealth { Poll }
 
@@ -30,4 +31,15 @@ test "the player's deals decide what becomes money" {
 
 test "every suggestion is a legal move" (seed: u16, backed: Good) {
   expect advised_season(seed, backed) succeeds
+}
+
+test "no hint on the last day speaks of rent, or says to return a locker" {
+  set_time_limit(120s)
+  var game = advised_diary(19, port_number: each(1, 2, 3, 4, 5, 6)).replay()
+  if game.allows(:rent_locker) { game.play(:rent_locker) }
+  while not game.is_over() {
+    hint = advise(game)
+    expect hint.move != :return_locker and not hint.reason.text.contains("rent")
+    game.play(hint.move)
+  }
 }

@@ -44,6 +44,8 @@ pub type Game {
   claim every method {
     @day() > old @day() or (@port.made == old @port.made and @port.used == old @port.used)
   }
+  // From the last morning on, nothing is made, used up or paid in rent.
+  claim every method { old @day() < 20 or has_same_items(old @port, @port) }
 
 spec fn deals_in(log: [Exchange]) -> Int {
   log.count(exchange => exchange.swap.terms is not :plain(_))
@@ -130,6 +132,14 @@ spec fn is_rent_paid(rent: [Good], was: Game, now: Game) -> Bool {
     }
 }
 
+// Everyone holds just what the market left them, and the player has paid nothing.
+spec fn ends_with_market(was: Game, now: Game) -> Bool {
+  market.holds_follow_log(was.port, now.port)
+    and now.port.cargo == was.port.cargo
+    and now.lockers == was.lockers
+    and now.dawn().rent.is_empty()
+}
+
 pub fn Game.play(edit self, move: Move) {
   claim succeeds == old @allows(move)
   claim if fails { identical(self, old self) }
@@ -156,12 +166,14 @@ pub fn Game.play(edit self, move: Move) {
 
   claim @backed == if succeeds and move is :back(good) { good } else { old @backed }
 
-  // A day ends with one market and one night, and no other move has either.
+  // A day ends with one market and, unless it's the last, one night. No other move has either.
   spec days_ended = if succeeds and move == :end_day { 1 } else { 0 }
+  spec nights = if old @day() < 20 { days_ended } else { 0 }
   claim @day() == old @day() + days_ended
-  claim market.hold_market.calls.size == days_ended and market.pass_night.calls.size == days_ended
-  claim if succeeds and move == :end_day { is_rent_paid(@dawn().rent, old self, self) }
-  claim if succeeds and move == :end_day { market.traded_then_slept(old @port, @port) }
+  claim market.hold_market.calls.size == days_ended and market.pass_night.calls.size == nights
+  claim if nights == 1 { is_rent_paid(@dawn().rent, old self, self) }
+  claim if nights == 1 { market.traded_then_slept(old @port, @port) }
+  claim if days_ended == 1 and nights == 0 { ends_with_market(old self, self) }
 
   if not @allows(move) { fail Refused {} }
 

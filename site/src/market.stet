@@ -44,7 +44,7 @@ pub spec fn only_aliens_traded(was: Port, now: Port) -> Bool {
 }
 
 // Each hold has changed by just what the newly logged swaps brought it and took from it.
-spec fn holds_follow_log(was: Port, now: Port) -> Bool {
+pub spec fn holds_follow_log(was: Port, now: Port) -> Bool {
   now.log.size >= was.log.size and every species: Species {
     every good: Good {
       now.alien(species).hold.count(good)
