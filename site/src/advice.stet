@@ -11,6 +11,7 @@ pub table Reason | text: Str {
   circulate      | "Spend a little. Nobody believes in a good that they never see change hands."
   supply_maker   | "The maker of your good needs one of these every day."
   restock        | "You need other goods, for sweeteners and for rent."
+  fill_up        | "One item fetches several here, and they'll all sail with you."
   corner         | "Your ship is about to leave, so gather all that you can."
   make_room      | "There's a bigger lot on offer than you have room for."
   save_rent      | "You're paying for a locker that you don't need."
@@ -34,7 +35,10 @@ pub fn advise(game: Game) -> Advice {
     return Advice { move: :rent_locker, reason: :make_room }
   }
 
-  if game.allows(:return_locker) { return Advice { move: :return_locker, reason: :save_rent } }
+  if game.allows(:return_locker) and not game.is_last_day() {
+    return Advice { move: :return_locker, reason: :save_rent }
+  }
+
   Advice { move: :end_day, reason: :wait }
 }
 
@@ -97,5 +101,9 @@ fn weigh_trade(game: Game, outlook: Outlook, swap: Swap) -> Idea? {
   }
 
   if outlook.spare_items >= 4 or swap.lot() == 1 { return none }
-  Idea { swap, reason: :restock, merit: lot * 0.8 - 1.0 }
+  Idea {
+    swap,
+    reason: if game.is_last_day() { :fill_up } else { :restock },
+    merit: lot * 0.8 - 1.0,
+  }
 }

@@ -1,4 +1,5 @@
 import ./deals
+import ./market
 
 // Two days in port 7, as the page saved them.
 const two_days = `{"port_number":7,"cargo":"stone","moves":[`
@@ -18,8 +19,11 @@ const two_days = `{"port_number":7,"cargo":"stone","moves":[`
 test "a saved game plays out as it did when it was saved" {
   var diary = json.decode<Diary>(two_days)
   diary.moves += List.filled(18, Move.end_day)
-  port = diary.replay().port
+  var port = copy diary.replay().port
   expect port.log.size == 206 and port.log.sum(exchange => Int(exchange.witnesses.size)) == 1599
+
+  // That version had a night after the last market.
+  market.pass_night(edit port)
   expect port.aliens.map(alien => alien.hold.total()) == [8, 7, 8, 6, 7, 6, 7, 6, 7, 10, 7, 6]
 }
 

@@ -34,7 +34,7 @@ test "an idle season ends after day 20, with an alien at the center" {
   expect tab.is_visible("Day 20 of 20")
   pass_days(tab, 1)
   expect tab.is_visible("Zizz holds the center") and tab.is_visible("Stowaway")
-  expect tab.is_visible("The port pays in sparks. Zizz has 6, and you have 0.")
+  expect tab.is_visible("The port pays in sparks. Zizz has 5, and you have 0.")
   expect not tab.is_visible("End the day") and not tab.is_visible("Rent a locker")
 
   tab.click("Play again")

@@ -82,13 +82,16 @@ pub fn Game.dawn(self) -> Dawn { @dawns.last() else panic("a game begins with a 
 
 pub fn Game.web_at(self, dawn: Dawn) -> Web { Web(@port.log[..dawn.swaps_so_far]) }
 
+// The ship leaves as this day's market closes, so it has no night and no rent.
+pub fn Game.is_last_day(self) -> Bool { @day() == season_days }
+
 pub fn Game.is_over(self) -> Bool { @day() > season_days }
 
 pub fn Game.capacity(self) -> Int { arms + locker_size * @lockers }
 
 pub fn Game.room(self) -> Int { @capacity() - @port.cargo.total() }
 
-// How many items the player has beyond the backed good and tonight's rent. It can be negative.
+// How many items the player has beyond the backed good and a night's rent. It can be negative.
 pub fn Game.spare_items(self) -> Int { @port.cargo.total() - @port.cargo.count(@backed) - @lockers }
 
 pub fn Game.allows(self, move: Move) -> Bool {
@@ -190,22 +193,31 @@ pub fn Game.play(edit self, move: Move) {
 }
 
 fn Game.end_day(edit self) {
+  proved require not @is_over()
   claim @day() == old @day() + 1
-  claim is_rent_paid(@dawn().rent, old self, self)
   claim market.only_aliens_traded(old @port, @port)
-  claim market.traded_then_slept(old @port, @port)
+  claim if old @day() < 20 { is_rent_paid(@dawn().rent, old self, self) }
+  claim if old @day() < 20 { market.traded_then_slept(old @port, @port) }
+  claim if old @day() == 20 { ends_with_market(old self, self) }
   claim never uses Port.exchange except [market.hold_market]
 
   market.hold_market(edit @port, edit @rng)
-  market.pass_night(edit @port)
   proof market_adds_no_deals(old @port, @port, old @dawn().swaps_so_far)
-  rent = @collect_rent()
+
+  var rent = List<Good>()
+  if not @is_last_day() {
+    market.pass_night(edit @port)
+    prove market.traded_then_slept(old @port, @port)
+    rent = @collect_rent()
+  }
+
   @dawns.push(Dawn { swaps_so_far: @port.log.size, poll: Poll(@port), rent })
   @deals_left = deals_a_day
 }
 
 // Each locker costs one item a night, and one that can't be paid for is taken back.
 fn Game.collect_rent(edit self) -> List<Good> {
+  proved require @day() < season_days
   claim @port.log == old @port.log and @port.aliens == old @port.aliens
   claim is_rent_paid(result, old self, self)
 

@@ -9,8 +9,9 @@ pub view Help(on.close) {
     <h2 tabindex="-1" autofocus>"How to invent money"</h2>
     <p>
       "A good is money while {believers_for_money} or more species trust it. You win if you "
-      "hold more of it than anyone else when day {season_days} ends. Each day you make up to "
-      "{deals_a_day} deals, and then the aliens trade among themselves."
+      "hold more of it than anyone else as day {season_days}'s market closes. Each day you make up "
+      "to {deals_a_day} deals, and then the aliens trade among themselves. The last day has no "
+      "night, so nothing more is made or used up, and no rent is due."
     </p>
     <h3>"How aliens think"</h3>
     <ul>

@@ -93,8 +93,12 @@ view Lease() {
       </button>
     }
   </div>
-  <small>"A locker holds {locker_size}, for one item a night."</small>
-  if session.game.spare_items() < 0 and session.game.port.cargo.has(session.game.backed) {
-    <small class="caution">"Tonight's rent will eat into your {session.game.backed.many}."</small>
+  if session.game.is_last_day() {
+    <small>"A locker holds {locker_size}, and is free on the last day."</small>
+  } else {
+    <small>"A locker holds {locker_size}, for one item a night."</small>
+    if session.game.spare_items() < 0 and session.game.port.cargo.has(session.game.backed) {
+      <small class="caution">"Tonight's rent will eat into your {session.game.backed.many}."</small>
+    }
   }
 }
