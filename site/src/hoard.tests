@@ -54,3 +54,19 @@ test "the eve of the last day warns of rent, and the last day doesn't" {
   expect tab.count(css(".caution")) == 0
   expect tab.is_visible("A locker holds 14, and is free on the last day.")
 }
+
+test "rent takes a worthless backed good before the port's money, and warns of each" {
+  tab = dock("2")
+  pass_days(tab, 4)
+  expect tab.is_visible("Spores are money")
+  tab.click(css("[role=tab]:nth-child(2)"))
+  tab.click("Give Murl 1 shell for 2 spores")
+  for _ in 0..3 { tab.click("Rent a locker") }
+  expect tab.texts(css(".caution")) == ["Tonight's rent will eat into your shells."]
+
+  pass_days(tab, 1)
+  expect tab.texts(css(".ticker p")) == ["Last night's rent was 1 shell and 2 feathers."]
+  expect tab.texts(css(".ledger .named")) == ["1 shell", "2 spores"]
+  expect tab.texts(css(".fortune")) == ["27"]
+  expect tab.texts(css(".caution")) == ["Tonight's rent will eat into your shells and spores."]
+}
