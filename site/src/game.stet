@@ -135,6 +135,11 @@ spec fn is_rent_paid(rent: [Good], was: Game, now: Game) -> Bool {
     }
 }
 
+// The rent has none of what's now the port's money, unless the player has nothing else left.
+spec fn spares_money(rent: [Good], port: Port) -> Bool {
+  every paid in rent { wealth.trusting(port.aliens, paid) < 9 or has_only(port.cargo, paid) }
+}
+
 // Everyone holds just what the market left them, and the player has paid nothing.
 spec fn ends_with_market(was: Game, now: Game) -> Bool {
   market.holds_follow_log(was.port, now.port)
@@ -175,6 +180,7 @@ pub fn Game.play(edit self, move: Move) {
   claim @day() == old @day() + days_ended
   claim market.hold_market.calls.size == days_ended and market.pass_night.calls.size == nights
   claim if nights == 1 { is_rent_paid(@dawn().rent, old self, self) }
+  claim if nights == 1 { spares_money(@dawn().rent, @port) }
   claim if nights == 1 { market.traded_then_slept(old @port, @port) }
   claim if days_ended == 1 and nights == 0 { ends_with_market(old self, self) }
 
@@ -197,6 +203,7 @@ fn Game.end_day(edit self) {
   claim @day() == old @day() + 1
   claim market.only_aliens_traded(old @port, @port)
   claim if old @day() < 20 { is_rent_paid(@dawn().rent, old self, self) }
+  claim if old @day() < 20 { spares_money(@dawn().rent, @port) }
   claim if old @day() < 20 { market.traded_then_slept(old @port, @port) }
   claim if old @day() == 20 { ends_with_market(old self, self) }
   claim never uses Port.exchange except [market.hold_market]
@@ -220,6 +227,7 @@ fn Game.collect_rent(edit self) -> List<Good> {
   proved require @day() < season_days
   claim @port.log == old @port.log and @port.aliens == old @port.aliens
   claim is_rent_paid(result, old self, self)
+  claim spares_money(result, @port)
 
   // The backed good goes last, and nothing else is kept that's worth less than what was paid.
   claim if result.has(@backed) { has_only(@port.cargo, @backed) }

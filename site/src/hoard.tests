@@ -1,7 +1,8 @@
 import test_tabs { css }
 import ./diary { Diary }
 import ./game { Move }
-import ./helpers { dock, pass_days, resume }
+import ./wealth { Poll }
+import ./helpers { advised_diary, dock, pass_days, resume }
 
 with test_tabs
 
@@ -69,4 +70,34 @@ test "rent takes a worthless backed good before the port's money, and warns of e
   expect tab.texts(css(".ledger .named")) == ["1 shell", "2 spores"]
   expect tab.texts(css(".fortune")) == ["27"]
   expect tab.texts(css(".caution")) == ["Tonight's rent will eat into your shells and spores."]
+}
+
+// The player gathers stones, and then backs something else and lets the rent eat it all.
+test "the warning names just the backed good and the money that the night goes on to take" {
+  set_time_limit(120s)
+  var diary = advised_diary(each(4, 8), port_number: each(2, 7))
+  var season = diary.replay()
+  backed = season.port.cargo.kinds().last_where(good => good != :stone) else :bone
+  for move in [Move.back(backed), :rent_locker, :rent_locker, :rent_locker] {
+    season.play(move) catch _ { continue }
+    diary.moves.push(move)
+  }
+
+  tab = resume(diary)
+  var warnings = 0
+  while season.lockers > 0 and not season.is_over() {
+    shown = tab.texts(css(".caution"))
+    warnings += shown.size
+    money = Poll(season.port).money()
+    season.play(:end_day)
+    pass_days(tab, 1)
+    if Poll(season.port).money() != money { continue }
+
+    for good in Good.all {
+      is_lost = (good == backed or good == money) and season.dawn().rent.has(good)
+      expect shown.any(warning => warning.contains(good.many)) == is_lost
+    }
+  }
+
+  expect warnings > 0
 }
