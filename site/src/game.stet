@@ -3,6 +3,7 @@ import random { Rng }
 import ./goods { Good }
 import ./market
 import ./port { Port, Refused, has_same_items, is_delivered, is_logged, is_willing }
+import ./rent { is_in_order, left_after, rent_due }
 import ./stock { Stock }
 import ./swap { Exchange, Swap }
 import ./wealth { Poll }
@@ -22,7 +23,7 @@ pub data Dawn { swaps_so_far: Size, poll: Poll, rent: List<Good> }
 
 pub type Game {
   pub readonly port: Port,
-  // The good that the player hopes to make into money. It's the last to be spent on rent.
+  // The good that the player hopes to make into money. Rent spares it, though less than the money.
   pub readonly backed: Good,
   pub readonly deals_left: Size = deals_a_day,
   pub readonly lockers: Size = 0,
@@ -137,7 +138,9 @@ spec fn is_rent_paid(rent: [Good], was: Game, now: Game) -> Bool {
 
 // The rent has none of what's now the port's money, unless the player has nothing else left.
 spec fn spares_money(rent: [Good], port: Port) -> Bool {
-  every paid in rent { wealth.trusting(port.aliens, paid) < 9 or has_only(port.cargo, paid) }
+  every paid in rent {
+    wealth.trusting(port.aliens, paid) < 9 or has_only(port.cargo, paid)
+  }
 }
 
 // Everyone holds just what the market left them, and the player has paid nothing.
@@ -228,43 +231,27 @@ fn Game.collect_rent(edit self) -> List<Good> {
   claim @port.log == old @port.log and @port.aliens == old @port.aliens
   claim is_rent_paid(result, old self, self)
   claim spares_money(result, @port)
+  claim is_in_order(result, old @port, @backed)
 
-  // The backed good goes last, and nothing else is kept that's worth less than what was paid.
-  claim if result.has(@backed) { has_only(@port.cargo, @backed) }
-  claim every paid in result { is_cheapest(paid, @port, @backed) }
+  // Only one good can be money.
+  spec money = Poll(@port).money()
+  prove every good: Good {
+    (wealth.trusting(@port.aliens, good) >= 9) == (money == good)
+  }
 
-  var rent = List<Good>()
-  while rent.size < @lockers {
-    good = @easiest_to_spare() else {
-      @lockers = rent.size
-      break
+  rent = rent_due(@port, @backed, @lockers)
+  for paid, good in rent {
+    invariant every kind: Good {
+      @port.cargo.count(kind) == left_after(rent[..paid], old @port, kind)
     }
 
     @port.pay_rent(good)
-    rent.push(good)
   }
 
+  @lockers = rent.size
   rent
 }
 
 spec fn has_only(stock: Stock, kept: Good) -> Bool {
   every good: Good { good == kept or stock.count(good) == 0 }
-}
-
-spec fn is_cheapest(paid: Good, port: Port, backed: Good) -> Bool {
-  every kept: Good {
-    kept == backed
-      or port.cargo.count(kept) == 0
-      or wealth.trusting(port.aliens, paid) <= wealth.trusting(port.aliens, kept)
-  }
-}
-
-fn Game.easiest_to_spare(self) -> Good? {
-  claim if result is some(good) { is_cheapest(good, @port, @backed) }
-  claim if result is none { @port.cargo.total() == 0 }
-  claim if result == @backed { has_only(@port.cargo, @backed) }
-
-  poll = Poll(@port)
-  cargo = @port.cargo
-  cargo.kinds().min_by(good => (good == @backed, poll.worth(good), -Int(cargo.count(good))))
 }

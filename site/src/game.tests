@@ -25,7 +25,7 @@ test "a lot that doesn't fit needs a locker, which can't be returned while it's 
   expect game.room() == 13 and not game.allows(:return_locker)
 }
 
-test "rent takes the backed good last, and lockers that can't be paid for are lost" {
+test "rent takes the backed good after the others, and lockers that can't be paid for are lost" {
   var game = Game(1, :shell)
   spare = game.port.alien(:ooloo).need
   for _ in 0..3 { game.play(:rent_locker) }

@@ -30,6 +30,13 @@ pub view Help(on.close) {
         "its own wares. It holds back an extra if it's paying in the good that it trusts."
       </li>
     </ul>
+    <h3>"Paying the rent"</h3>
+    <ul>
+      <li>
+        "Each locker costs one item a night. Rent takes your other goods first, cheapest first, then "
+        "the good that you're backing, and last whatever is money after that day's market."
+      </li>
+    </ul>
     <h3>"Reading the station"</h3>
     <ul>
       <li>

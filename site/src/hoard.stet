@@ -2,6 +2,7 @@
 import icons { Icon }
 import ./game { arms, locker_size, most_lockers }
 import ./goods { Good }
+import ./rent { goods_at_stake }
 import ./session
 import ./tokens { Counted, Disc, Token }
 
@@ -97,8 +98,11 @@ view Lease() {
     <small>"A locker holds {locker_size}, and is free on the last day."</small>
   } else {
     <small>"A locker holds {locker_size}, for one item a night."</small>
-    if session.game.spare_items() < 0 and session.game.port.cargo.has(session.game.backed) {
-      <small class="caution">"Tonight's rent will eat into your {session.game.backed.many}."</small>
+    at_stake = goods_at_stake(session.port, session.game.backed, session.game.lockers)
+    if not at_stake.is_empty() {
+      <small class="caution">
+        "Tonight's rent will eat into your {at_stake.map(good => good.many).join(" and ")}."
+      </small>
     }
   }
 }

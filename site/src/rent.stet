@@ -1,0 +1,61 @@
+// Which items the rent takes. The night's bill and the day's warning both come from here.
+import ./goods { Good }
+import ./port { Port }
+import ./wealth { Poll, trusting }
+
+pub spec fn left_after(rent: [Good], port: Port, good: Good) -> Int {
+  port.cargo.count(good) - rent.count(item => item == good)
+}
+
+// Other goods go first, starting with the least trusted. Then comes the backed good, then the
+// money.
+spec fn goes_before(paid: Good, kept: Good, port: Port, backed: Good) -> Bool {
+  if trusting(port.aliens, kept) >= 9 { return true }
+  if trusting(port.aliens, paid) >= 9 { return false }
+  kept == backed or (paid != backed and trusting(port.aliens, paid) <= trusting(port.aliens, kept))
+}
+
+// Nothing is kept that should have gone before something that was paid.
+pub spec fn is_in_order(rent: [Good], port: Port, backed: Good) -> Bool {
+  every paid in rent {
+    every kept: Good {
+      left_after(rent, port, kept) == 0 or goes_before(paid, kept, port, backed)
+    }
+  }
+}
+
+// What these lockers would cost if night fell on the port as it stands.
+pub fn rent_due(port: Port, backed: Good, lockers: Size) -> List<Good> {
+  claim result.size == min(Int(lockers), port.cargo.total())
+  claim every good: Good { left_after(result, port, good) >= 0 }
+  claim is_in_order(result, port, backed)
+
+  poll = Poll(port)
+  money = poll.money()
+  var left = copy port.cargo, rent = List<Good>()
+  while rent.size < lockers {
+    invariant every good: Good { left.count(good) == left_after(rent, port, good) }
+    invariant is_in_order(rent, port, backed)
+
+    good = left.kinds()
+        .min_by(it => (it == money, it == backed, poll.worth(it), -Int(left.count(it))))
+      else break
+    left.remove(good, 1)
+    rent.push(good)
+  }
+
+  rent
+}
+
+// Returns the backed good and then the money, each if that rent would reach it.
+pub fn goods_at_stake(port: Port, backed: Good, lockers: Size) -> List<Good> {
+  claim every good: Good {
+    is_prized = good == backed or trusting(port.aliens, good) >= 9
+    result.has(good) == (is_prized and rent_due(port, backed, lockers).has(good))
+  }
+
+  rent = rent_due(port, backed, lockers)
+  var prized: List<Good> = [backed]
+  if Poll(port).money() is some(money) and money != backed { prized.push(money) }
+  prized.filter(good => rent.has(good))
+}
