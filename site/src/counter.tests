@@ -1,6 +1,7 @@
 import test_tabs { css, wait }
-import ./game { Game }
-import ./helpers { dock, pass_days }
+import ./diary { Diary }
+import ./game { Game, Move }
+import ./helpers { dock, pass_days, resume }
 
 with test_tabs
 
@@ -79,6 +80,20 @@ test "the seventh arm speaks up on the first day, and after that when it's asked
   expect not tab.is_visible("Do it")
   tab.click("Ask your seventh arm")
   expect tab.is_visible("Do it")
+}
+
+test "from day 15, the seventh arm says to back the money, and why" {
+  tab = resume(Diary { port_number: 7, moves: List.filled(13, Move.end_day) })
+  tab.click("Ask your seventh arm")
+  expect tab.is_visible("Day 14 of 20") and tab.is_visible("Moon eggs are money")
+  expect tab.texts(css(".hint strong")) == ["Give Ooloo 1 glass eye for 3 shells"]
+
+  pass_days(tab, 1)
+  expect tab.is_visible("Moon eggs are money")
+  expect tab.texts(css(".hint strong")) == ["Back moon eggs"]
+  expect tab.has_text(css(".hint"), "They're the port's money, and it's too late to unseat them.")
+  tab.click("Do it")
+  expect tab.value("You're backing") == "egg" and tab.is_visible("3 deals left")
 }
 
 test "the market's swaps are listed one by one, as they happen" {
