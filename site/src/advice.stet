@@ -4,6 +4,7 @@ import ./deals
 import ./game { Game, Move, season_days }
 import ./goods { Good }
 import ./swap { Swap }
+import ./wealth
 
 pub table Reason | text: Str {
   stock_up       | "Buy from the maker, who never runs out. That grows the hoard and leaves the rest going round."
@@ -26,6 +27,12 @@ data Idea { swap: Swap, reason: Reason, merit: F64 }
 pub fn advise(game: Game) -> Advice {
   // No rent is due on the last day, so there's none to save.
   claim if game.day() == 20 { result.move != :return_locker }
+
+  // It says to back a good just when it's day 15 or later, and that good is money but not backed.
+  claim every good: Good {
+    is_money = wealth.trusting(game.port.aliens, good) >= 9
+    (result.move == :back(good)) == (game.day() >= 15 and is_money and good != game.backed)
+  }
 
   if game.deals_left > 0 and ideas(game).max_by(idea => idea.merit) is some(best) {
     if game.allows(:deal(best.swap)) {
