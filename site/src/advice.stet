@@ -4,9 +4,12 @@ import ./deals
 import ./game { Game, Move, season_days }
 import ./goods { Good }
 import ./swap { Swap }
-import ./wealth
+import ./wealth { Poll }
+
+pub const day_to_concede = 15
 
 pub table Reason | text: Str {
+  concede        | "They're the port's money, and there's little time left to unseat them."
   stock_up       | "Buy from the maker, who never runs out. That grows the hoard and leaves the rest going round."
   announce       | "The whole port will see your good being accepted."
   circulate      | "Spend a little. Nobody believes in a good that they never see change hands."
@@ -32,6 +35,12 @@ pub fn advise(game: Game) -> Advice {
   claim every good: Good {
     is_money = wealth.trusting(game.port.aliens, good) >= 9
     (result.move == :back(good)) == (game.day() >= 15 and is_money and good != game.backed)
+  }
+
+  if game.day() >= day_to_concede
+      and Poll(game.port).money() is some(money)
+      and money != game.backed {
+    return Advice { move: :back(money), reason: :concede }
   }
 
   if game.deals_left > 0 and ideas(game).max_by(idea => idea.merit) is some(best) {

@@ -91,7 +91,10 @@ test "from day 15, the seventh arm says to back the money, and why" {
   pass_days(tab, 1)
   expect tab.is_visible("Moon eggs are money")
   expect tab.texts(css(".hint strong")) == ["Back moon eggs"]
-  expect tab.has_text(css(".hint"), "They're the port's money, and it's too late to unseat them.")
+  expect tab.has_text(
+    css(".hint"),
+    "They're the port's money, and there's little time left to unseat them.",
+  )
   tab.click("Do it")
   expect tab.value("You're backing") == "egg" and tab.is_visible("3 deals left")
 }

@@ -1,5 +1,6 @@
 // How to play.
 import widgets/dialog
+import ./advice { day_to_concede }
 import ./game { deals_a_day, season_days }
 import ./wealth { believers_for_money }
 import ./web { swaps_in_web }
@@ -52,6 +53,9 @@ pub view Help(on.close) {
       <li>"Bring your good's maker what it needs, every day."</li>
       <li>"Subsidize early. A swap advertises both its goods, so keep clear of your rival."</li>
       <li>"If you buy up every last one, nobody will see it change hands."</li>
+      <li>
+        "If another good is money by day {day_to_concede}, back that one. Your seventh arm will say so too."
+      </li>
     </ul>
     <button class="primary" on.click={on.close()}>"Back to the port"</button>
   </dialog.Dialog>
