@@ -41,9 +41,11 @@ pub fn before_quiet_market() -> Diary {
   diary
 }
 
-pub fn resume(diary: Diary) -> BrowserTab {
+pub fn resume(diary: Diary) -> BrowserTab { open_save(json.encode(diary)) }
+
+pub fn open_save(save: Str) -> BrowserTab {
   tab = open_blank_tab()
-  tab.store(:local, "season", json.encode(diary))
+  tab.store(:local, "season", save)
   tab.visit("/")
   tab.set_frame_rate(4)
   tab
