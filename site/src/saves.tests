@@ -1,6 +1,9 @@
 // The page never leaves out a saved move, or sets a save aside, without saying so.
-import test_tabs { css, open_tab, wait }
-import ./helpers { open_save, pass_days }
+import json
+import test_tabs { BrowserTab, css, open_tab, wait }
+import ./diary { Diary }
+import ./game { Game, Move }
+import ./helpers { advised_diary, open_save, pass_days, resume }
 
 with test_tabs
 
@@ -43,4 +46,73 @@ test "a save that can't be read is reported, and is untouched until the player d
     expect not tab.is_visible(unreadable)
     tab.reload()
   }
+}
+
+fn count_refused(diary: Diary) -> Int {
+  var season = Game(diary.port_number, diary.cargo), refused = 0
+  for move in diary.moves {
+    if season.allows(move) { season.play(move) } else { refused += 1 }
+  }
+
+  refused
+}
+
+// The number that each notice begins with.
+fn reported(tab: BrowserTab) -> List<Int> {
+  tab.texts(css(".toast")).filter_map(notice => notice.cut(' ').0.to_int())
+}
+
+type Moves = List<Move> where it.size <= 12
+
+test "each refused move is counted, in a save that's loaded or comes from another tab" (
+  moves: Moves,
+  is_from_another_tab: Bool,
+) {
+  set_time_limit(120s)
+  diary = Diary { moves }
+  tab = resume(if is_from_another_tab { Diary {} } else { diary })
+  if is_from_another_tab { tab.store(:local, "season", json.encode(diary)) }
+  expect reported(tab) == [count_refused(diary)].filter(count => count > 0)
+}
+
+test "the notice is for one save, so another brings it back, and a new game takes it away" {
+  tab = resume(Diary { moves: [:return_locker] })
+  tab.click("Dismiss")
+  tab.store(:local, "season", json.encode(Diary { moves: [:return_locker, :end_day] }))
+  expect reported(tab) == []
+  tab.store(:local, "season", json.encode(Diary { moves: [:end_day, :return_locker] }))
+  expect reported(tab) == [1]
+  tab.store(:local, "season", json.encode(Diary { moves: List.filled(23, Move.end_day) }))
+  expect reported(tab) == [3]
+
+  tab.click("Play again")
+  tab.click("Dock with shells")
+  expect reported(tab) == []
+}
+
+// A tab that's asleep misses what another writes, and then acts on what it last saw.
+type Arrival = loaded | heard | missed(press: Str)
+
+test "any save that can't be read is reported and kept, however it comes" {
+  set_time_limit(120s)
+  whole = json.encode(advised_diary(1))
+  save = each("", "null", `{"cargo":"gold"}`, `{"moves":["fly"]}`, whole[..whole.size - 1])
+  arrival =
+    each(Arrival.loaded, :heard, :missed("Undo"), :missed("Return one"), :missed("End the day"))
+
+  tab = if arrival == :loaded { open_save(save) } else { resume(Diary { moves: [:rent_locker] }) }
+  if arrival != :loaded {
+    tab.store(:local, "season", save, is_heard: arrival == :heard)
+  }
+
+  if arrival is :missed(label) { tab.click(label) }
+  expect tab.is_visible(unreadable) and tab.stored(:local, "season") == save
+}
+
+test "a move that another tab has made impossible is either not saved, or reported" {
+  tab = resume(Diary { moves: [:rent_locker] })
+  tab.store(:local, "season", json.encode(Diary {}), is_heard: false)
+  tab.click("Return one")
+  saved = json.decode<Diary>(tab.stored(:local, "season") else panic("the save has gone"))
+  expect reported(tab).sum() == count_refused(saved)
 }
