@@ -25,6 +25,7 @@ main {
 
 @media (width < 48rem) {
   .page { padding: 0 0.6rem 5rem }
+  .page :global(.toasts) { --toasts-inset: auto 0.6rem 4.5rem auto }
   header { flex-direction: column }
   .counter { height: auto }
   main { grid-template: "stage" "counter" "you" "roster" / minmax(0, 1fr) }

@@ -12,6 +12,7 @@ import ./market
 import ./port { Port }
 import ./race { Race }
 import ./roster { Roster }
+import ./save_notice { SaveNotice }
 import ./session
 import ./stage { Stage }
 import ./welcome { Welcome }
@@ -60,6 +61,7 @@ view Page() {
       <Welcome on.close={@is_choosing_cargo = false}/>
     }
     if @is_reading_help { <Help on.close={@is_reading_help = false}/> }
+    <SaveNotice/>
     <tooltips.Tooltips/>
   </div>
 }

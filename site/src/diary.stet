@@ -10,18 +10,27 @@ pub type PortNumber = Int where 1 <= it <= 9999, "Choose a port from 1 to 9999."
 pub data Diary { port_number: PortNumber = 1, cargo: Good = :shell, moves: List<Move> = [] }
 pub Diary is Json
 
+// `left_out` has the position in the diary of each move that the rules refused.
+pub data Reading { game: Game, left_out: List<Int> }
+
 // Plays the moves, passing over any that the rules refuse.
-pub fn Diary.replay(self) -> Game {
+pub fn Diary.read(self) -> Reading {
   // No save and no move can crash the rules, short of a pile of 2^56 items.
   claim never panics except [Stock.add]
 
-  var game = Game(@port_number, @cargo)
-  for move in @moves {
-    game.play(move) catch _ { continue }
+  // Every move is tried, and if any is refused, that's reported.
+  claim Game.play.calls.size == @moves.size
+  claim result.left_out.is_empty() == not Game.play failed _
+
+  var game = Game(@port_number, @cargo), left_out = List<Int>()
+  for position, move in @moves {
+    game.play(move) catch _ { left_out.push(position) }
   }
 
-  game
+  Reading { game, left_out }
 }
+
+pub fn Diary.replay(self) -> Game { @read().game }
 
 // The diary as it stood when this many days had ended.
 pub fn Diary.first_days(self, days: Int) -> Diary {

@@ -107,6 +107,11 @@ test "any save that can't be read is reported and kept, however it comes" {
 
   if arrival is :missed(label) { tab.click(label) }
   expect tab.is_visible(unreadable) and tab.stored(:local, "season") == save
+
+  // This is the same diary that stands in for one that can't be read.
+  tab.type("Port number", "1")
+  tab.click("Dock with shells")
+  expect not tab.is_visible(unreadable) and tab.stored(:local, "season") == json.encode(Diary {})
 }
 
 test "a move that another tab has made impossible is either not saved, or reported" {
@@ -115,4 +120,14 @@ test "a move that another tab has made impossible is either not saved, or report
   tab.click("Return one")
   saved = json.decode<Diary>(tab.stored(:local, "season") else panic("the save has gone"))
   expect reported(tab).sum() == count_refused(saved)
+}
+
+test "a new game can be played in place of an unreadable one, even if storage is full" {
+  tab = open_save("null")
+  tab.set_storage_full(true)
+  tab.type("Port number", each("1", "2"))
+  tab.click("Dock with shells")
+  for _ in 0..2 { tab.click("Rent a locker") }
+  expect tab.is_visible("5 of 35 places filled") and not tab.is_visible(unreadable)
+  expect tab.has_text(css("body"), "Your changes couldn't be saved on this device.")
 }

@@ -6,6 +6,7 @@ import ./goods { Good }
 import ./port { Port }
 import ./wealth { Poll }
 
+const save_key = "season"
 const time_for_a_swap = 650ms
 const time_for_a_quiet_market = 2s
 
@@ -14,11 +15,14 @@ data Playback { game: Game, port: Port }
 
 var playback: Playback? = none
 
-live saved = storage.slot("season", Diary {}, on.outside_change: skip_market())
-live settled = @saved.value.replay()
+live saved = storage.slot(save_key, Diary {}, on.outside_change: skip_market())
+live reading = @saved.value.read()
+live settled = @reading.game
 
 pub live diary = @saved.value
-pub live has_docked = @saved.found is not none
+pub live is_save_unreadable = @saved.is_unreadable
+pub live has_docked = @saved.found is not none and not @is_save_unreadable
+pub live left_out = @reading.left_out
 pub live is_market_open = @playback is not none
 
 // The game and the port as they're to be shown, which lag behind while the market is open.
@@ -28,19 +32,31 @@ pub live poll = Poll(@port)
 
 pub fn dock(port_number: PortNumber, cargo: Good) {
   skip_market()
-  @saved.set(Diary { port_number, cargo })
+  fresh = Diary { port_number, cargo }
+  @saved.set(fresh)
+
+  // The slot leaves an unreadable save in place if storage is full, or if it already had this value.
+  if @is_save_unreadable {
+    _ = Storage.set(:local, save_key, none)
+    @saved.read_again()
+    @saved.set(fresh)
+  }
 }
 
 pub fn allows(move: Move) -> Bool { @has_docked and not @is_market_open and @game.allows(move) }
 
+// This and `undo` look at the save first. A tab that slept may have missed a write, and mustn't
+// save over one that it can't read.
 pub fn play(move: Move) {
+  @saved.read_again()
   if not allows(move) { return }
   if move == :end_day { return end_day() }
   @saved.change(it => it.moves.push(move))
 }
 
 pub fn undo() {
-  if @diary.can_undo() { @saved.change(it => it.undo()) }
+  @saved.read_again()
+  if @has_docked and @diary.can_undo() { @saved.change(it => it.undo()) }
 }
 
 action end_day() {

@@ -30,6 +30,11 @@ pub view Welcome(on.close) {
     </div>
     // If a cargo had the focus, a second Enter on "New game" would erase the current one.
     <h2 tabindex="-1" autofocus>"Seven Arms, No Money"</h2>
+    if session.is_save_unreadable {
+      <p class="alert warning" role="alert">
+        "Your saved game couldn't be read. Docking starts a new one in its place."
+      </p>
+    }
     <p>
       "Twelve species barter at this port, and none has ever heard of money. But each will take "
       "something useless if it has seen others take it."
