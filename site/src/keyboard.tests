@@ -1,6 +1,8 @@
 // Where the focus is once the market has closed.
-import test_tabs { css, wait }
-import ./helpers { dock }
+import json
+import test_tabs { BrowserTab, css, wait }
+import ./diary { Diary }
+import ./helpers { advised_diary, before_quiet_market, dock, resume }
 
 with test_tabs
 
@@ -15,4 +17,83 @@ test "the next morning, one Tab reaches the counter's first control, and Enter d
   expect tab.is_focused("Ask your seventh arm") == (key == "tab")
   expect tab.is_visible("Day 2 of 20") and tab.is_visible("3 deals left")
   expect not tab.is_visible("Skip")
+}
+
+type Evening = ordinary | quiet | last
+
+// The day's deals have been made, so the seventh arm offers to end it too.
+fn diary_at(evening: Evening) -> Diary {
+  if evening == :quiet { return before_quiet_market() }
+  var diary = advised_diary(if evening == :last { 20 } else { 2 })
+  _ = diary.moves.pop()
+  diary
+}
+
+fn open_at(evening: Evening) -> BrowserTab {
+  tab = resume(diary_at(evening))
+  tab.click("Ask your seventh arm")
+  tab
+}
+
+fn next_place(evening: Evening) -> Text {
+  css(if evening == :last { ".ending" } else { ".counter" })
+}
+
+test "however a market is opened and closed, the focus goes to what comes next" {
+  set_time_limit(120s)
+  evening = each(Evening.ordinary, :quiet, :last)
+  tab = open_at(evening)
+  tab.press_in(each("End the day", "Do it"), "enter")
+  if each(false, true) { tab.press_in("Skip", "enter") } else { wait(10s) }
+  expect tab.is_focused(next_place(evening))
+}
+
+test "a focus that was moved during the market stays where it was put" {
+  set_time_limit(120s)
+  tab = open_at(each(Evening.ordinary, :last))
+  elsewhere = each("How to play", css(".hoard h2"))
+  tab.press_in("End the day", "enter")
+  tab.focus(elsewhere)
+  wait(10s)
+  expect not tab.is_visible("Skip") and tab.is_focused(elsewhere)
+}
+
+test "a key that's held or hammered past the market's close makes no further move" {
+  set_time_limit(120s)
+  evening = each(Evening.ordinary, :quiet)
+  (button, is_held) = (each("End the day", "Do it", "Skip"), each(false, true))
+  tab = open_at(evening)
+  if button == "Skip" { tab.click("End the day") }
+  tab.focus(button)
+  if is_held { tab.key_down("enter") }
+  for _ in 0..25 {
+    if is_held { tab.key_repeat("enter") } else { tab.press("enter") }
+    wait(400ms)
+  }
+
+  start = diary_at(evening)
+  expect not tab.is_visible("Skip")
+  expect tab.stored(:local, "season")
+    == json.encode(Diary { ..start, moves: start.moves + [:end_day] })
+}
+
+test "loading a game leaves the focus alone, unless the game is over" {
+  expect resume(advised_diary(2)).count(css(":focus")) == 0
+  expect resume(advised_diary(20)).is_focused(css(".ending"))
+}
+
+test "a phone shows the station while the market plays, and the counter or the ending after it" {
+  set_time_limit(120s)
+  evening = each(Evening.ordinary, :last)
+  tab = open_at(evening)
+  tab.resize(390, 700)
+  tab.scroll_by(css(".counter"), 0.0, 450.0)
+  tab.press_in(each("End the day", "Do it"), "enter")
+  wait(1s)
+  station = tab.bounding_box(css(".station"))
+  expect tab.is_visible("Skip") and 0.0 <= station.y <= 640.0 - station.height
+
+  wait(10s)
+  expect tab.is_focused(next_place(evening))
+  expect -1.0 <= tab.bounding_box(next_place(evening)).y <= 600.0
 }
