@@ -8,6 +8,7 @@ import ./game { Game }
 import ./help { Help }
 import ./hint { Hint }
 import ./hoard { Hoard }
+import ./keyboard { KeepPlace }
 import ./market
 import ./port { Port }
 import ./race { Race }
@@ -42,7 +43,7 @@ view Page() {
     </header>
     <main>
       <Stage/>
-      <section class="panel counter" aria-label="Your counter">
+      <section id="counter" class="panel counter" aria-label="Your counter" tabindex="-1">
         <Dossier/>
         if session.game.is_over() {
           <Ending on.restart={@is_choosing_cargo = true}/>
@@ -61,6 +62,7 @@ view Page() {
       <Welcome on.close={@is_choosing_cargo = false}/>
     }
     if @is_reading_help { <Help on.close={@is_reading_help = false}/> }
+    <KeepPlace/>
     <SaveNotice/>
     <tooltips.Tooltips/>
   </div>

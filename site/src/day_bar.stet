@@ -3,13 +3,6 @@ import icons { Icon }
 import ./game { deals_a_day, season_days }
 import ./session
 
-pub fn end_day() {
-  session.play(:end_day)
-
-  // On a phone, the station is usually off the screen by now.
-  Window.scroll_into_view("stage")
-}
-
 pub view DayBar() {
   <div class="day-bar">
     <div class="date">
@@ -22,7 +15,12 @@ pub view DayBar() {
     <button disabled={not session.diary.can_undo()} on.click={session.undo()}>
       <Icon name={icons.undo_2}/>"Undo"
     </button>
-    <button class="primary" disabled={not session.allows(:end_day)} on.click={end_day()}>
+    <button
+      id="bell"
+      class="primary"
+      disabled={not session.allows(:end_day)}
+      on.click={session.play(:end_day)}
+    >
       <Icon name={icons.bell_ring}/>"End the day"
     </button>
   </div>

@@ -8,7 +8,7 @@ pub view Ending(on.restart) {
   live cargo = session.port.cargo
   live fortune = session.poll.fortune(@cargo)
 
-  <div class="ending" tabindex="-1" autofocus>
+  <div id="ending" class="ending" tabindex="-1">
     <small>"Your ship is leaving"</small>
     match verdict.judge(session.port, session.poll.money()) {
       :yours(money) => {

@@ -35,7 +35,8 @@ pub fn dock(port_number: PortNumber, cargo: Good) {
   fresh = Diary { port_number, cargo }
   @saved.set(fresh)
 
-  // The slot leaves an unreadable save in place if storage is full, or if it already had this value.
+  // The slot leaves an unreadable save in place if storage is full, or if it already had this
+  // value.
   if @is_save_unreadable {
     _ = Storage.set(:local, save_key, none)
     @saved.read_again()
