@@ -101,3 +101,10 @@ test "the warning names just the backed good and the money that the night goes o
 
   expect warnings > 0
 }
+
+test "a phone can read what's held, with no hovering and no sideways scrolling" {
+  tab = dock("42")
+  tab.resize(390, 800)
+  expect tab.texts(css(".ledger li")) == ["3 shells worth 1 each", "2 spores worth 1 each"]
+  expect not tab.overflows_horizontally(css("html, .hoard"))
+}
