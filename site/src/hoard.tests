@@ -108,3 +108,16 @@ test "a phone can read what's held, with no hovering and no sideways scrolling" 
   expect tab.texts(css(".ledger li")) == ["3 shells worth 1 each", "2 spores worth 1 each"]
   expect not tab.overflows_horizontally(css("html, .hoard"))
 }
+
+test "the fortune names each good that's held, once and with its count, in a few lines" {
+  set_time_limit(120s)
+  diary = advised_diary(each(1, 3, 9, 20), port_number: each(7, 42))
+  cargo = diary.replay().port.cargo
+  tab = resume(diary)
+  expect tab.texts(css(".ledger .named")).sorted()
+    == cargo.kinds().map(good => good.counted(cargo.count(good))).sorted()
+
+  tab.resize(390, 800)
+  expect not tab.overflows_horizontally(css("html, .hoard"))
+  expect tab.bounding_box(css(".ledger")).height <= 130.0
+}
