@@ -15,7 +15,7 @@ test "a trade does what its row says, and can be undone" {
   expect tab.texts(css(".deal small")) == ["Ooloo needs old bones"]
   tab.click(gather_shells)
   expect tab.is_visible("You gave Ooloo 1 old bone for 3 shells. 3 saw it.")
-  expect tab.texts(css(".ledger li")) == ["6 shells worth 1 each", "1 other item worth 1 each"]
+  expect tab.texts(css(".ledger li")) == ["6 shells worth 1 each", "1 old bone worth 1 each"]
   expect tab.is_visible("2 deals left")
   expect tab.is_visible("No shells are on offer. Ooloo makes them, and needs 1 old bone a day.")
 

@@ -2,6 +2,8 @@ header { display: flex; align-items: baseline; justify-content: space-between }
 .fortune { color: var(--gold); font: 700 2rem / 1 var(--font-heading); font-variant-numeric: lining-nums }
 .ledger { display: grid; gap: 0.2rem; margin: 0; padding: 0 }
 .ledger li { display: flex; align-items: center; justify-content: space-between }
+.ledger .oddments { flex-wrap: wrap; justify-content: start; gap: 0.2rem 0.6rem; font-size: 0.8rem }
+.ledger .oddments small { margin-inline-start: auto }
 small { color: var(--muted-foreground); text-align: center }
 
 .caution { color: var(--gold) }

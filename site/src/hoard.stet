@@ -11,7 +11,7 @@ pub view Hoard() {
   live kinds = [session.game.backed] + @cargo.kinds().filter(good => good != session.game.backed)
   live items = @kinds.flat_map(good => List.filled(@cargo.count(good), good))
   live prized = @kinds.filter(good => good == session.game.backed or session.poll.worth(good) > 1)
-  live oddments = @items.count(good => not @prized.has(good))
+  live oddments = @kinds.filter(good => not @prized.has(good))
 
   <section class="panel hoard" aria-label="Your hoard">
     <header>
@@ -27,8 +27,11 @@ pub view Hoard() {
           <small>" worth {session.poll.worth(good)} each"</small>
         </li>
       }
-      if @oddments > 0 {
-        <li>{@oddments.with_noun("other item", "other items")}<small>" worth 1 each"</small></li>
+      if not @oddments.is_empty() {
+        <li class="oddments">
+          for good in @oddments { <Counted good={good} count={@cargo.count(good)}/>" " }
+          <small>"worth 1 each"</small>
+        </li>
       }
     </ul>
     <Arms items={@items}/>

@@ -10,7 +10,7 @@ test "the player docks with five items, in five of the seven arms" {
   tab = dock()
   expect tab.count(css(".hand")) == 7 and tab.count(css(".held")) == 5
   expect tab.count(css(".held .good-shell")) == 3
-  expect tab.texts(css(".ledger li")) == ["3 shells worth 1 each", "2 other items worth 1 each"]
+  expect tab.texts(css(".ledger li")) == ["3 shells worth 1 each", "2 old bones worth 1 each"]
   expect tab.texts(css(".fortune")) == ["5"]
 }
 
