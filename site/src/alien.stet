@@ -43,6 +43,12 @@ fn Alien.finds_easier(self, offered: Good, asked: Good) -> Bool {
 
 // How many of `asked` the player can haggle out of the alien for one `offered`, if it accepts.
 pub fn Alien.best_lot(self, offered: Good, asked: Good) -> Lot {
+  // It's one item and the extras. Only an extra is ever held back, and only one.
+  spec is_wanted = (offered == @need and @hold.count(offered) == 0) or @memory.trusted() == offered
+  spec extras = [is_wanted, asked == @species.makes].count(is_earned => is_earned)
+  spec held_back = if @memory.trusted() == asked { min(extras, 1) } else { 0 }
+  claim result == 1 + extras - held_back
+
   trusted = @memory.trusted()
   var lot = 1
   if @needs(offered) or trusted == offered { lot += 1 }

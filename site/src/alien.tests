@@ -1,3 +1,5 @@
+import ./diary { Diary }
+import ./game { Move }
 import ./memory { Sighting }
 
 // Zizz makes sparks, and trusts a good after seeing it eight times.
@@ -35,4 +37,11 @@ test "an alien gives more of its own wares, and more for what it needs or trusts
 
   // It gives one fewer of the good that it trusts.
   expect alien.best_lot(:egg, :shell) == 1
+}
+
+test "an alien that pays in the good that it trusts holds back one extra, and not both" {
+  port = Diary { port_number: 2, moves: List.filled(4, Move.end_day) }.replay().port
+  murl = port.alien(:murl)
+  expect murl.needs(:shell) and murl.memory.trusted() == :spore
+  expect murl.best_lot(:shell, :spore) == 2
 }
