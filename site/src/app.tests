@@ -85,6 +85,7 @@ test "the guide opens and closes" {
   tab = dock()
   tab.click("How to play")
   expect tab.is_visible("How aliens think")
+  expect tab.has_text(css(".help"), "weighs only your sweetener")
   tab.press("escape")
   expect not tab.is_visible("How aliens think")
 }

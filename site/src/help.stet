@@ -30,6 +30,9 @@ pub view Help(on.close) {
         "You get one extra item for something that it needs or trusts, and one extra if it pays in "
         "its own wares. It holds back an extra if it's paying in the good that it trusts."
       </li>
+      <li>
+        "A seller that you subsidize weighs only your sweetener, which is what it accepts the swap for."
+      </li>
     </ul>
     <h3>"Paying the rent"</h3>
     <ul>
