@@ -40,6 +40,7 @@ pub view Help(on.close) {
         "Each locker costs one item a night. Rent takes your other goods first, cheapest first, then "
         "the good that you're backing, and last whatever is money after that day's market."
       </li>
+      <li>"You're warned if it would reach either of those two, as things stand."</li>
     </ul>
     <h3>"Reading the station"</h3>
     <ul>
@@ -57,9 +58,13 @@ pub view Help(on.close) {
       <li>"Subsidize early. A swap advertises both its goods, so keep clear of your rival."</li>
       <li>"If you buy up every last one, nobody will see it change hands."</li>
       <li>
-        "If another good is money by day {day_to_concede}, back that one. Your seventh arm will say so too."
+        "From day {day_to_concede}, if another good is money, back that one. Your seventh arm will say so too."
       </li>
     </ul>
+    <p>
+      "Your game is kept in this browser, and plays by today's rules. You're told if they leave out "
+      "any of your moves, or if the save can't be read."
+    </p>
     <button class="primary" on.click={on.close()}>"Back to the port"</button>
   </dialog.Dialog>
 }
