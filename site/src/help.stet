@@ -61,6 +61,7 @@ pub view Help(on.close) {
         "From day {day_to_concede}, if another good is money, back that one. Your seventh arm will say so too."
       </li>
     </ul>
+    <h3>"Coming back"</h3>
     <p>
       "Your game is kept in this browser, and plays by today's rules. You're told if they leave out "
       "any of your moves, or if the save can't be read."
