@@ -14,7 +14,8 @@ main {
 }
 
 .counter { grid-area: counter; height: max(36rem, 100dvh - 5rem); overflow-y: auto }
-.counter:focus-visible { border-color: var(--gold) }
+.counter:has(#counter-top:focus-visible) { border-color: var(--gold) }
+#counter-top { scroll-margin-bottom: 8rem }
 .roster :global(tr:not(:hover)) { --row-background: var(--card) }
 .roster :global(th) { background: var(--card) }
 .roster { grid-area: roster; width: 100%; max-width: 56rem; margin: 1rem auto 0 }

@@ -43,7 +43,9 @@ view Page() {
     </header>
     <main>
       <Stage/>
-      <section id="counter" class="panel counter" aria-label="Your counter" tabindex="-1">
+      <section class="panel counter" aria-label="Your counter">
+        // Giving the focus to the whole panel would scroll the bell off a short screen.
+        <span id="counter-top" class="sr-only" tabindex="-1">"The top of the counter"</span>
         <Dossier/>
         if session.game.is_over() {
           <Ending on.restart={@is_choosing_cargo = true}/>

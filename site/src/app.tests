@@ -93,7 +93,7 @@ test "the guide opens and closes" {
 test "the page fits a phone, a tablet and a laptop, and the bell stays in reach" {
   set_time_limit(120s)
   tab = resume(advised_diary(8))
-  for (width, height) in [(360, 700), (800, 1000), (1280, 640)] {
+  for (width, height) in [(360, 700), (800, 1000), (800, 600), (1280, 640)] {
     tab.resize(width, height)
     pass_days(tab, 1)
     expect not tab.overflows_horizontally(css("html"))

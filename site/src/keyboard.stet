@@ -2,9 +2,9 @@
 // keyboard loses its place. This gives it a new one, where a repeated key does nothing.
 import ./session
 
-// A disabled bell may keep the focus, and the counter gets it when a control inside is removed.
+// The focus may still be on the disabled bell, or where it was put this morning.
 fn has_focus_moved() -> Bool {
-  Window.find("body :not(#bell, #counter)", "id").any(((_, is_focused)) => is_focused)
+  Window.find("body :not(#bell, #counter-top)", "id").any(((_, is_focused)) => is_focused)
 }
 
 pub view KeepPlace() {
@@ -21,7 +21,7 @@ pub view KeepPlace() {
     } else if @has_market_opened or session.game.is_over() {
       await next_draw()
       if has_focus_moved() { return }
-      Window.focus(if session.game.is_over() { "ending" } else { "counter" })
+      Window.focus(if session.game.is_over() { "ending" } else { "counter-top" })
     }
   }
 }

@@ -11,7 +11,7 @@ test "the next morning, one Tab reaches the counter's first control, and Enter d
   tab = dock("42")
   tab.press_in("End the day", "enter")
   if is_skipped { tab.press_in("Skip", "enter") } else { wait(10s) }
-  expect tab.is_focused(css(".counter"))
+  expect tab.is_focused(css("#counter-top"))
 
   tab.press(key)
   expect tab.is_focused("Ask your seventh arm") == (key == "tab")
@@ -36,7 +36,7 @@ fn open_at(evening: Evening) -> BrowserTab {
 }
 
 fn next_place(evening: Evening) -> Text {
-  css(if evening == :last { ".ending" } else { ".counter" })
+  css(if evening == :last { ".ending" } else { "#counter-top" })
 }
 
 test "however a market is opened and closed, the focus goes to what comes next" {
