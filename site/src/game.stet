@@ -158,9 +158,9 @@ pub fn Game.play(edit self, move: Move) {
   // A deal is one swap and nothing more. It makes no item, and has no passers-by.
   claim if succeeds and move is :deal(swap) {
     is_willing(swap, old @port)
-      and is_delivered(swap, old @port, @port)
+      and is_delivered(swap, :player, old @port, @port)
       and has_same_items(old @port, @port)
-      and is_logged(swap, [], old @port, @port)
+      and is_logged(swap, :player, [], old @port, @port)
   }
 
   claim if succeeds and move is :deal(_) { @deals_left == old @deals_left - 1 }
@@ -245,7 +245,7 @@ fn Game.collect_rent(edit self) -> List<Good> {
       @port.cargo.count(kind) == left_after(rent[..paid], old @port, kind)
     }
 
-    @port.pay_rent(good)
+    @port.pay_rent(good, :player)
   }
 
   @lockers = rent.size

@@ -2,7 +2,7 @@
 import random { Rng }
 import ./alien { Alien }
 import ./goods { Good, Species }
-import ./port { Port, has_same_items }
+import ./port { Port, has_same_cargoes, has_same_items }
 import ./stock { Stock }
 import ./swap { Swap }
 
@@ -20,11 +20,16 @@ pub fn chain_of_needs(edit rng: Rng) -> [Good; 12] {
   needs
 }
 
-pub fn found_port(needs: [Good; 12], cargo: Stock, edit rng: Rng) -> Port {
-  claim result.cargo == cargo and result.log.is_empty()
+pub fn found_port(
+  needs: [Good; 12],
+  cargo: Stock,
+  edit rng: Rng,
+  rival_cargo: Stock = Stock(),
+) -> Port {
+  claim result.cargo == cargo and result.rival_cargo == rival_cargo and result.log.is_empty()
   claim every berth in 0..12 { result.aliens[berth].need == needs[berth] }
 
-  var port = Port(needs, cargo)
+  var port = Port(needs, cargo, rival_cargo)
   for species in Species.all {
     port.supply(species, species.makes, most_wares)
 
@@ -36,11 +41,13 @@ pub fn found_port(needs: [Good; 12], cargo: Stock, edit rng: Rng) -> Port {
   port
 }
 
-// All that the log has gained is swaps between aliens, with no help from the player.
+// All that the log has gained is swaps between aliens, with no help from a speculator.
 pub spec fn only_aliens_traded(was: Port, now: Port) -> Bool {
   now.log.size >= was.log.size
     and now.log[..was.log.size] == was.log
-    and every exchange in now.log[was.log.size..] { exchange.swap.terms is :plain(_) }
+    and every exchange in now.log[was.log.size..] {
+      exchange.swap.terms is :plain(_) and exchange.dealer is none
+    }
 }
 
 // Each hold has changed by just what the newly logged swaps brought it and took from it.
@@ -56,7 +63,7 @@ pub spec fn holds_follow_log(was: Port, now: Port) -> Bool {
 
 // Each alien in turn walks round the ring, and makes the best swap that it finds.
 pub fn hold_market(edit port: Port, edit rng: Rng) {
-  claim port.cargo == old port.cargo
+  claim has_same_cargoes(old port, port)
   claim has_same_items(old port, port)
   claim only_aliens_traded(old port, port)
   claim holds_follow_log(old port, port)
@@ -66,7 +73,7 @@ pub fn hold_market(edit port: Port, edit rng: Rng) {
   claim after best_swap(_, _, _) returned some(found) { Port.exchange(swap: found) called }
 
   // Only chance makes a passer-by.
-  claim before Port.exchange(_, _, passers_by) {
+  claim before Port.exchange(_, _, passers_by, _) {
     last draw_passers_by returned drawn and drawn == passers_by
   }
 
@@ -169,7 +176,7 @@ pub spec fn traded_then_slept(was: Port, now: Port) -> Bool {
 }
 
 pub fn pass_night(edit port: Port) {
-  claim port.cargo == old port.cargo and port.log == old port.log
+  claim has_same_cargoes(old port, port) and port.log == old port.log
   claim every species: Species {
     every good: Good {
       port.alien(species).hold.count(good) == held_by_morning((old port).alien(species), good)

@@ -4,14 +4,15 @@ import ./alien { Alien }
 import ./goods { Good, Species }
 import ./memory { Memory }
 import ./stock { Stock }
-import ./swap { Exchange, Swap, is_sure_to_see }
+import ./swap { Exchange, Speculator, Swap, is_sure_to_see }
 
 pub data Refused {}
 
 pub type Port {
   pub readonly aliens: List<Alien>,
-  // What the player holds, and what the player has paid in rent.
+  // What the player holds, what the rival holds if there is one, and what they've paid in rent.
   pub readonly cargo: Stock = Stock(),
+  pub readonly rival_cargo: Stock = Stock(),
   pub readonly rent_paid: Stock = Stock(),
   // Every item that was ever made or shipped in, and every one that was used up.
   pub readonly made: Stock = Stock(),
@@ -22,7 +23,8 @@ pub type Port {
   claim every berth in 0..12 { Int(@aliens[berth].species) == berth }
   // Every item is accounted for.
   claim every good: Good {
-    held(@aliens, @cargo, good) + @rent_paid.count(good) + @used.count(good) == @made.count(good)
+    held(@aliens, @cargo, @rival_cargo, good) + @rent_paid.count(good) + @used.count(good)
+      == @made.count(good)
   }
   // An alien remembers the exchanges that it witnessed, in order, and nothing else.
   claim every alien in @aliens { alien.memory.seen == seen_by(alien.species, @log) }
@@ -36,8 +38,8 @@ pub type Port {
     every berth in 0..12 { @aliens[berth].need == (old @aliens)[berth].need }
   }
 
-spec fn held(aliens: [Alien], cargo: Stock, good: Good) -> Int {
-  aliens.sum(alien => Int(alien.hold.count(good))) + cargo.count(good)
+spec fn held(aliens: [Alien], cargo: Stock, rival_cargo: Stock, good: Good) -> Int {
+  aliens.sum(alien => Int(alien.hold.count(good))) + cargo.count(good) + rival_cargo.count(good)
 }
 
 spec fn seen_by(species: Species, log: [Exchange]) -> [memory.Sighting] {
@@ -45,7 +47,7 @@ spec fn seen_by(species: Species, log: [Exchange]) -> [memory.Sighting] {
 }
 
 // Opens a port whose aliens have empty holds and have seen nothing. `needs` is in berth order.
-pub fn Port.new(needs: [Good; 12], cargo: Stock) -> Port {
+pub fn Port.new(needs: [Good; 12], cargo: Stock, rival_cargo: Stock = Stock()) -> Port {
   claim every berth in 0..12 { result.aliens[berth].need == needs[berth] }
 
   aliens = Species.all.map(species => Alien {
@@ -55,7 +57,14 @@ pub fn Port.new(needs: [Good; 12], cargo: Stock) -> Port {
     memory: Memory(species.memory_span),
   })
 
-  Port { aliens, cargo, made: cargo }
+  Port { aliens, cargo, rival_cargo, made: cargo.plus(rival_cargo) }
+}
+
+pub fn Port.cargo_of(self, who: Speculator) -> read Stock {
+  match who {
+    :player => @cargo
+    :rival => @rival_cargo
+  }
 }
 
 pub fn Port.alien(self, species: Species) -> read Alien {
@@ -64,14 +73,14 @@ pub fn Port.alien(self, species: Species) -> read Alien {
   @aliens[Int(species)]
 }
 
-spec fn has_the_goods(swap: Swap, port: Port) -> Bool {
+spec fn has_the_goods(swap: Swap, port: Port, dealer: Speculator) -> Bool {
   on_sale = port.alien(swap.seller).hold.count(swap.bought)
   match swap.terms {
-    :haggled(lot) => on_sale >= lot and port.cargo.count(swap.paid) >= 1
+    :haggled(lot) => on_sale >= lot and port.cargo_of(dealer).count(swap.paid) >= 1
     :plain(buyer) => on_sale >= 1 and port.alien(buyer).hold.count(swap.paid) >= 1
     :subsidized(buyer, sweetener) => on_sale >= 1
       and port.alien(buyer).hold.count(swap.paid) >= 1
-      and port.cargo.count(sweetener) >= 1
+      and port.cargo_of(dealer).count(sweetener) >= 1
   }
 }
 
@@ -88,19 +97,21 @@ spec fn is_agreed(swap: Swap, port: Port) -> Bool {
   }
 }
 
-// Whether everyone has what they'd hand over, and each alien is willing.
-pub fn Port.allows(self, swap: Swap) -> Bool {
-  claim result == (has_the_goods(swap, self) and is_agreed(swap, self))
+// Whether everyone has what they'd hand over, and each alien is willing. `dealer` is who haggles or
+// adds the sweetener, so a plain swap has no use for it.
+pub fn Port.allows(self, swap: Swap, dealer: Speculator = :player) -> Bool {
+  claim result == (has_the_goods(swap, self, dealer) and is_agreed(swap, self))
 
   (seller, paid, bought) = (@alien(swap.seller), swap.paid, swap.bought)
   if seller.hold.count(bought) < swap.lot() { return false }
 
+  cargo = @cargo_of(dealer)
   match swap.terms {
     :haggled(lot) =>
-      @cargo.has(paid) and seller.accepts(paid, bought) and lot <= seller.best_lot(paid, bought)
+      cargo.has(paid) and seller.accepts(paid, bought) and lot <= seller.best_lot(paid, bought)
     :plain(buyer) => @would_buy(buyer, swap) and seller.accepts(paid, bought)
     :subsidized(buyer, sweetener) =>
-      @cargo.has(sweetener) and @would_buy(buyer, swap) and seller.accepts(sweetener, bought)
+      cargo.has(sweetener) and @would_buy(buyer, swap) and seller.accepts(sweetener, bought)
   }
 }
 
@@ -127,10 +138,18 @@ pub spec fn is_willing(swap: Swap, port: Port) -> Bool {
   }
 }
 
+pub spec fn leaves_other_cargo(who: Speculator, was: Port, now: Port) -> Bool {
+  if who == :player { now.rival_cargo == was.rival_cargo } else { now.cargo == was.cargo }
+}
+
+pub spec fn has_same_cargoes(was: Port, now: Port) -> Bool {
+  now.cargo == was.cargo and now.rival_cargo == was.rival_cargo
+}
+
 // Each trader has got just what the swap promised, and nobody else's items have moved.
-pub spec fn is_delivered(swap: Swap, was: Port, now: Port) -> Bool {
-  every good: Good {
-    now.cargo.count(good) == was.cargo.count(good) + swap.net_for(none, good)
+pub spec fn is_delivered(swap: Swap, dealer: Speculator, was: Port, now: Port) -> Bool {
+  leaves_other_cargo(dealer, was, now) and every good: Good {
+    now.cargo_of(dealer).count(good) == was.cargo_of(dealer).count(good) + swap.net_for(none, good)
       and every species: Species {
         now.alien(species).hold.count(good)
           == was.alien(species).hold.count(good) + swap.net_for(species, good)
@@ -144,71 +163,87 @@ pub spec fn has_same_items(was: Port, now: Port) -> Bool {
     and now.used == was.used
     and now.rent_paid == was.rent_paid
     and every good: Good {
-      held(now.aliens, now.cargo, good) == held(was.aliens, was.cargo, good)
+      held(now.aliens, now.cargo, now.rival_cargo, good)
+        == held(was.aliens, was.cargo, was.rival_cargo, good)
     }
 }
 
 // The log has gained this swap, and only this one. Its witnesses are those who are sure to see it
 // and the passers-by, and nobody else.
-pub spec fn is_logged(swap: Swap, passers_by: [Species], was: Port, now: Port) -> Bool {
+pub spec fn is_logged(
+  swap: Swap,
+  dealer: Speculator,
+  passers_by: [Species],
+  was: Port,
+  now: Port,
+) -> Bool {
   exchange = now.log.last() else return false
   now.log == was.log + [exchange]
     and exchange.swap == swap
+    and exchange.dealer == (if swap.terms is :plain(_) { none } else { some(dealer) })
     and exchange.witnesses
       == Species.all.filter(species => is_sure_to_see(species, swap) or passers_by.has(species))
 }
 
 // Carries out a swap. `passers_by` see it, as well as those who are sure to.
-pub fn Port.exchange(edit self, swap: Swap, passers_by: [Species]) {
-  claim succeeds == old @allows(swap)
+pub fn Port.exchange(edit self, swap: Swap, passers_by: [Species], dealer: Speculator = :player) {
+  claim succeeds == old @allows(swap, dealer)
   claim if fails { identical(self, old self) }
 
   claim has_same_items(old self, self)
-  claim if succeeds { is_delivered(swap, old self, self) }
-  claim if succeeds { is_logged(swap, passers_by, old self, self) }
+  claim if succeeds { is_delivered(swap, dealer, old self, self) }
+  claim if succeeds { is_logged(swap, dealer, passers_by, old self, self) }
   claim if succeeds { is_willing(swap, old self) }
 
-  // The player's items move only in the player's own deals.
-  claim if swap.terms is :plain(_) { @cargo == old @cargo }
-  claim @cargo.total() <= old @cargo.total() + swap.lot() - 1
+  // A speculator's items move only in its own deals.
+  claim if swap.terms is :plain(_) { has_same_cargoes(old self, self) }
+  claim @cargo_of(dealer).total() <= old @cargo_of(dealer).total() + swap.lot() - 1
 
-  if not @allows(swap) { fail Refused {} }
-  @hand_over(swap)
+  if not @allows(swap, dealer) { fail Refused {} }
+  @hand_over(swap, dealer)
   @record(Exchange {
     swap,
     witnesses: Species.all.filter(
       species => swap.is_in_view_of(species) or passers_by.has(species)
     ),
+    dealer: if swap.terms is :plain(_) { none } else { dealer },
   })
 }
 
-fn Port.hand_over(edit self, swap: Swap) {
-  proved require @allows(swap)
-  claim identical(self, Port { ..old self, aliens: @aliens, cargo: @cargo })
-  claim is_delivered(swap, old self, self)
-  claim if swap.terms is :plain(_) { @cargo == old @cargo }
-  claim @cargo.total() <= old @cargo.total() + swap.lot() - 1
+fn Port.hand_over(edit self, swap: Swap, dealer: Speculator) {
+  proved require @allows(swap, dealer)
+  claim identical(self, Port {
+    ..old self,
+    aliens: @aliens,
+    cargo: @cargo,
+    rival_cargo: @rival_cargo,
+  })
+
+  claim is_delivered(swap, dealer, old self, self)
+  claim if swap.terms is :plain(_) { has_same_cargoes(old self, self) }
+  claim @cargo_of(dealer).total() <= old @cargo_of(dealer).total() + swap.lot() - 1
 
   seller = Int(swap.seller)
   @aliens[seller].hold.remove(swap.bought, swap.lot())
   @aliens[seller].hold.add(swap.paid, 1)
 
+  edit cargo = if dealer == :player { @cargo } else { @rival_cargo }
   if swap.buyer() is some(buyer) {
     @aliens[Int(buyer)].hold.remove(swap.paid, 1)
     @aliens[Int(buyer)].hold.add(swap.bought, swap.lot())
   } else {
-    @cargo.remove(swap.paid, 1)
-    @cargo.add(swap.bought, swap.lot())
+    cargo.remove(swap.paid, 1)
+    cargo.add(swap.bought, swap.lot())
   }
 
   if swap.sweetener() is some(sweetener) {
-    @cargo.remove(sweetener, 1)
+    cargo.remove(sweetener, 1)
     @aliens[seller].hold.add(sweetener, 1)
   }
 }
 
 fn Port.record(edit self, exchange: Exchange) {
-  claim @log == old @log + [exchange] and @cargo == old @cargo
+  claim @log == old @log + [exchange] and has_same_cargoes(old self, self)
   claim @made == old @made and @used == old @used and @rent_paid == old @rent_paid
   claim every berth in 0..12 { @aliens[berth].hold == (old @aliens)[berth].hold }
 
@@ -221,7 +256,7 @@ fn Port.record(edit self, exchange: Exchange) {
 
 // Brings new items into an alien's hold, from its workshop or its ship.
 pub fn Port.supply(edit self, species: Species, good: Good, count: Size) {
-  claim @log == old @log and @cargo == old @cargo
+  claim @log == old @log and has_same_cargoes(old self, self)
 
   @aliens[Int(species)].hold.add(good, count)
   @made.add(good, count)
@@ -229,7 +264,7 @@ pub fn Port.supply(edit self, species: Species, good: Good, count: Size) {
 
 // The alien uses up one of what it needs, if it has any.
 pub fn Port.consume(edit self, species: Species) {
-  claim @log == old @log and @cargo == old @cargo
+  claim @log == old @log and has_same_cargoes(old self, self)
 
   need = @alien(species).need
   if not @alien(species).hold.has(need) { return }
@@ -237,13 +272,16 @@ pub fn Port.consume(edit self, species: Species) {
   @used.add(need, 1)
 }
 
-pub fn Port.pay_rent(edit self, good: Good) {
-  require @cargo.has(good)
-  claim @log == old @log and @cargo.total() == old @cargo.total() - 1
+pub fn Port.pay_rent(edit self, good: Good, who: Speculator) {
+  require @cargo_of(who).has(good)
+  claim @log == old @log and leaves_other_cargo(who, old self, self)
+  claim @cargo_of(who).total() == old @cargo_of(who).total() - 1
   claim every other: Good {
-    @cargo.count(other) == (old @cargo).count(other) - if other == good { 1 } else { 0 }
+    @cargo_of(who).count(other)
+      == (old self).cargo_of(who).count(other) - if other == good { 1 } else { 0 }
   }
 
-  @cargo.remove(good, 1)
+  edit cargo = if who == :player { @cargo } else { @rival_cargo }
+  cargo.remove(good, 1)
   @rent_paid.add(good, 1)
 }

@@ -1,9 +1,9 @@
 // Each species needs what the next one round the ring makes, and holds three of its own wares. So
 // Ooloo has shells and needs embers, and Krag has embers and needs frost.
-pub fn ring_port(cargo: [Good]) -> Port {
+pub fn ring_port(cargo: [Good], rival_cargo: [Good] = []) -> Port {
   var needs = [Good.shell; 12]
   for berth in 0..12 { needs[berth] = Species.all[(berth + 1) % 12].makes }
-  var port = Port(needs, Stock.holding(cargo))
+  var port = Port(needs, Stock.holding(cargo), Stock.holding(rival_cargo))
   for species in Species.all { port.supply(species, species.makes, 3) }
   port
 }
@@ -71,4 +71,25 @@ test "an alien that already has what it needs isn't won over by another, on eith
   var sated_buyer = copy port
   sated_buyer.supply(:ooloo, :ember, 1)
   expect not sated_buyer.allows(subsidy)
+}
+
+test "a speculator deals from its own cargo, and the log says whose deal it was" {
+  var port = ring_port([:bone], rival_cargo: [:frost])
+  trade = Swap { seller: :krag, paid: :frost, bought: :ember, terms: :haggled(3) }
+  expect port.exchange(trade, [], dealer: :player) fails Refused {}
+
+  port.exchange(trade, [], dealer: :rival)
+  expect port.rival_cargo == Stock.holding([:ember, :ember, :ember])
+  expect port.cargo == Stock.holding([:bone])
+  expect port.log == [Exchange { swap: trade, witnesses: [:ooloo, :krag, :isk], dealer: :rival }]
+}
+
+test "the rival can't sweeten a deal with the player's items" {
+  subsidy = Swap { seller: :krag, paid: :shell, bought: :ember, terms: :subsidized(:ooloo, :frost) }
+  expect not ring_port([:frost]).allows(subsidy, dealer: :rival)
+
+  var port = ring_port([:frost], rival_cargo: [:frost])
+  port.exchange(subsidy, [], dealer: :rival)
+  expect port.rival_cargo == Stock() and port.cargo == Stock.holding([:frost])
+  expect port.log[0].witnesses.size == 12
 }

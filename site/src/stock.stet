@@ -35,6 +35,14 @@ pub fn Stock.add(edit self, good: Good, count: Size) {
   @counts[Int(good)] += count
 }
 
+pub fn Stock.plus(self, other: Stock) -> Stock {
+  claim every good: Good { result.count(good) == @count(good) + other.count(good) }
+
+  var both = copy self
+  for good in Good.all { both.add(good, other.count(good)) }
+  both
+}
+
 pub fn Stock.remove(edit self, good: Good, count: Size) {
   proved require count <= @count(good)
   claim @count(good) == old @count(good) - count and @total() == old @total() - count

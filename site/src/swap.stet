@@ -3,18 +3,21 @@ import ./alien { Lot }
 import ./goods { Good, Species }
 import ./memory { Sighting }
 
+// The two who deal with the aliens for profit. Neither is a species.
+pub type Speculator = player | rival
+
 pub type Terms =
-  // The player haggles for a lot of one to three items.
+  // A speculator haggles for a lot of one to three items.
   | haggled(lot: Lot)
   // Two aliens swap one item for one.
   | plain(buyer: Species)
-  // The same, but the player slips the seller one more item to get the deal done.
+  // The same, but a speculator slips the seller one more item to get the deal done.
   | subsidized(buyer: Species, sweetener: Good)
 
 // The buyer hands the seller one item of `paid`, and gets `bought`.
 pub data Swap { seller: Species, paid: Good, bought: Good, terms: Terms }
 
-// Returns none if the buyer is the player.
+// Returns none if the buyer is a speculator.
 pub fn Swap.buyer(self) -> Species? {
   match @terms {
     :haggled(_) => none
@@ -30,7 +33,8 @@ pub fn Swap.sweetener(self) -> Good? {
   if @terms is :subsidized(_, sweetener) { sweetener } else { none }
 }
 
-// How many more of this good a trader has after the swap. The trader none is the player.
+// How many more of this good a trader has after the swap. The trader none is the speculator whose
+// deal it is.
 pub spec fn Swap.net_for(self, trader: Species?, good: Good) -> Int {
   opaque
 
@@ -79,5 +83,5 @@ pub fn Swap.is_in_view_of(self, species: Species) -> Bool {
   }
 }
 
-// A swap that has happened.
-pub data Exchange { swap: Swap, witnesses: List<Species> }
+// A swap that has happened. It has no dealer if two aliens made it by themselves.
+pub data Exchange { swap: Swap, witnesses: List<Species>, dealer: Speculator? = none }

@@ -9,7 +9,7 @@ pub data Strand { from: Good, to: Good, swaps: Int }
 
 pub type Web { sightings: List<Sighting> }
 
-// The player's own trades are left out, since the web shows what the aliens do with each other.
+// A speculator's own trades are left out, since the web shows what the aliens do with each other.
 pub fn Web.new(log: [Exchange]) -> Web {
   all = log.filter(it => it.swap.buyer() is not none).map(it => it.swap.sighting())
   Web { sightings: all[max(0, all.size - swaps_in_web)..] }
