@@ -1,9 +1,10 @@
 // The seventh arm has a mind of its own, and suggests a move when it's asked. It follows a few
-// rules of thumb and doesn't look ahead, so a player can do better.
+// rules of thumb and doesn't look ahead, so a player can do better. It advises the rival by the
+// same rules.
 import ./deals
 import ./game { Game, Move, season_days }
 import ./goods { Good }
-import ./swap { Swap }
+import ./swap { Speculator, Swap }
 import ./wealth { Poll }
 
 pub const day_to_concede = 15
@@ -27,31 +28,33 @@ pub data Advice { move: Move, reason: Reason }
 // The merits were tuned by playing a few hundred seasons.
 data Idea { swap: Swap, reason: Reason, merit: F64 }
 
-pub fn advise(game: Game) -> Advice {
+pub fn advise(game: Game, who: Speculator = :player) -> Advice {
   // No rent is due on the last day, so there's none to save.
   claim if game.day() == 20 { result.move != :return_locker }
 
   // It says to back a good just when it's day 15 or later, and that good is money but not backed.
   claim every good: Good {
     is_money = wealth.trusting(game.port.aliens, good) >= 9
-    (result.move == :back(good)) == (game.day() >= 15 and is_money and good != game.backed)
+    (result.move == :back(good))
+      == (game.day() >= 15 and is_money and good != game.seat(who).backed)
   }
 
+  seat = game.seat(who)
   if game.day() >= day_to_concede
       and Poll(game.port).money() is some(money)
-      and money != game.backed {
+      and money != seat.backed {
     return Advice { move: :back(money), reason: :concede }
   }
 
-  if game.deals_left > 0 and ideas(game).max_by(idea => idea.merit) is some(best) {
-    if game.allows(:deal(best.swap)) {
+  if seat.deals_left > 0 and ideas(game, who).max_by(idea => idea.merit) is some(best) {
+    if game.allows(:deal(best.swap), who) {
       return Advice { move: :deal(best.swap), reason: best.reason }
     }
 
     return Advice { move: :rent_locker, reason: :make_room }
   }
 
-  if game.allows(:return_locker) and not game.is_last_day() {
+  if game.allows(:return_locker, who) and not game.is_last_day() {
     return Advice { move: :return_locker, reason: :save_rent }
   }
 
@@ -59,32 +62,34 @@ pub fn advise(game: Game) -> Advice {
 }
 
 // How the backed good is doing. A good's fame is how much the port believes in it, where 1 is the
-// backed good's strongest rival.
+// best known of the other goods.
 data Outlook { fame: List<F64>, is_safe: Bool, is_closing: Bool, spare_items: Int }
 
-fn outlook_of(game: Game) -> Outlook {
-  (port, backed) = (game.port, game.backed)
+fn outlook_of(game: Game, who: Speculator) -> Outlook {
+  (port, backed) = (game.port, game.seat(who).backed)
   beliefs = Good.all.map(good => port.aliens.sum(alien => Int(alien.memory.belief(good))))
-  rival = Good.all.map(good => if good == backed { 1 } else { beliefs[Int(good)] }).max() else 1
-  fame = beliefs.map(belief => F64(belief) / F64(rival))
+  best_other =
+    Good.all.map(good => if good == backed { 1 } else { beliefs[Int(good)] }).max() else 1
+  fame = beliefs.map(belief => F64(belief) / F64(best_other))
 
   Outlook {
     is_safe: fame[Int(backed)] >= 1.8,
     fame,
     is_closing: game.day() >= season_days - 1,
-    spare_items: game.spare_items(),
+    spare_items: game.spare_items(who),
   }
 }
 
-fn ideas(game: Game) -> List<Idea> {
-  outlook = outlook_of(game)
-  room = if game.allows(:rent_locker) { 2 } else { game.room() }
-  var found = deals.trades(game.port, room).filter_map(swap => weigh_trade(game, outlook, swap))
+fn ideas(game: Game, who: Speculator) -> List<Idea> {
+  (backed, outlook) = (game.seat(who).backed, outlook_of(game, who))
+  room = if game.allows(:rent_locker, who) { 2 } else { game.room(who) }
+  var found =
+    deals.trades(game.port, room, who).filter_map(swap => weigh_trade(game, who, outlook, swap))
   if outlook.is_safe or outlook.spare_items < 3 { return found }
 
-  for bid in deals.bids(game.port, game.backed) {
-    others = bid.sweeteners.filter(good => good != game.backed)
-    sweetener = others.max_by(good => game.port.cargo.count(good)) else continue
+  for bid in deals.bids(game.port, backed, who) {
+    others = bid.sweeteners.filter(good => good != backed)
+    sweetener = others.max_by(good => game.port.cargo_of(who).count(good)) else continue
     merit = 6.5 - 4.0 * outlook.fame[Int(bid.bought)]
     found.push(Idea { swap: bid.sweetened(sweetener), reason: :announce, merit })
   }
@@ -92,21 +97,24 @@ fn ideas(game: Game) -> List<Idea> {
   found
 }
 
-fn weigh_trade(game: Game, outlook: Outlook, swap: Swap) -> Idea? {
-  maker = game.port.alien(game.backed.maker())
+fn weigh_trade(game: Game, who: Speculator, outlook: Outlook, swap: Swap) -> Idea? {
+  backed = game.seat(who).backed
+  maker = game.port.alien(backed.maker())
   lot = F64(swap.lot())
 
-  if swap.bought == game.backed {
+  if swap.bought == backed {
     if outlook.is_closing { return Idea { swap, reason: :corner, merit: 3.0 + lot } }
-    if swap.seller != maker.species or maker.hold.count(game.backed) == swap.lot() { return none }
+    if swap.seller != maker.species or maker.hold.count(backed) == swap.lot() { return none }
     return Idea { swap, reason: :stock_up, merit: 3.0 + lot / 2.0 }
   }
 
-  if swap.bought == maker.need and not game.port.cargo.has(maker.need) and not outlook.is_closing {
+  if swap.bought == maker.need
+      and not game.port.cargo_of(who).has(maker.need)
+      and not outlook.is_closing {
     return Idea { swap, reason: :supply_maker, merit: 2.0 + lot * 0.8 }
   }
 
-  if swap.paid == game.backed {
+  if swap.paid == backed {
     is_called_for = not outlook.is_safe or outlook.spare_items < 2
     if outlook.is_closing or not is_called_for { return none }
     return Idea {

@@ -43,3 +43,10 @@ test "no hint on the last day speaks of rent, or says to return a locker" {
     game.play(hint.move)
   }
 }
+
+test "the rival is advised as a player who had docked with its cargo would be" (seed: u16) {
+  for docked_with in [Good.shell, :spore, :stone] {
+    against = Game(seed, docked_with, has_rival: true)
+    expect advise(against, :rival) == advise(Game(seed, against.seat(:rival).backed))
+  }
+}

@@ -45,7 +45,7 @@ pub view Counter() {
     <p class="notice">
       "All seven arms are empty. You can watch the season out, or start a new game."
     </p>
-  } else if session.game.deals_left == 0 {
+  } else if session.game.player.deals_left == 0 {
     <p class="notice">"Your arms are tired. End the day, and see what the aliens do."</p>
   } else {
     <Desks/>
@@ -70,7 +70,7 @@ view MarketReport() {
 }
 
 view Desks() {
-  live backed = session.game.backed
+  live backed = session.game.player.backed
   live trades =
     deals.trades(session.game.port, session.game.room()).filter(swap => focus.includes(swap))
   live bids =

@@ -1,19 +1,19 @@
-// The deals that are open to the player.
+// The deals that are open to a speculator.
 import ./alien { Lot }
 import ./goods { Good, Species }
 import ./port { Port }
-import ./swap { Swap }
+import ./swap { Speculator, Swap }
 
-// Every trade that an alien would make with the player, each for the largest lot that it would
+// Every trade that an alien would make with `who`, each for the largest lot that it would
 // give and that `room` spare places can take. The most generous come first.
-pub fn trades(port: Port, room: Int) -> List<Swap> {
+pub fn trades(port: Port, room: Int, who: Speculator = :player) -> List<Swap> {
   var swaps = List<Swap>()
   for seller in port.aliens {
-    for paid in port.cargo.kinds() {
+    for paid in port.cargo_of(who).kinds() {
       for bought in seller.hold.kinds() {
         lot = Lot.of(min(seller.lot_on_offer(paid, bought), room + 1)) else continue
         swap = Swap { seller: seller.species, paid, bought, terms: :haggled(lot) }
-        if port.allows(swap) { swaps.push(swap) }
+        if port.allows(swap, who) { swaps.push(swap) }
       }
     }
   }
@@ -26,7 +26,7 @@ pub fn full_lot(port: Port, swap: Swap) -> Int {
   port.alien(swap.seller).lot_on_offer(swap.paid, swap.bought)
 }
 
-// A swap that the buyer wants, with each of the player's goods that would win the seller over.
+// A swap that the buyer wants, with each of a speculator's goods that would win the seller over.
 pub data Bid { buyer: Species, seller: Species, paid: Good, bought: Good, sweeteners: List<Good> }
 
 pub fn Bid.unsweetened(self) -> Swap {
@@ -37,14 +37,15 @@ pub fn Bid.sweetened(self, sweetener: Good) -> Swap {
   Swap { ..@unsweetened(), terms: :subsidized(@buyer, sweetener) }
 }
 
-// Every bid in which an alien is trying to pay with `paid`, and the player could help.
-pub fn bids(port: Port, paid: Good) -> List<Bid> {
+// Every bid in which an alien is trying to pay with `paid`, and `who` could help.
+pub fn bids(port: Port, paid: Good, who: Speculator = :player) -> List<Bid> {
   var found = List<Bid>()
   for buyer in Species.all {
     for seller in port.aliens {
       for bought in seller.hold.kinds() {
         var bid = Bid { buyer, seller: seller.species, paid, bought, sweeteners: [] }
-        bid.sweeteners = port.cargo.kinds().filter(good => port.allows(bid.sweetened(good)))
+        bid.sweeteners =
+          port.cargo_of(who).kinds().filter(good => port.allows(bid.sweetened(good), who))
         if not bid.sweeteners.is_empty() { found.push(bid) }
       }
     }

@@ -1,11 +1,11 @@
-// A season in the port: the player's moves, storage and rent.
+// A season in the port: the speculators' moves, storage and rent.
 import random { Rng }
 import ./goods { Good }
 import ./market
 import ./port { Port, Refused, has_same_items, is_delivered, is_logged, is_willing }
 import ./rent { is_in_order, left_after, rent_due }
 import ./stock { Stock }
-import ./swap { Exchange, Swap }
+import ./swap { Exchange, Speculator, Swap }
 import ./wealth { Poll }
 import ./web { Web }
 
@@ -21,26 +21,34 @@ pub type Move = deal(Swap) | rent_locker | return_locker | back(Good) | end_day
 // How the port stood as a day began, and what the player had just paid in rent.
 pub data Dawn { swaps_so_far: Size, poll: Poll, rent: List<Good> }
 
+// Where a speculator stands. Its items are in the port.
+pub data Seat {
+  // The good that it hopes to make into money. Rent spares it, though less than the money.
+  backed: Good,
+  deals_left: Size = deals_a_day,
+  lockers: Size = 0,
+}
+
 pub type Game {
   pub readonly port: Port,
-  // The good that the player hopes to make into money. Rent spares it, though less than the money.
-  pub readonly backed: Good,
-  pub readonly deals_left: Size = deals_a_day,
-  pub readonly lockers: Size = 0,
+  pub readonly player: Seat,
+  pub readonly rival: Seat?,
   pub readonly dawns: List<Dawn>,
   rng: Rng,
 }
-  // The player never holds more than seven arms and the rented lockers have room for.
-  claim @port.cargo.total() <= 7 + 14 * @lockers
+  // Nobody holds more than seven arms and their rented lockers have room for.
+  claim @port.cargo.total() <= 7 + 14 * @player.lockers
+  claim @port.rival_cargo.total() <= if @rival is some(rival) { 7 + 14 * rival.lockers } else { 0 }
   // The dawns divide the log into days.
   claim @dawns.size >= 1 and every dawn in @dawns { dawn.swaps_so_far <= @port.log.size }
-  // The log has at most three of the player's deals for each day that has ended. Today's deals and
-  // those that are left come to three.
+  // The log has at most three of each speculator's deals for each day that has ended. Today's deals
+  // and those that are left come to three.
   claim every day in 1..@dawns.size {
     (start, end) = (@dawns[day - 1].swaps_so_far, @dawns[day].swaps_so_far)
-    start <= end and deals_in(@port.log[start..end]) <= 3
+    start <= end and every who: Speculator { deals_in(@port.log[start..end], who) <= 3 }
   }
-  claim deals_in(@port.log[@dawns[@dawns.size - 1].swaps_so_far..]) + @deals_left == 3
+  claim deals_today(@port, @dawns, :player) + @player.deals_left == 3
+  claim deals_today(@port, @dawns, :rival) + (@rival?.deals_left else 3) == 3
   // Nothing is made or used up unless a day ends.
   claim every method {
     @day() > old @day() or (@port.made == old @port.made and @port.used == old @port.used)
@@ -48,33 +56,52 @@ pub type Game {
   // From the last morning on, nothing is made, used up or paid in rent.
   claim every method { old @day() < 20 or has_same_items(old @port, @port) }
 
-spec fn deals_in(log: [Exchange]) -> Int {
-  log.count(exchange => exchange.swap.terms is not :plain(_))
+spec fn deals_in(log: [Exchange], who: Speculator) -> Int {
+  log.count(exchange => exchange.dealer == who)
+}
+
+spec fn deals_today(port: Port, dawns: [Dawn], who: Speculator) -> Int {
+  deals_in(port.log[dawns[dawns.size - 1].swaps_so_far..], who)
 }
 
 proof fn market_adds_no_deals(was: Port, now: Port, start: Size) {
   require market.only_aliens_traded(was, now) and start <= was.log.size
-  claim deals_in(now.log[start..]) == deals_in(was.log[start..])
+  claim every who: Speculator {
+    deals_in(now.log[start..], who) == deals_in(was.log[start..], who)
+  }
 
   prove now.log[start..] == was.log[start..] + now.log[was.log.size..]
 }
 
-// The player docks with three of the backed good, and two of what its maker needs.
-pub fn Game.new(seed: Int, backed: Good) -> Game {
-  var rng = random.new(seed)
-  needs = market.chain_of_needs(edit rng)
+// Only a save that was edited by hand docks with any other good than shells, spores or stones.
+pub table rival_good(docked_with: Good) -> Good {
+  :shell => :spore
+  :spore => :stone
+  else   => :shell
+}
+
+// A speculator docks with three of its backed good, and two of what that good's maker needs.
+fn first_cargo(backed: Good, needs: [Good; 12]) -> Stock {
   var cargo = Stock()
   cargo.add(backed, 3)
   cargo.add(needs[Int(backed.maker())], 2)
+  cargo
+}
 
-  var port = market.found_port(needs, cargo, edit rng)
+pub fn Game.new(seed: Int, backed: Good, has_rival: Bool = false) -> Game {
+  var rng = random.new(seed)
+  needs = market.chain_of_needs(edit rng)
+  rival: Seat? = if has_rival { Seat { backed: rival_good(backed) } } else { none }
+  rival_cargo = if rival is some(seat) { first_cargo(seat.backed, needs) } else { Stock() }
+
+  var port = market.found_port(needs, first_cargo(backed, needs), edit rng, rival_cargo)
   for _ in 0..days_before_arrival {
     market.hold_market(edit port, edit rng)
     market.pass_night(edit port)
   }
 
   dawn = Dawn { swaps_so_far: port.log.size, poll: Poll(port), rent: [] }
-  Game { port, backed, dawns: [dawn], rng }
+  Game { port, player: Seat { backed }, rival, dawns: [dawn], rng }
 }
 
 pub fn Game.day(self) -> Int { @dawns.size }
@@ -88,40 +115,58 @@ pub fn Game.is_last_day(self) -> Bool { @day() == season_days }
 
 pub fn Game.is_over(self) -> Bool { @day() > season_days }
 
-pub fn Game.capacity(self) -> Int { arms + locker_size * @lockers }
+pub fn Game.seat(self, who: Speculator) -> Seat {
+  match who {
+    :player => @player
+    :rival => @rival else panic("this game has no rival")
+  }
+}
 
-pub fn Game.room(self) -> Int { @capacity() - @port.cargo.total() }
+pub fn Seat.capacity(self) -> Int { arms + locker_size * @lockers }
 
-// How many items the player has beyond the backed good and a night's rent. It can be negative.
-pub fn Game.spare_items(self) -> Int { @port.cargo.total() - @port.cargo.count(@backed) - @lockers }
+pub fn Game.room(self, who: Speculator = :player) -> Int {
+  @seat(who).capacity() - @port.cargo_of(who).total()
+}
 
-pub fn Game.allows(self, move: Move) -> Bool {
+// How many items `who` has beyond its backed good and a night's rent. It can be negative.
+pub fn Game.spare_items(self, who: Speculator) -> Int {
+  (seat, cargo) = (@seat(who), @port.cargo_of(who))
+  cargo.total() - cargo.count(seat.backed) - seat.lockers
+}
+
+pub fn Game.allows(self, move: Move, who: Speculator = :player) -> Bool {
+  spec lockers = @seat(who).lockers
+  spec items = @port.cargo_of(who).total()
   spec is_open = @dawns.size <= 20
   claim if not is_open { not result }
   claim if is_open and move == :end_day { result }
 
   // A deal that the port allows is refused only for want of room, or of a deal to spend on it.
-  claim if is_open and move is :deal(swap) and swap.terms is not :plain(_) and @port.allows(swap) {
+  claim if is_open
+      and move is :deal(swap)
+      and swap.terms is not :plain(_)
+      and @port.allows(swap, who) {
     gained = if swap.terms is :haggled(lot) { lot - 1 } else { -1 }
-    result == (@deals_left > 0 and @port.cargo.total() + gained <= 7 + 14 * @lockers)
+    result == (@seat(who).deals_left > 0 and items + gained <= 7 + 14 * lockers)
   }
 
   // Nobody has to go on paying for a locker that they can do without.
-  claim if is_open and move == :rent_locker { result == (@lockers < 3) }
+  claim if is_open and move == :rent_locker { result == (lockers < 3) }
   claim if is_open and move == :return_locker {
-    result == (@lockers > 0 and @port.cargo.total() <= 7 + 14 * (@lockers - 1))
+    result == (lockers > 0 and items <= 7 + 14 * (lockers - 1))
   }
 
   if @is_over() { return false }
 
+  seat = @seat(who)
   match move {
-    :deal(swap) => @deals_left > 0
+    :deal(swap) => seat.deals_left > 0
       and swap.terms is not :plain(_)
-      and swap.lot() <= @room() + 1
-      and @port.allows(swap)
-    :rent_locker => @lockers < most_lockers
-    :return_locker => @lockers > 0 and @room() >= locker_size
-    :back(good) => good != @backed
+      and swap.lot() <= @room(who) + 1
+      and @port.allows(swap, who)
+    :rent_locker => seat.lockers < most_lockers
+    :return_locker => seat.lockers > 0 and @room(who) >= locker_size
+    :back(good) => good != seat.backed
     :end_day => true
   }
 }
@@ -129,8 +174,8 @@ pub fn Game.allows(self, move: Move) -> Bool {
 // The player has lost the items in `rent` and nothing else. That's one for each locker that's kept,
 // and a locker is only taken back when there's nothing left to pay with.
 spec fn is_rent_paid(rent: [Good], was: Game, now: Game) -> Bool {
-  now.lockers == min(Int(was.lockers), was.port.cargo.total())
-    and rent.size == now.lockers
+  now.player.lockers == min(Int(was.player.lockers), was.port.cargo.total())
+    and rent.size == now.player.lockers
     and every good: Good {
       now.port.cargo.count(good) == was.port.cargo.count(good) - rent.count(item => item == good)
     }
@@ -147,7 +192,7 @@ spec fn spares_money(rent: [Good], port: Port) -> Bool {
 spec fn ends_with_market(was: Game, now: Game) -> Bool {
   market.holds_follow_log(was.port, now.port)
     and now.port.cargo == was.port.cargo
-    and now.lockers == was.lockers
+    and now.player.lockers == was.player.lockers
     and now.dawn().rent.is_empty()
 }
 
@@ -163,19 +208,19 @@ pub fn Game.play(edit self, move: Move) {
       and is_logged(swap, :player, [], old @port, @port)
   }
 
-  claim if succeeds and move is :deal(_) { @deals_left == old @deals_left - 1 }
+  claim if succeeds and move is :deal(_) { @player.deals_left == old @player.deals_left - 1 }
   claim if move is :rent_locker | :return_locker | :back(_) { identical(@port, old @port) }
 
   // By day, the lockers change only when the player says so. The same goes for what's backed.
   claim if succeeds and move != :end_day {
-    @lockers - old @lockers == match move {
+    @player.lockers - old @player.lockers == match move {
       :rent_locker => 1
       :return_locker => -1
       else => 0
     }
   }
 
-  claim @backed == if succeeds and move is :back(good) { good } else { old @backed }
+  claim @player.backed == if succeeds and move is :back(good) { good } else { old @player.backed }
 
   // A day ends with one market and, unless it's the last, one night. No other move has either.
   spec days_ended = if succeeds and move == :end_day { 1 } else { 0 }
@@ -192,11 +237,11 @@ pub fn Game.play(edit self, move: Move) {
   match move {
     :deal(swap) => {
       @port.exchange(swap, [])
-      @deals_left -= 1
+      @player.deals_left -= 1
     }
-    :rent_locker => @lockers += 1
-    :return_locker => @lockers -= 1
-    :back(good) => @backed = good
+    :rent_locker => @player.lockers += 1
+    :return_locker => @player.lockers -= 1
+    :back(good) => @player.backed = good
     :end_day => @end_day()
   }
 }
@@ -222,7 +267,7 @@ fn Game.end_day(edit self) {
   }
 
   @dawns.push(Dawn { swaps_so_far: @port.log.size, poll: Poll(@port), rent })
-  @deals_left = deals_a_day
+  @player.deals_left = deals_a_day
 }
 
 // Each locker costs one item a night, and one that can't be paid for is taken back.
@@ -231,7 +276,7 @@ fn Game.collect_rent(edit self) -> List<Good> {
   claim @port.log == old @port.log and @port.aliens == old @port.aliens
   claim is_rent_paid(result, old self, self)
   claim spares_money(result, @port)
-  claim is_in_order(result, old @port, @backed)
+  claim is_in_order(result, old @port, @player.backed)
 
   // Only one good can be money.
   spec money = Poll(@port).money()
@@ -239,7 +284,7 @@ fn Game.collect_rent(edit self) -> List<Good> {
     (wealth.trusting(@port.aliens, good) >= 9) == (money == good)
   }
 
-  rent = rent_due(@port, @backed, @lockers)
+  rent = rent_due(@port, @player.backed, @player.lockers)
   for paid, good in rent {
     invariant every kind: Good {
       @port.cargo.count(kind) == left_after(rent[..paid], old @port, kind)
@@ -248,7 +293,7 @@ fn Game.collect_rent(edit self) -> List<Good> {
     @port.pay_rent(good, :player)
   }
 
-  @lockers = rent.size
+  @player.lockers = rent.size
   rent
 }
 

@@ -9,9 +9,9 @@ fn buy_shells(game: Game, lot: Int) -> Move {
 test "a trade uses a deal, and the next day brings three more" {
   var game = Game(1, :shell)
   game.play(buy_shells(game, 3))
-  expect game.port.cargo.count(:shell) == 6 and game.room() == 0 and game.deals_left == 2
+  expect game.port.cargo.count(:shell) == 6 and game.room() == 0 and game.player.deals_left == 2
   game.play(:end_day)
-  expect game.day() == 2 and game.deals_left == 3
+  expect game.day() == 2 and game.player.deals_left == 3
 }
 
 test "a lot that doesn't fit needs a locker, which can't be returned while it's in use" {
@@ -32,9 +32,9 @@ test "rent takes the backed good after the others, and lockers that can't be pai
   expect not game.allows(:rent_locker)
 
   game.play(:end_day)
-  expect game.dawns[1].rent == [spare, spare, :shell] and game.lockers == 3
+  expect game.dawns[1].rent == [spare, spare, :shell] and game.player.lockers == 3
   game.play(:end_day)
-  expect game.dawns[2].rent == [:shell, :shell] and game.lockers == 2
+  expect game.dawns[2].rent == [:shell, :shell] and game.player.lockers == 2
 }
 
 test "nothing can be done after the twentieth day" (move: Move) {
@@ -58,4 +58,23 @@ test "a fourth deal is refused, whatever other moves come between" {
   fourth = deals.trades(game.port, 0)[0]
   expect game.port.allows(fourth)
   expect game.play(:deal(fourth)) fails Refused {}
+}
+
+test "the rival docks with three of its good, and two of what that good's maker needs" {
+  (docked_with, backed, needed) =
+    each((Good.shell, Good.spore, Good.feather), (:spore, :stone, :spore), (:stone, :shell, :eye))
+  game = Game(7, docked_with, has_rival: true)
+  expect game.rival == Seat { backed, deals_left: 3, lockers: 0 } and game.room(:rival) == 2
+  expect game.port.rival_cargo == Stock.holding([backed, backed, backed, needed, needed])
+}
+
+test "the player arrives in the same port, with or without a rival" (seed: u32, backed: Good) {
+  (alone, against) = (Game(seed, backed), Game(seed, backed, has_rival: true))
+  expect alone.rival is none and against.rival?.backed != backed
+  expect against.port.aliens == alone.port.aliens and against.port.log == alone.port.log
+  expect against.port.cargo == alone.port.cargo
+
+  // The chances to come are the same too.
+  var one = copy alone.rng, other = copy against.rng
+  expect one.below(1_000_000) == other.below(1_000_000)
 }

@@ -8,9 +8,11 @@ import ./tokens { Counted, Disc, Token }
 
 pub view Hoard() {
   live cargo = session.port.cargo
-  live kinds = [session.game.backed] + @cargo.kinds().filter(good => good != session.game.backed)
+  live kinds =
+    [session.game.player.backed] + @cargo.kinds().filter(good => good != session.game.player.backed)
   live items = @kinds.flat_map(good => List.filled(@cargo.count(good), good))
-  live prized = @kinds.filter(good => good == session.game.backed or session.poll.worth(good) > 1)
+  live prized =
+    @kinds.filter(good => good == session.game.player.backed or session.poll.worth(good) > 1)
   live oddments = @kinds.filter(good => not @prized.has(good))
 
   <section class="panel hoard" aria-label="Your hoard">
@@ -36,7 +38,7 @@ pub view Hoard() {
     </ul>
     <Arms items={@items}/>
     if not session.game.is_over() { <Lease/> }
-    for locker in 0..session.game.lockers {
+    for locker in 0..session.game.player.lockers {
       <div class="locker">
         for slot in 0..locker_size {
           if @items.get(arms + locker * locker_size + slot) is some(good) {
@@ -76,9 +78,11 @@ view Arms(items: [Good]) {
 }
 
 view Lease() {
-  <p class="room">"{session.port.cargo.total()} of {session.game.capacity()} places filled"</p>
+  <p class="room">
+    "{session.port.cargo.total()} of {session.game.player.capacity()} places filled"
+  </p>
   <div class="lease">
-    if session.game.lockers < most_lockers {
+    if session.game.player.lockers < most_lockers {
       <button
         class="small"
         disabled={not session.allows(:rent_locker)}
@@ -87,7 +91,7 @@ view Lease() {
         <Icon name={icons.package_plus}/>"Rent a locker"
       </button>
     }
-    if session.game.lockers > 0 {
+    if session.game.player.lockers > 0 {
       <button
         class="small"
         disabled={not session.allows(:return_locker)}
@@ -101,7 +105,7 @@ view Lease() {
     <small>"A locker holds {locker_size}, and is free on the last day."</small>
   } else {
     <small>"A locker holds {locker_size}, for one item a night."</small>
-    at_stake = goods_at_stake(session.port, session.game.backed, session.game.lockers)
+    at_stake = goods_at_stake(session.port, session.game.player.backed, session.game.player.lockers)
     if not at_stake.is_empty() {
       <small class="caution">
         "Tonight's rent will eat into your {at_stake.map(good => good.many).join(" and ")}."

@@ -85,7 +85,7 @@ test "the warning names just the backed good and the money that the night goes o
 
   tab = resume(diary)
   var warnings = 0
-  while season.lockers > 0 and not season.is_over() {
+  while season.player.lockers > 0 and not season.is_over() {
     shown = tab.texts(css(".caution"))
     warnings += shown.size
     money = Poll(season.port).money()
