@@ -1,5 +1,6 @@
 // A season in the port: the speculators' moves, storage and rent.
 import random { Rng }
+import ./advice { advise }
 import ./goods { Good }
 import ./market
 import ./port { Port, Refused, has_same_items, is_delivered, is_logged, is_willing }
@@ -18,8 +19,15 @@ const days_before_arrival = 2
 
 pub type Move = deal(Swap) | rent_locker | return_locker | back(Good) | end_day
 
-// How the port stood as a day began, and what the player had just paid in rent.
-pub data Dawn { swaps_so_far: Size, poll: Poll, rent: List<Good> }
+// How the port stood as a day began, what the player had just paid in rent, and what the rival had
+// just done and paid.
+pub data Dawn {
+  swaps_so_far: Size,
+  poll: Poll,
+  rent: List<Good> = [],
+  rival_moves: List<Move> = [],
+  rival_rent: List<Good> = [],
+}
 
 // Where a speculator stands. Its items are in the port.
 pub data Seat {
@@ -100,7 +108,7 @@ pub fn Game.new(seed: Int, backed: Good, has_rival: Bool = false) -> Game {
     market.pass_night(edit port)
   }
 
-  dawn = Dawn { swaps_so_far: port.log.size, poll: Poll(port), rent: [] }
+  dawn = Dawn { swaps_so_far: port.log.size, poll: Poll(port) }
   Game { port, player: Seat { backed }, rival, dawns: [dawn], rng }
 }
 
@@ -171,87 +179,127 @@ pub fn Game.allows(self, move: Move, who: Speculator = :player) -> Bool {
   }
 }
 
-// The player has lost the items in `rent` and nothing else. That's one for each locker that's kept,
-// and a locker is only taken back when there's nothing left to pay with.
-spec fn is_rent_paid(rent: [Good], was: Game, now: Game) -> Bool {
-  now.player.lockers == min(Int(was.player.lockers), was.port.cargo.total())
-    and rent.size == now.player.lockers
+// `who` has lost the items in `rent` and nothing else. That's one for each locker that's kept, and
+// a locker is only taken back when there's nothing left to pay with.
+spec fn is_rent_paid(rent: [Good], who: Speculator, was: Game, now: Game) -> Bool {
+  now.seat(who).lockers == min(Int(was.seat(who).lockers), was.port.cargo_of(who).total())
+    and rent.size == now.seat(who).lockers
     and every good: Good {
-      now.port.cargo.count(good) == was.port.cargo.count(good) - rent.count(item => item == good)
+      now.port.cargo_of(who).count(good) == left_after(rent, was.port.cargo_of(who), good)
     }
 }
 
-// The rent has none of what's now the port's money, unless the player has nothing else left.
-spec fn spares_money(rent: [Good], port: Port) -> Bool {
+// The rent has none of what's now the port's money, unless the payer has nothing else left.
+spec fn spares_money(rent: [Good], who: Speculator, port: Port) -> Bool {
   every paid in rent {
-    wealth.trusting(port.aliens, paid) < 9 or has_only(port.cargo, paid)
+    wealth.trusting(port.aliens, paid) < 9 or has_only(port.cargo_of(who), paid)
   }
 }
 
-// Everyone holds just what the market left them, and the player has paid nothing.
+// Each alien holds just what the day's swaps left it, and nobody has paid anything.
 spec fn ends_with_market(was: Game, now: Game) -> Bool {
   market.holds_follow_log(was.port, now.port)
     and now.port.cargo == was.port.cargo
     and now.player.lockers == was.player.lockers
     and now.dawn().rent.is_empty()
+    and now.dawn().rival_rent.is_empty()
 }
 
+spec fn leaves_other_seat(who: Speculator, was: Game, now: Game) -> Bool {
+  if who == :player {
+    now.rival == was.rival
+  } else {
+    now.player == was.player and now.rival is not none
+  }
+}
+
+// What a move does, whichever speculator makes it. The lockers and what's backed change only when
+// the move says so. A deal is one swap and nothing more, which makes no item and has no passers-by.
+spec fn is_made(move: Move, who: Speculator, was: Game, now: Game) -> Bool {
+  (from, to) = (was.seat(who), now.seat(who))
+  lockers_rented = match move {
+    :rent_locker => 1
+    :return_locker => -1
+    else => 0
+  }
+
+  leaves_other_seat(who, was, now)
+    and to.lockers == from.lockers + lockers_rented
+    and to.backed == (if move is :back(good) { good } else { from.backed })
+    and if move is :deal(swap) {
+      to.deals_left == from.deals_left - 1
+        and is_willing(swap, was.port)
+        and is_delivered(swap, who, was.port, now.port)
+        and has_same_items(was.port, now.port)
+        and is_logged(swap, who, [], was.port, now.port)
+    } else {
+      to.deals_left == from.deals_left and identical(now.port, was.port)
+    }
+}
+
+// Makes the player's move. The rival takes its turn as part of ending the day.
 pub fn Game.play(edit self, move: Move) {
   claim succeeds == old @allows(move)
   claim if fails { identical(self, old self) }
-
-  // A deal is one swap and nothing more. It makes no item, and has no passers-by.
-  claim if succeeds and move is :deal(swap) {
-    is_willing(swap, old @port)
-      and is_delivered(swap, :player, old @port, @port)
-      and has_same_items(old @port, @port)
-      and is_logged(swap, :player, [], old @port, @port)
-  }
-
-  claim if succeeds and move is :deal(_) { @player.deals_left == old @player.deals_left - 1 }
-  claim if move is :rent_locker | :return_locker | :back(_) { identical(@port, old @port) }
-
-  // By day, the lockers change only when the player says so. The same goes for what's backed.
-  claim if succeeds and move != :end_day {
-    @player.lockers - old @player.lockers == match move {
-      :rent_locker => 1
-      :return_locker => -1
-      else => 0
-    }
-  }
-
-  claim @player.backed == if succeeds and move is :back(good) { good } else { old @player.backed }
+  claim if succeeds and move != :end_day { is_made(move, :player, old self, self) }
+  claim if move == :end_day { @player.backed == old @player.backed }
 
   // A day ends with one market and, unless it's the last, one night. No other move has either.
   spec days_ended = if succeeds and move == :end_day { 1 } else { 0 }
   spec nights = if old @day() < 20 { days_ended } else { 0 }
   claim @day() == old @day() + days_ended
   claim market.hold_market.calls.size == days_ended and market.pass_night.calls.size == nights
-  claim if nights == 1 { is_rent_paid(@dawn().rent, old self, self) }
-  claim if nights == 1 { spares_money(@dawn().rent, @port) }
+  claim if nights == 1 { is_rent_paid(@dawn().rent, :player, old self, self) }
+  claim if nights == 1 { spares_money(@dawn().rent, :player, @port) }
   claim if nights == 1 { market.traded_then_slept(old @port, @port) }
   claim if days_ended == 1 and nights == 0 { ends_with_market(old self, self) }
 
   if not @allows(move) { fail Refused {} }
-
-  match move {
-    :deal(swap) => {
-      @port.exchange(swap, [])
-      @player.deals_left -= 1
-    }
-    :rent_locker => @player.lockers += 1
-    :return_locker => @player.lockers -= 1
-    :back(good) => @player.backed = good
-    :end_day => @end_day()
-  }
+  if move != :end_day { return @make_move(move, :player) }
+  rival_moves = @take_rivals_turn()
+  @end_day(rival_moves)
 }
 
-fn Game.end_day(edit self) {
+fn Game.make_move(edit self, move: Move, who: Speculator) {
+  proved require move != :end_day and @allows(move, who)
+  claim is_made(move, who, old self, self) and @dawns == old @dawns
+
+  var seat = @seat(who)
+  match move {
+    :deal(swap) => {
+      @port.exchange(swap, [], who) catch _ { panic("the port allowed this deal") }
+      seat.deals_left -= 1
+    }
+    :rent_locker => seat.lockers += 1
+    :return_locker => seat.lockers -= 1
+    :back(good) => seat.backed = good
+    :end_day => never
+  }
+
+  if who == :player { @player = seat } else { @rival = seat }
+}
+
+// Makes the rival's next move and returns it, or returns none if its turn is over.
+pub fn Game.move_rival(edit self) -> Move? {
+  if @rival is none or @is_over() { return none }
+  move = advise(self, :rival).move
+  if move == :end_day { return none }
+  @make_move(move, :rival)
+  move
+}
+
+fn Game.take_rivals_turn(edit self) -> List<Move> {
+  var moves = List<Move>()
+  while @move_rival() is some(move) { moves.push(move) }
+  moves
+}
+
+fn Game.end_day(edit self, take rival_moves: List<Move>) {
   proved require not @is_over()
   claim @day() == old @day() + 1
   claim market.only_aliens_traded(old @port, @port)
-  claim if old @day() < 20 { is_rent_paid(@dawn().rent, old self, self) }
-  claim if old @day() < 20 { spares_money(@dawn().rent, @port) }
+  claim if old @day() < 20 { is_rent_paid(@dawn().rent, :player, old self, self) }
+  claim if old @day() < 20 { spares_money(@dawn().rent, :player, @port) }
   claim if old @day() < 20 { market.traded_then_slept(old @port, @port) }
   claim if old @day() == 20 { ends_with_market(old self, self) }
   claim never uses Port.exchange except [market.hold_market]
@@ -259,24 +307,33 @@ fn Game.end_day(edit self) {
   market.hold_market(edit @port, edit @rng)
   proof market_adds_no_deals(old @port, @port, old @dawn().swaps_so_far)
 
-  var rent = List<Good>()
+  var rent = List<Good>(), rival_rent = List<Good>()
   if not @is_last_day() {
     market.pass_night(edit @port)
     prove market.traded_then_slept(old @port, @port)
-    rent = @collect_rent()
+    rent = @collect_rent(:player)
+    if @rival is not none { rival_rent = @collect_rent(:rival) }
   }
 
-  @dawns.push(Dawn { swaps_so_far: @port.log.size, poll: Poll(@port), rent })
+  @dawns.push(Dawn {
+    swaps_so_far: @port.log.size,
+    poll: Poll(@port),
+    rent,
+    rival_moves,
+    rival_rent,
+  })
+
   @player.deals_left = deals_a_day
+  if edit @rival is some(rival) { rival.deals_left = deals_a_day }
 }
 
 // Each locker costs one item a night, and one that can't be paid for is taken back.
-fn Game.collect_rent(edit self) -> List<Good> {
+fn Game.collect_rent(edit self, who: Speculator) -> List<Good> {
   proved require @day() < season_days
   claim @port.log == old @port.log and @port.aliens == old @port.aliens
-  claim is_rent_paid(result, old self, self)
-  claim spares_money(result, @port)
-  claim is_in_order(result, old @port, @player.backed)
+  claim is_rent_paid(result, who, old self, self)
+  claim spares_money(result, who, @port)
+  claim is_in_order(result, old @port, who, @seat(who).backed)
 
   // Only one good can be money.
   spec money = Poll(@port).money()
@@ -284,16 +341,18 @@ fn Game.collect_rent(edit self) -> List<Good> {
     (wealth.trusting(@port.aliens, good) >= 9) == (money == good)
   }
 
-  rent = rent_due(@port, @player.backed, @player.lockers)
+  var seat = @seat(who)
+  rent = rent_due(@port, who, seat.backed, seat.lockers)
   for paid, good in rent {
     invariant every kind: Good {
-      @port.cargo.count(kind) == left_after(rent[..paid], old @port, kind)
+      @port.cargo_of(who).count(kind) == left_after(rent[..paid], (old @port).cargo_of(who), kind)
     }
 
-    @port.pay_rent(good, :player)
+    @port.pay_rent(good, who)
   }
 
-  @player.lockers = rent.size
+  seat.lockers = rent.size
+  if who == :player { @player = seat } else { @rival = seat }
   rent
 }
 

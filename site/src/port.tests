@@ -93,3 +93,15 @@ test "the rival can't sweeten a deal with the player's items" {
   expect port.rival_cargo == Stock() and port.cargo == Stock.holding([:frost])
   expect port.log[0].witnesses.size == 12
 }
+
+// The same port, but with the rival's items in the player's arms and no rival.
+pub fn in_rivals_place(port: Port) -> Port {
+  var made = copy port.made
+  for good in Good.all { made.remove(good, port.cargo.count(good)) }
+  log = port.log.map(exchange => Exchange {
+    ..exchange,
+    dealer: if exchange.dealer == :rival { :player } else { none },
+  })
+
+  Port { ..port, cargo: port.rival_cargo, rival_cargo: Stock(), made, log }
+}

@@ -1,10 +1,12 @@
 // Which items the rent takes. The night's bill and the day's warning both come from here.
 import ./goods { Good }
 import ./port { Port }
+import ./stock { Stock }
+import ./swap { Speculator }
 import ./wealth { Poll, trusting }
 
-pub spec fn left_after(rent: [Good], port: Port, good: Good) -> Int {
-  port.cargo.count(good) - rent.count(item => item == good)
+pub spec fn left_after(rent: [Good], cargo: Stock, good: Good) -> Int {
+  cargo.count(good) - rent.count(item => item == good)
 }
 
 // Other goods go first, starting with the least trusted. Then comes the backed good, then the
@@ -16,26 +18,29 @@ spec fn goes_before(paid: Good, kept: Good, port: Port, backed: Good) -> Bool {
 }
 
 // Nothing is kept that should have gone before something that was paid.
-pub spec fn is_in_order(rent: [Good], port: Port, backed: Good) -> Bool {
+pub spec fn is_in_order(rent: [Good], port: Port, who: Speculator, backed: Good) -> Bool {
   every paid in rent {
     every kept: Good {
-      left_after(rent, port, kept) == 0 or goes_before(paid, kept, port, backed)
+      left_after(rent, port.cargo_of(who), kept) == 0 or goes_before(paid, kept, port, backed)
     }
   }
 }
 
-// What these lockers would cost if night fell on the port as it stands.
-pub fn rent_due(port: Port, backed: Good, lockers: Size) -> List<Good> {
-  claim result.size == min(Int(lockers), port.cargo.total())
-  claim every good: Good { left_after(result, port, good) >= 0 }
-  claim is_in_order(result, port, backed)
+// What these lockers would cost `who` if night fell on the port as it stands.
+pub fn rent_due(port: Port, who: Speculator, backed: Good, lockers: Size) -> List<Good> {
+  claim result.size == min(Int(lockers), port.cargo_of(who).total())
+  claim every good: Good { left_after(result, port.cargo_of(who), good) >= 0 }
+  claim is_in_order(result, port, who, backed)
 
   poll = Poll(port)
   money = poll.money()
-  var left = copy port.cargo, rent = List<Good>()
+  var left = copy port.cargo_of(who), rent = List<Good>()
   while rent.size < lockers {
-    invariant every good: Good { left.count(good) == left_after(rent, port, good) }
-    invariant is_in_order(rent, port, backed)
+    invariant every good: Good {
+      left.count(good) == left_after(rent, port.cargo_of(who), good)
+    }
+
+    invariant is_in_order(rent, port, who, backed)
 
     good = left.kinds()
         .min_by(it => (it == money, it == backed, poll.worth(it), -Int(left.count(it))))
@@ -47,14 +52,14 @@ pub fn rent_due(port: Port, backed: Good, lockers: Size) -> List<Good> {
   rent
 }
 
-// Returns the backed good and then the money, each if that rent would reach it.
+// Returns the backed good and then the money, each if the player's rent would reach it.
 pub fn goods_at_stake(port: Port, backed: Good, lockers: Size) -> List<Good> {
   claim every good: Good {
     is_prized = good == backed or trusting(port.aliens, good) >= 9
-    result.has(good) == (is_prized and rent_due(port, backed, lockers).has(good))
+    result.has(good) == (is_prized and rent_due(port, :player, backed, lockers).has(good))
   }
 
-  rent = rent_due(port, backed, lockers)
+  rent = rent_due(port, :player, backed, lockers)
   var prized: List<Good> = [backed]
   if Poll(port).money() is some(money) and money != backed { prized.push(money) }
   prized.filter(good => rent.has(good))
