@@ -1,5 +1,6 @@
 // What's saved of a game. The port is worked out again from the moves, so even a save that was
-// edited by hand can't conjure an item or a belief.
+// edited by hand can't conjure an item or a belief. The rival's moves follow from the player's, so
+// they aren't saved.
 import json { Json }
 import ./game { Game, Move }
 import ./goods { Good }
@@ -7,7 +8,13 @@ import ./stock { Stock }
 
 pub type PortNumber = Int where 1 <= it <= 9999, "Choose a port from 1 to 9999."
 
-pub data Diary { port_number: PortNumber = 1, cargo: Good = :shell, moves: List<Move> = [] }
+pub data Diary {
+  port_number: PortNumber = 1,
+  cargo: Good = :shell,
+  has_rival: Bool = false,
+  moves: List<Move> = [],
+}
+
 pub Diary is Json
 
 // `left_out` has the position in the diary of each move that the rules refused.
@@ -22,7 +29,7 @@ pub fn Diary.read(self) -> Reading {
   claim Game.play.calls.size == @moves.size
   claim result.left_out.is_empty() == not Game.play failed _
 
-  var game = Game(@port_number, @cargo), left_out = List<Int>()
+  var game = Game(@port_number, @cargo, @has_rival), left_out = List<Int>()
   for position, move in @moves {
     game.play(move) catch _ { left_out.push(position) }
   }

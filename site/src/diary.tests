@@ -1,5 +1,6 @@
 import ./deals
 import ./market
+import ./swap { Swap }
 
 // Two days in port 7, as the page saved them.
 const two_days = `{"port_number":7,"cargo":"stone","moves":[`
@@ -38,4 +39,23 @@ test "a save that was edited by hand gains no fourth deal, and no twenty-first d
   ended = diary.replay()
   diary.moves.push(:end_day)
   expect ended.is_over() and diary.replay().port == ended.port
+}
+
+test "a save from before there was a rival is a game alone" {
+  expect json.decode<Diary>(two_days).replay().rival is none
+}
+
+test "a save keeps its rival, whose turn follows from the moves that are left after an undo" {
+  idle = Diary { port_number: 42, has_rival: true, moves: [:end_day] }
+  deal = Move.deal(Swap { seller: :ooloo, paid: :spore, bought: :shell, terms: :haggled(2) })
+  var diary = json.decode<Diary>(json.encode(Diary { ..idle, moves: [deal] }))
+  expect Diary { ..diary, moves: [deal, :end_day] }.replay().dawn().rival_moves
+    != idle.replay().dawn().rival_moves
+
+  diary.undo()
+  diary.moves.push(:end_day)
+  expect diary.replay().port == idle.replay().port
+
+  diary.undo()
+  expect diary == idle
 }

@@ -2,6 +2,7 @@ import json
 import test_tabs { BrowserTab, open_blank_tab, open_tab }
 import ./advice
 import ./diary { Diary, PortNumber }
+import ./goods { Good }
 
 // Opens the page, and starts a game with shells.
 pub fn dock(port_number: Str = "1") -> BrowserTab {
@@ -21,7 +22,15 @@ pub fn pass_days(tab: BrowserTab, days: Int) {
 
 // A game in which the player has done as the seventh arm said for this many days.
 pub fn advised_diary(days: Int, port_number: PortNumber = 7) -> Diary {
-  var diary = Diary { port_number, cargo: :stone }
+  follow_hints(Diary { port_number, cargo: :stone }, days)
+}
+
+// The same, against a rival.
+pub fn contested_diary(days: Int, port_number: PortNumber = 7, cargo: Good = :shell) -> Diary {
+  follow_hints(Diary { port_number, cargo, has_rival: true }, days)
+}
+
+fn follow_hints(take diary: Diary, days: Int) -> Diary {
   var game = diary.replay()
   while game.day() <= days {
     move = advice.advise(game).move

@@ -10,7 +10,10 @@ fn describe(count: Int) -> Text {
 pub view SaveNotice() {
   // The task waits on its toast, so that the toast goes when the save is replaced.
   task report {
-    restart on session.diary.port_number, session.diary.cargo, session.left_out
+    restart on session.diary.port_number,
+      session.diary.cargo,
+      session.diary.has_rival,
+      session.left_out
 
     if session.left_out.is_empty() { return }
     _ = await toasts.show_with_button(

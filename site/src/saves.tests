@@ -82,6 +82,13 @@ test "the notice is for one save, so another brings it back, and a new game take
   expect reported(tab) == []
   tab.store(:local, "season", json.encode(Diary { moves: [:end_day, :return_locker] }))
   expect reported(tab) == [1]
+  tab.click("Dismiss")
+  tab.store(:local, "season", json.encode(Diary {
+    has_rival: true,
+    moves: [:end_day, :return_locker],
+  }))
+
+  expect reported(tab) == [1]
   tab.store(:local, "season", json.encode(Diary { moves: List.filled(23, Move.end_day) }))
   expect reported(tab) == [3]
 
