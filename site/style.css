@@ -15,6 +15,8 @@
   --foreground: #eeeefc;
   --muted-foreground: #a9aed6;
   --gold: #ffc85c;
+  --rival: #c4cbff;
+  --ink: #39338c;
   --radius: 10px;
   --font-heading: "Iowan Old Style", Palatino, "Palatino Linotype", Georgia, serif;
 }

@@ -6,6 +6,12 @@
 .pupil { fill: var(--space) }
 .eye { transform-box: fill-box; transform-origin: center; animation: blink 7s infinite }
 
+.rival-creature .body { fill: var(--ink); stroke: var(--rival); stroke-width: 2 }
+.rival-creature .limbs { stroke: var(--rival) }
+.band { stroke: var(--gold); stroke-width: 3; stroke-linecap: butt }
+.monocle { fill: none; stroke: var(--gold); stroke-width: 1.8 }
+.smirk { fill: none; stroke: var(--rival); stroke-width: 1.8 }
+
 .portrait { flex: none; width: 2.4em; height: 2.4em }
 .portrait .eye { animation: none }
 

@@ -1,4 +1,4 @@
-// A portrait of each species, drawn round the origin, within about 34 units of it.
+// A portrait of each species and of the rival, drawn round the origin, within about 34 units of it.
 import ./goods { Species }
 
 data Eye { x: Int, y: Int, radius: Int }
@@ -109,4 +109,28 @@ pub view Portrait(species: Species) {
   <svg class="portrait" viewBox="-37 -37 74 74" aria-hidden="true">
     <Creature species={species}/>
   </svg>
+}
+
+// The rival has seven arms too, but it's the color of ink, and wears a top hat and a monocle.
+pub view RivalCreature() {
+  <g class="creature rival-creature">
+    <path
+      class="limbs"
+      d="M-14 6q-14 6-17-7M-12 10q-8 12-19 8M-7 12q-2 16-14 17M0 12q-4 10 1 20M7 12q2 16 14 17M12 10q8 12 19 8M14 6q14 6 17-7"
+    />
+    <path class="body" d="M-14-16h28q8 18 0 28q-14 5-28 0q-8-10 0-28z"/>
+    <path class="body" d="M-11-18l-2-15h26l-2 15z"/>
+    <path class="band" d="M-11-22h22"/>
+    <path class="limbs" d="M-20-17h40"/>
+    for x in [-7, 7] {
+      <circle class="white" cx={x} cy="-4" r="4.5"/>
+      <circle class="pupil" cx={x - 1} cy="-4" r="2.2"/>
+    }
+    <circle class="monocle" cx="7" cy="-4" r="6.5"/>
+    <path class="smirk" d="M-6 7q6 3 11-1M-12-11l8 2"/>
+  </g>
+}
+
+pub view RivalPortrait() {
+  <svg class="portrait" viewBox="-37 -37 74 74" aria-hidden="true"><RivalCreature/></svg>
 }

@@ -1,8 +1,8 @@
-import test_tabs { css, wait }
+import test_tabs { BrowserTab, css, wait }
 import ./diary { Diary }
 import ./game { Move }
 import ./goods { Good }
-import ./helpers { advised_diary, pass_days, resume }
+import ./helpers { advised_diary, contested_diary, pass_days, resume }
 
 with test_tabs
 
@@ -88,4 +88,74 @@ test "the last day has no rent, even for a locker that's rented that day" {
   expect tab.is_visible("With a fortune of 5, you leave as a")
   expect tab.count(css(".held .good-shell")) == 3 and tab.count(css(".held .good-bone")) == 2
   expect tab.is_visible("The port pays in sparks. Zizz has 5, and you have 0.")
+}
+
+// Who holds the center, the counts, the player's fortune and the rival's.
+fn outcome(tab: BrowserTab) -> List<Text> {
+  tab.texts(css(".ending h2, .ending p, .rank small:first-child"))
+}
+
+test "the rival takes the center from a player who does nothing" {
+  expect outcome(resume(Diary {
+    port_number: 7,
+    has_rival: true,
+    moves: List.filled(20, Move.end_day),
+  }))
+    == [
+      "The rival holds the center",
+      "The port pays in spores. The rival has 16, and you have 0.",
+      "With a fortune of 5, you leave as a",
+      "The rival leaves with a fortune of 214.",
+    ]
+}
+
+test "a player who wins is told how the rival did" {
+  expect outcome(resume(contested_diary(20, port_number: 1))) == [
+    "The center is yours",
+    "The port pays in shells, and you have 19. That's more than anyone. The rival has 2.",
+    "With a fortune of 251, you leave as a",
+    "The rival leaves with a fortune of 34.",
+  ]
+}
+
+test "a tie with the rival goes to the rival, even though the player is richer" {
+  diary = contested_diary(20, port_number: 100, cargo: :spore)
+  expect diary.replay().port.aliens.map(alien => alien.hold.count(:stone)).max() == 4
+  expect outcome(resume(diary)) == [
+    "The rival holds the center",
+    "The port pays in humming stones. The rival has 8, and you have 8. A tie with you goes to the rival.",
+    "With a fortune of 110, you leave as a",
+    "The rival leaves with a fortune of 107.",
+  ]
+}
+
+test "a tie between the rival and an alien goes to the alien" {
+  expect outcome(resume(contested_diary(20, port_number: 265, cargo: :stone)))[..2] == [
+    "Vee holds the center",
+    "The port pays in shells. Vee has 9, the rival has 9, and you have 3. A tie goes to the alien.",
+  ]
+}
+
+test "the ending of a game alone doesn't speak of a rival" {
+  tab = resume(each(advised_diary(20, port_number: 299), Diary {
+    moves: List.filled(20, Move.end_day),
+  }))
+
+  expect outcome(tab).size == 3 and not tab.has_text(css("main"), "rival")
+}
+
+test "both fortunes are given, even if there's no money" {
+  diary = Diary { port_number: 5, has_rival: true, moves: List.filled(20, Move.end_day) }
+  port = diary.replay().port
+  trusted = port.aliens.filter_map(alien => alien.memory.trusted())
+  fortunes = [port.cargo, port.rival_cargo].map(
+    cargo => cargo.total() + trusted.sum(good => Int(cargo.count(good)))
+  )
+
+  shown = outcome(resume(diary))
+  expect shown[0] == "Still no money"
+    and shown[2..] == [
+      "With a fortune of {fortunes[0]}, you leave as a",
+      "The rival leaves with a fortune of {fortunes[1]}.",
+    ]
 }

@@ -1,27 +1,41 @@
 // How a season turned out.
 import ./goods { Good, Species }
 import ./port { Port }
+import ./stock { Stock }
 
-pub type Verdict = no_money | held_by(Species, Good) | yours(Good)
+pub type Verdict = no_money | held_by(Species, Good) | rivals(Good) | yours(Good)
 
-// The center is the player's if they hold more of the port's money than any alien does.
+spec fn beats_every_alien(port: Port, cargo: Stock, good: Good) -> Bool {
+  every alien in port.aliens { alien.hold.count(good) < cargo.count(good) }
+}
+
+// The center is the player's if they hold more of the port's money than the rival and every alien.
+// Otherwise it's the rival's if that holds more than every alien. In a game alone, the rival's
+// cargo is empty.
 pub fn judge(port: Port, money: Good?) -> Verdict {
   claim match result {
     :no_money => money is none
     :yours(good) => money == good
-      and every alien in port.aliens { alien.hold.count(good) < port.cargo.count(good) }
+      and beats_every_alien(port, port.cargo, good)
+      and port.rival_cargo.count(good) < port.cargo.count(good)
+    :rivals(good) => money == good
+      and beats_every_alien(port, port.rival_cargo, good)
+      and port.cargo.count(good) <= port.rival_cargo.count(good)
     :held_by(species, good) => {
       most = port.alien(species).hold.count(good)
       money == good
         and port.cargo.count(good) <= most
+        and port.rival_cargo.count(good) <= most
         and every alien in port.aliens { alien.hold.count(good) <= most }
     }
   }
 
   good = money else return :no_money
-  rival = port.aliens.max_by(alien => alien.hold.count(good)) else panic("the port has no aliens")
-  if port.cargo.count(good) > rival.hold.count(good) { return :yours(good) }
-  :held_by(rival.species, good)
+  richest = port.aliens.max_by(alien => alien.hold.count(good)) else panic("the port has no aliens")
+  (most, rivals) = (richest.hold.count(good), port.rival_cargo.count(good))
+  if port.cargo.count(good) > max(most, rivals) { return :yours(good) }
+  if rivals > most { return :rivals(good) }
+  :held_by(richest.species, good)
 }
 
 pub table Rank | title: Str     | fortune: Int {
