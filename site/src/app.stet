@@ -27,6 +27,9 @@ claim never uses Port.consume except [market.pass_night]
 claim never uses Port.exchange except [Game.play, market.hold_market, session.end_day]
 claim never uses Port.pay_rent except [Game.play]
 
+// The rival moves only as a day ends. session.end_day repeats its turn on a copy of the game.
+claim never uses Game.move_rival except [Game.play, session.end_day]
+
 var is_choosing_cargo = false
 var is_reading_help = false
 

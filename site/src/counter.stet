@@ -4,6 +4,7 @@ import ./deal_rows { BidRow, ExchangeRow, TradeRow }
 import ./deals
 import ./focus
 import ./goods { Good }
+import ./rival { RivalsMoves }
 import ./session
 import ./swap { Swap }
 
@@ -40,7 +41,13 @@ var desk = Desk.gather
 
 pub view Counter() {
   if session.is_market_open {
-    <MarketReport/>
+    if session.game.rival is not none {
+      <h2>
+        if session.is_rivals_turn { "The rival is moving…" } else { "The rival's turn" }
+      </h2>
+      <RivalsMoves/>
+    }
+    if not session.is_rivals_turn { <MarketReport/> }
   } else if session.port.cargo.total() == 0 {
     <p class="notice">
       "All seven arms are empty. You can watch the season out, or start a new game."
@@ -53,17 +60,15 @@ pub view Counter() {
 }
 
 view MarketReport() {
-  live exchanges = session.port.log[session.game.port.log.size..]
-
   <h2>
-    if @exchanges.is_empty() {
+    if session.market_swaps.is_empty() {
       "The aliens find nothing to swap"
     } else {
       "The aliens are trading…"
     }
   </h2>
   <ul>
-    for turn, exchange in @exchanges key turn {
+    for turn, exchange in session.market_swaps key turn {
       <ExchangeRow exchange={exchange}/>
     }
   </ul>

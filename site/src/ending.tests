@@ -2,7 +2,7 @@ import test_tabs { BrowserTab, css, wait }
 import ./diary { Diary }
 import ./game { Move }
 import ./goods { Good }
-import ./helpers { advised_diary, contested_diary, pass_days, resume }
+import ./helpers { advised_diary, contested_diary, idle_contest, pass_days, resume }
 
 with test_tabs
 
@@ -96,17 +96,12 @@ fn outcome(tab: BrowserTab) -> List<Text> {
 }
 
 test "the rival takes the center from a player who does nothing" {
-  expect outcome(resume(Diary {
-    port_number: 7,
-    has_rival: true,
-    moves: List.filled(20, Move.end_day),
-  }))
-    == [
-      "The rival holds the center",
-      "The port pays in spores. The rival has 16, and you have 0.",
-      "With a fortune of 5, you leave as a",
-      "The rival leaves with a fortune of 214.",
-    ]
+  expect outcome(resume(idle_contest(20))) == [
+    "The rival holds the center",
+    "The port pays in spores. The rival has 16, and you have 0.",
+    "With a fortune of 5, you leave as a",
+    "The rival leaves with a fortune of 214.",
+  ]
 }
 
 test "a player who wins is told how the rival did" {
@@ -145,7 +140,7 @@ test "the ending of a game alone doesn't speak of a rival" {
 }
 
 test "both fortunes are given, even if there's no money" {
-  diary = Diary { port_number: 5, has_rival: true, moves: List.filled(20, Move.end_day) }
+  diary = idle_contest(20, port_number: 5)
   port = diary.replay().port
   trusted = port.aliens.filter_map(alien => alien.memory.trusted())
   fortunes = [port.cargo, port.rival_cargo].map(

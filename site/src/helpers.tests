@@ -2,6 +2,7 @@ import json
 import test_tabs { BrowserTab, open_blank_tab, open_tab }
 import ./advice
 import ./diary { Diary, PortNumber }
+import ./game { Move }
 import ./goods { Good }
 
 // Opens the page, and starts a game with shells.
@@ -11,6 +12,11 @@ pub fn dock(port_number: Str = "1") -> BrowserTab {
   tab.type("Port number", port_number)
   tab.click("Dock with shells")
   tab
+}
+
+// A game against a rival, in which the player docked with shells and has only ended days.
+pub fn idle_contest(days: Size, port_number: PortNumber = 7) -> Diary {
+  Diary { port_number, has_rival: true, moves: List.filled(days, Move.end_day) }
 }
 
 pub fn pass_days(tab: BrowserTab, days: Int) {

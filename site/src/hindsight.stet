@@ -8,8 +8,10 @@ pub var days = season_days
 
 live is_over = session.game.is_over()
 
-// The port that's in the picture.
-pub live port = if @is_over { session.diary.first_days(@days).replay().port } else { session.port }
+// The game, the port and the rival that are in the picture.
+live game = if @is_over { session.diary.first_days(@days).replay() } else { session.game }
+pub live port = if @is_over { @game.port } else { session.port }
+pub live rival = @game.rival
 
 pub action run_through() {
   restart if running

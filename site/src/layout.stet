@@ -18,6 +18,9 @@ fn on_clock(hour: Int, radius: F64) -> Point {
 // The player's items come and go by the top left corner.
 pub const gangway = Point { x: -370.0, y: -300.0 }
 
+// The rival is moored outside the ring, in the top right corner.
+pub const mooring = Point { x: 338.0, y: -334.0 }
+
 pub fn berth(species: Species) -> Point { on_clock(Int(species), ring_radius) }
 
 // A good starts beside its maker at a pull of 0, and is at the center at a pull of 1.

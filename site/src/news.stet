@@ -1,6 +1,6 @@
 // What's happening in the port, in words.
 import ./alien { Alien }
-import ./game { Dawn }
+import ./game { Dawn, Move }
 import ./goods { Good }
 import ./stock { Stock }
 import ./swap { Exchange, Swap }
@@ -20,12 +20,29 @@ pub fn headline(poll: Poll) -> Text {
   }
 }
 
+fn terms_of(swap: Swap) -> Text {
+  "{swap.seller.title} {swap.paid.counted(1)} for {swap.bought.counted(swap.lot())}"
+}
+
 pub fn report(exchange: Exchange) -> Text {
-  swap = exchange.swap
+  (swap, audience) = (exchange.swap, "{exchange.witnesses.size} saw it.")
+  if exchange.dealer == :rival { return "{rivals_move(:deal(swap))} {audience}" }
+
   buyer = swap.buyer()?.title else "You"
   extra = if swap.sweetener() is some(good) { ", and you added {good.counted(1)}" } else { "" }
-  "{buyer} gave {swap.seller.title} {swap.paid.counted(1)} for {swap.bought.counted(swap.lot())}"
-    + "{extra}. {exchange.witnesses.size} saw it."
+  "{buyer} gave {terms_of(swap)}{extra}. {audience}"
+}
+
+pub fn rivals_move(move: Move) -> Text {
+  match move {
+    :deal(swap) if swap.terms is :subsidized(buyer, good) =>
+      "The rival added {good.counted(1)} so that {buyer.title} gave {terms_of(swap)}."
+    :deal(swap) => "The rival gave {terms_of(swap)}."
+    :rent_locker => "The rival rented a locker."
+    :return_locker => "The rival returned a locker."
+    :back(good) => "The rival switched to backing {good.many}."
+    :end_day => "The rival called it a day."
+  }
 }
 
 pub fn morning_report(dawn: Dawn) -> Text {
@@ -38,7 +55,7 @@ pub fn morning_report(dawn: Dawn) -> Text {
 }
 
 pub fn proposal(swap: Swap) -> Text {
-  terms = "{swap.seller.title} {swap.paid.counted(1)} for {swap.bought.counted(swap.lot())}"
+  terms = terms_of(swap)
   match swap.terms {
     :haggled(_) => "Give {terms}"
     :plain(buyer) => "{buyer.title} gives {terms}"

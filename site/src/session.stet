@@ -8,10 +8,12 @@ import ./wealth { Poll }
 
 const save_key = "season"
 const time_for_a_swap = 650ms
+const time_for_a_rivals_move = 1s
 const time_for_a_quiet_market = 2s
 
-// A day's market is settled and saved at once, and then shown a swap at a time.
-data Playback { game: Game, port: Port }
+// The end of a day is settled and saved at once, and then shown a step at a time. The rival's moves
+// are made again in `game`, and then the market's swaps in `port`.
+data Playback { game: Game, port: Port, rival_moves: List<Move> = [], is_rivals_turn: Bool = false }
 
 var playback: Playback? = none
 
@@ -24,11 +26,16 @@ pub live is_save_unreadable = @saved.is_unreadable
 pub live has_docked = @saved.found is not none and not @is_save_unreadable
 pub live left_out = @reading.left_out
 pub live is_market_open = @playback is not none
+pub live is_rivals_turn = @playback?.is_rivals_turn else false
 
 // The game and the port as they're to be shown, which lag behind while the market is open.
 pub live game = @playback?.game else @settled
 pub live port = @playback?.port else @settled.port
 pub live poll = Poll(@port)
+
+// The moves of the rival's latest turn, and the swaps of the open market, as far as they've played.
+pub live rival_moves = @playback?.rival_moves else @settled.dawn().rival_moves
+pub live market_swaps = @port.log[@game.port.log.size..]
 
 pub fn dock(port_number: PortNumber, cargo: Good) {
   skip_market()
@@ -65,7 +72,14 @@ action end_day() {
 
   var shown = Playback { game: @settled, port: @settled.port }
   @saved.change(it => it.moves.push(:end_day))
-  exchanges = copy @settled.port.log[shown.port.log.size..]
+  exchanges = @settled.port.log[shown.port.log.size..].filter(exchange => exchange.dealer is none)
+
+  while shown.game.move_rival() is some(move) {
+    shown.port = shown.game.port
+    shown.rival_moves.push(move)
+    @playback = Playback { ..shown, is_rivals_turn: true }
+    await sleep(time_for_a_rivals_move)
+  }
 
   // The market opens even if nobody trades, or a second press would end the next day too.
   if exchanges.is_empty() {

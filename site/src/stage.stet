@@ -24,10 +24,20 @@ view Today() {
   live dawn = session.game.dawn()
   live latest = session.port.log[@dawn.swaps_so_far..].last()
 
+  // Only deals are in the log, so the rival's other moves are told from its turn.
+  live told = if session.is_market_open
+      and session.market_swaps.is_empty()
+      and session.rival_moves.last() is some(move)
+      and move is not :deal(_) {
+    news.rivals_move(move)
+  } else {
+    @latest.map(news.report) else news.morning_report(@dawn)
+  }
+
   <Headline port={session.port}/>
-  <Station port={session.port} latest={@latest}/>
+  <Station port={session.port} rival={session.game.rival} latest={@latest}/>
   <div class="ticker">
-    <p role="status">{@latest.map(news.report) else news.morning_report(@dawn)}</p>
+    <p role="status">{@told}</p>
     if session.is_market_open {
       <button class="small" on.click={session.skip_market()}>"Skip"</button>
     }
@@ -36,7 +46,7 @@ view Today() {
 
 view Hindsight() {
   <Headline port={hindsight.port}/>
-  <Station port={hindsight.port} latest={none}/>
+  <Station port={hindsight.port} rival={hindsight.rival} latest={none}/>
   <div class="ticker">
     <button class="small" on.click={hindsight.run_through()}>
       <Icon name={icons.play}/>"Replay"

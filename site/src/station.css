@@ -10,7 +10,8 @@
 .dock { fill: #161a3c; stroke: #3a4078; stroke-width: 2 }
 .faith { fill: var(--good); fill-opacity: 0.14; stroke: var(--good); stroke-width: 4.5 }
 .plate { fill: var(--space); stroke: #3a4078; stroke-width: 1.5 }
-.berth text { fill: var(--foreground); font-size: 16px; font-weight: 600; text-anchor: middle }
+.berth text, .mooring text { fill: var(--foreground); font-size: 16px; font-weight: 600; text-anchor: middle }
+.mooring rect { stroke: var(--rival) }
 .need.met { opacity: 0.3 }
 
 [role=button] { outline: none; cursor: pointer }

@@ -1,7 +1,8 @@
 // The picture of the station: twelve berths in a ring, round the web of exchanges.
 import ./alien { Alien }
-import ./creatures { Creature }
+import ./creatures { Creature, RivalCreature }
 import ./focus
+import ./game { Seat }
 import ./goods { Good }
 import ./layout { Point }
 import ./news
@@ -11,13 +12,14 @@ import ./tokens { Disc }
 import ./wealth { Poll }
 import ./web { Web }
 
-pub view Station(port: Port, latest: Exchange?) {
+pub view Station(port: Port, rival: Seat?, latest: Exchange?) {
   <svg class="station" viewBox="-400 -392 800 792" role="group" aria-label="The station">
     <circle class="floor" r={layout.ring_radius}/>
     <circle class="hull" r={layout.ring_radius}/>
     <circle class="portholes" r={layout.ring_radius}/>
     <ExchangeWeb web={Web(port.log)} money={Poll(port).money()}/>
     for alien in port.aliens key alien.species { <Berth alien={alien}/> }
+    if rival is some(seat) { <Mooring backed={seat.backed}/> }
     if latest is some(exchange) { <Handover key={port.log.size} exchange={exchange}/> }
   </svg>
 }
@@ -92,6 +94,24 @@ view Berth(alien: Alien) {
   </Pickable>
 }
 
+view Mooring(backed: Good) {
+  <g
+    class="mooring"
+    transform="translate({layout.mooring.text()})"
+    role="img"
+    aria-label="The rival backs {backed.many}"
+    data-tip="The rival backs {backed.many}"
+  >
+    <rect class="dock" x="-44" y="-44" width="88" height="88" rx="16"/>
+    <g transform="translate(0 -3)"><RivalCreature/></g>
+    <g transform="translate(0 50)">
+      <rect class="plate" x="-46" y="-14" width="92" height="28" rx="14"/>
+      <text x="-11" y="6">"Rival"</text>
+      <g transform="translate(32 0)"><Disc good={backed} radius={12.0}/></g>
+    </g>
+  </g>
+}
+
 // A part of the picture that works as a toggle button.
 view Pickable(subject: focus.Subject, at: Point, label: Str, children: view(), ...g) {
   <g
@@ -114,7 +134,8 @@ view Pickable(subject: focus.Subject, at: Point, label: Str, children: view(), .
 view Handover(exchange: Exchange) {
   swap = exchange.swap
   seller = layout.berth(swap.seller)
-  buyer = swap.buyer().map(layout.berth) else layout.gangway
+  dealer = if exchange.dealer == :rival { layout.mooring } else { layout.gangway }
+  buyer = swap.buyer().map(layout.berth) else dealer
 
   <g class="handover good-{swap.paid.name}">
     for witness in exchange.witnesses {
@@ -125,7 +146,7 @@ view Handover(exchange: Exchange) {
       <Flight good={swap.bought} from={seller} to={buyer} turn={item}/>
     }
     if swap.sweetener() is some(good) {
-      <Flight good={good} from={layout.gangway} to={seller}/>
+      <Flight good={good} from={dealer} to={seller}/>
     }
   </g>
 }

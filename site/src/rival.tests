@@ -1,0 +1,88 @@
+import test_tabs { BrowserTab, css, wait }
+import ./diary { Diary }
+import ./goods { Species }
+import ./helpers { contested_diary, idle_contest, resume }
+
+with test_tabs
+
+// What the rival does on day 1 in port 7, if the player makes no deal.
+const first_turn: List<Text> = [
+  "The rival gave Murl 1 feather for 3 spores.",
+  "The rival rented a locker.",
+  "The rival gave Dromm 1 spore for 3 humming stones.",
+  "The rival added 1 humming stone so that Zizz gave Isk 1 spore for 1 comet tear.",
+]
+
+fn ticker(tab: BrowserTab) -> Text { tab.texts(css(".ticker p")).join("") }
+
+test "the rival's moves play out one at a time, ahead of the market, and are told as its own" {
+  tab = resume(idle_contest(0))
+  tab.click("End the day")
+  wait(300ms)
+  for turn, audience in [" 3 saw it.", "", " 3 saw it.", " 12 saw it."] {
+    expect ticker(tab) == first_turn[turn] + audience
+    expect tab.texts(css(".counter .moves li")) == first_turn[..turn + 1]
+    expect tab.texts(css(".counter h2")) == ["The rival is moving…"]
+      and tab.count(css(".deal")) == 0
+    expect tab.is_visible("Day 1 of 20") and tab.is_visible("3 deals left")
+    expect tab.is_disabled("Undo") and tab.is_disabled("End the day")
+    wait(1s)
+  }
+
+  expect tab.texts(css(".counter h2")) == ["The rival's turn", "The aliens are trading…"]
+  expect tab.count(css(".deal")) == 1 and not ticker(tab).contains("rival")
+}
+
+test "the whole market follows the rival's turn" {
+  tab = resume(idle_contest(0))
+  season = idle_contest(1).replay()
+  market = season.port.log[season.dawns[0].swaps_so_far + 3..]
+  tab.click("End the day")
+  wait(4s + 650ms * market.size - 300ms)
+  expect tab.texts(css(".deal .named"))
+    == market.flat_map(it => ["1 {it.swap.paid.one}", "1 {it.swap.bought.one}"])
+  wait(1s)
+  expect tab.is_visible("Day 2 of 20")
+}
+
+test "the rival's items fly to and from its own corner" {
+  tab = resume(idle_contest(0))
+  corner = tab.attribute(css(".mooring"), "transform") else panic("it has no place")
+  tab.click("End the day")
+  wait(300ms)
+  expect tab.count(css(".handover > [transform='{corner}'] .good-spore")) == 3
+  expect tab.count(css(".ripple")) == 3
+}
+
+test "a quiet market isn't given away while the rival is moving" {
+  tab = resume(idle_contest(18, port_number: 56))
+  tab.click("End the day")
+  wait(2500ms)
+  expect not tab.is_visible("The aliens find nothing to swap")
+  wait(1s)
+  expect tab.is_visible("The aliens find nothing to swap")
+  wait(2s)
+  expect tab.is_visible("Day 20 of 20")
+}
+
+test "the replay includes the rival's deals, and shows what it backed on each day" {
+  tab = resume(contested_diary(20, port_number: 1))
+  for (days, backed) in [(1, "spores"), (14, "spores"), (15, "shells")] {
+    tab.type("Days since you docked", "{days}")
+    expect tab.attribute(css(".mooring"), "aria-label") == "The rival backs {backed}"
+    port = contested_diary(days, port_number: 1).replay().port
+    for alien in port.aliens { expect tab.is_visible(news.introduction(alien)) }
+  }
+}
+
+test "the rival's place in the station is clear of every berth, and a game alone has none" {
+  expect resume(Diary {}).count(css(".mooring")) == 0
+
+  tab = resume(contested_diary(20, port_number: 1))
+  (place, station) = (tab.bounding_box(css(".mooring")), tab.bounding_box(css(".station")))
+  expect place.y >= station.y and place.x + place.width <= station.x + station.width
+  for species in Species.all {
+    berth = tab.bounding_box(css(".berth[aria-label^={species.title}]"))
+    expect berth.x + berth.width < place.x or berth.y > place.y + place.height
+  }
+}
