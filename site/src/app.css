@@ -21,6 +21,11 @@ main {
 .roster { grid-area: roster; width: 100%; max-width: 56rem; margin: 1rem auto 0 }
 .you { display: grid; grid-area: you; grid-template-columns: repeat(auto-fit, minmax(16rem, 1fr)); gap: 0.75rem }
 
+/* The rival's panel makes the left column the tallest, so it runs on beside the roster. */
+@media (width >= 72rem) {
+  main.has-rival { grid-template-areas: "you stage counter" "you roster roster"; grid-template-rows: auto 1fr }
+}
+
 @media (width < 72rem) {
   main { grid-template: "stage counter" "you counter" 1fr "roster roster" / minmax(0, 1fr) var(--counter-width) }
 }

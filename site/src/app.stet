@@ -12,6 +12,7 @@ import ./keyboard { KeepPlace }
 import ./market
 import ./port { Port }
 import ./race { Race }
+import ./rival { Rival }
 import ./roster { Roster }
 import ./save_notice { SaveNotice }
 import ./session
@@ -44,7 +45,7 @@ view Page() {
       </nav>
       if not session.game.is_over() { <DayBar/> }
     </header>
-    <main>
+    <main class.has-rival={session.game.rival is not none}>
       <Stage/>
       <section class="panel counter" aria-label="Your counter">
         // Giving the focus to the whole panel would scroll the bell off a short screen.
@@ -60,6 +61,7 @@ view Page() {
       <div class="you">
         <Race/>
         <Hoard/>
+        if session.game.rival is some(seat) { <Rival seat={seat}/> }
       </div>
       <section class="panel roster"><Roster/></section>
     </main>

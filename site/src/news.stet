@@ -50,8 +50,12 @@ pub fn morning_report(dawn: Dawn) -> Text {
     return "Lines join goods that were lately swapped. Pick an alien to read its mind."
   }
 
-  rent = Stock.holding(dawn.rent)
-  "Last night's rent was {rent.kinds().map(good => good.counted(rent.count(good))).join(" and ")}."
+  "Last night's rent was {listed(dawn.rent)}."
+}
+
+pub fn listed(items: [Good]) -> Text {
+  pile = Stock.holding(items)
+  pile.kinds().map(good => good.counted(pile.count(good))).join(" and ")
 }
 
 pub fn proposal(swap: Swap) -> Text {

@@ -2,6 +2,7 @@ label { display: flex; align-items: center; justify-content: space-between; gap:
 select { flex: 1; min-width: 0 }
 small { color: var(--muted-foreground) }
 .runner { display: grid; grid-template-columns: 1fr auto; align-items: center; gap: 0.25rem }
+.rivals { grid-column: 1 / -1; margin-block: -0.3rem 0; padding-left: 2em; color: var(--rival) }
 .pips { display: flex; grid-column: 1 / -1; gap: 3px }
 .pips i { flex: 1; height: 0.5rem; border-radius: 2px; background: var(--secondary); transition: background 0.4s }
 .pips .won { background: var(--good) }

@@ -7,8 +7,9 @@ import ./wealth { believers_for_money }
 
 pub view Race() {
   live backed = session.game.player.backed
+  live rivals_good = session.game.rival?.backed
   live runners = Good.all
-    .filter(good => good == @backed or session.poll.believers(good) > 0)
+    .filter(good => good == @backed or good == @rivals_good or session.poll.believers(good) > 0)
     .sorted_by(good => -session.poll.believers(good))
 
   <section class="panel" aria-label="The race to be money">
@@ -27,6 +28,7 @@ pub view Race() {
       <div class="runner good-{good.name}">
         <Named good={good}/>
         <small>" trusted by {believers}"</small>
+        if good == @rivals_good { <small class="rivals">" The rival backs these"</small> }
         <span class="pips">
           for pip in 1..=12 {
             <i class.won={pip <= believers} class.goal={pip == believers_for_money}></i>

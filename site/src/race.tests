@@ -1,5 +1,5 @@
 import test_tabs { css }
-import ./helpers { dock }
+import ./helpers { dock, idle_contest, resume }
 
 with test_tabs
 
@@ -12,4 +12,12 @@ test "backing another good sorts the deals by that one" {
 
   tab.click("Undo")
   expect tab.value("You're backing") == "shell"
+}
+
+test "the rival's good is in the race and marked, even if nobody trusts it or we both back it" {
+  tab = resume(idle_contest(0))
+  rivals = "spores trusted by 0 The rival backs these"
+  expect tab.texts(css(".runner")) == ["shells trusted by 0", rivals]
+  tab.type("You're backing", "spores")
+  expect tab.texts(css(".runner")) == [rivals]
 }

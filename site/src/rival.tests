@@ -1,7 +1,8 @@
-import test_tabs { BrowserTab, css, wait }
+import json
+import test_tabs { BrowserTab, css, open_tab, wait }
 import ./diary { Diary }
 import ./goods { Species }
-import ./helpers { contested_diary, idle_contest, resume }
+import ./helpers { contested_diary, idle_contest, pass_days, resume }
 
 with test_tabs
 
@@ -14,6 +15,11 @@ const first_turn: List<Text> = [
 ]
 
 fn ticker(tab: BrowserTab) -> Text { tab.texts(css(".ticker p")).join("") }
+
+// Its fortune, what it backs, what it holds and its lockers.
+fn standing(tab: BrowserTab) -> List<Text> { tab.texts(css(".rival dd")) }
+
+fn last_turn(tab: BrowserTab) -> List<Text> { tab.texts(css(".rival .moves li, .rival p.moves")) }
 
 test "the rival's moves play out one at a time, ahead of the market, and are told as its own" {
   tab = resume(idle_contest(0))
@@ -85,4 +91,82 @@ test "the rival's place in the station is clear of every berth, and a game alone
     berth = tab.bounding_box(css(".berth[aria-label^={species.title}]"))
     expect berth.x + berth.width < place.x or berth.y > place.y + place.height
   }
+}
+
+test "what the rival holds changes only as each move plays" {
+  tab = resume(idle_contest(0))
+  expect standing(tab) == ["5", "spores", "3 spores 2 feathers", "0"]
+  expect last_turn(tab) == ["It takes its first turn when you end the day."]
+
+  tab.click("End the day")
+  wait(300ms)
+  for turn, expected in [
+    "7 / spores / 6 spores 1 feather / 0",
+    "7 / spores / 6 spores 1 feather / 1",
+    "9 / spores / 5 spores 3 humming stones 1 feather / 1",
+    "8 / spores / 5 spores 2 humming stones 1 feather / 1",
+  ] {
+    expect standing(tab).join(" / ") == expected and last_turn(tab) == first_turn[..turn + 1]
+    expect tab.count(css(".rival small")) == 0
+    wait(1s)
+  }
+}
+
+type Exit = watched | skipped | reloaded | in_another_tab
+
+test "however the rival's turn is left, day 2 is the same, and has all four of its moves" {
+  exit = each(Exit.watched, :skipped, :reloaded, :in_another_tab)
+  first = resume(idle_contest(0))
+  tab = if exit == :in_another_tab { open_tab("/") } else { first }
+  first.click("End the day")
+  expect ticker(first).starts_with(first_turn[0])
+  match exit {
+    :watched => wait(15s)
+    :skipped => tab.click("Skip")
+    :reloaded => tab.reload()
+    :in_another_tab => wait(100ms)
+  }
+
+  expect tab.is_visible("Day 2 of 20") and tab.is_visible("3 deals left")
+  expect tab.is_disabled("Undo") and not tab.is_visible("Skip")
+  expect tab.texts(css(".ledger .named")) == ["3 shells", "2 glass eyes"]
+  expect standing(tab)[1..] == ["spores", "5 spores 1 humming stone 1 feather", "1"]
+  expect last_turn(tab) == first_turn and tab.is_visible("Its rent that night was 1 humming stone.")
+  expect not ticker(tab).contains("rent")
+
+  // The turn stays up while the player moves, and Undo stops short of it.
+  tab.click("Rent a locker")
+  expect last_turn(tab) == first_turn
+  tab.click("Undo")
+  expect last_turn(tab) == first_turn and tab.is_disabled("Undo")
+}
+
+test "the rival backs the money from day 15, and it's said when it makes no move" {
+  var diary = contested_diary(15, port_number: 1)
+  _ = diary.moves.pop()
+  tab = resume(diary)
+  expect standing(tab)[1] == "spores"
+  tab.click("End the day")
+  expect last_turn(tab) == ["The rival switched to backing shells."]
+    and standing(tab)[1] == "shells"
+  expect tab.count(css(".runner:has(.rivals)")) == 1
+    and tab.count(css(".good-shell > .rivals")) == 1
+
+  tab.store(:local, "season", json.encode(contested_diary(16, port_number: 1)))
+  expect tab.is_visible("Its turn on day 16") and last_turn(tab) == ["The rival made no move."]
+}
+
+test "the rival moves on day 20 too, pays no rent, and its turn can be read at the ending" {
+  tab = resume(idle_contest(19))
+  pass_days(tab, 1)
+  moves = idle_contest(20).replay().dawn().rival_moves
+  expect not moves.is_empty() and last_turn(tab) == moves.map(news.rivals_move)
+  expect tab.is_visible("Its turn on day 20") and tab.count(css(".rival small")) == 0
+  expect standing(tab)[0] == "214" and standing(tab)[3] != "0"
+}
+
+test "a phone can read all about the rival without sideways scrolling" {
+  tab = resume(contested_diary(4))
+  tab.resize(360, 700)
+  expect standing(tab).size == 4 and not tab.overflows_horizontally(css("html, .rival"))
 }
