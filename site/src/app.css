@@ -35,5 +35,8 @@ main {
   .page :global(.toasts) { --toasts-inset: auto 0.6rem 4.5rem auto }
   header { flex-direction: column }
   .counter { height: auto }
+  /* A good's name wraps, so that its column is in view without scrolling. */
+  .roster :global(th:nth-child(3) *) { line-height: 1.1; text-align: end; white-space: normal }
+  .roster :global(:is(th, td):is(:nth-child(2), :nth-child(3))) { padding-inline: 0.5rem }
   main { grid-template: "stage" "counter" "you" "roster" / minmax(0, 1fr) }
 }

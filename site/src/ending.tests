@@ -26,7 +26,7 @@ test "a season that's played well ends with the player at the center" {
   expect tab.texts(css(".ledger li"))[0]
     == "{stones} humming stones worth {1 + trusted.count(it => it == :stone)} each"
   expect tab.texts(css("tbody tr:first-child td"))
-    == ["You", "{fortune}", "–", "–", "–", "{port.cargo.total()}"]
+    == ["You", "{fortune}", "{stones}", "–", "–", "–", "{port.cargo.total()}"]
 }
 
 test "an idle season ends after day 20, with an alien at the center" {

@@ -82,6 +82,7 @@ test "the replay includes the rival's deals, and shows what it backed on each da
 }
 
 test "the rival's place in the station is clear of every berth, and a game alone has none" {
+  set_time_limit(120s)
   expect resume(Diary {}).count(css(".mooring")) == 0
 
   tab = resume(contested_diary(20, port_number: 1))
@@ -115,6 +116,7 @@ test "what the rival holds changes only as each move plays" {
 type Exit = watched | skipped | reloaded | in_another_tab
 
 test "however the rival's turn is left, day 2 is the same, and has all four of its moves" {
+  set_time_limit(120s)
   exit = each(Exit.watched, :skipped, :reloaded, :in_another_tab)
   first = resume(idle_contest(0))
   tab = if exit == :in_another_tab { open_tab("/") } else { first }

@@ -1,12 +1,14 @@
 // Everyone in the port, richest first.
 import fields
 import extra/data_table
-import ./creatures { Portrait }
+import ./creatures { Portrait, RivalPortrait }
 import ./goods { Good }
+import ./news
 import ./session
+import ./stock { Stock }
 import ./tokens { Named }
 
-// The player has a row too, and makes, needs and trusts nothing.
+// The player and the rival have rows too, and make, need and trust nothing.
 data Trader {
   name: Text,
   makes: Good? = none,
@@ -14,37 +16,57 @@ data Trader {
   trusts: Good? = none,
   items: Int,
   fortune: Int,
+  // How many it holds of the good that's counted.
+  count: Int,
 }
 
 pub Trader is fields.Fields
 
-const columns = [
+const rivals_name = "The rival"
+
+live counted = session.poll.money() else session.game.player.backed
+
+live columns = [
   data_table.column("name", "Trader"),
   data_table.column("fortune", "Fortune", numeric: true),
+  data_table.column("count", news.capitalized(@counted.many), numeric: true),
   data_table.column("makes", "Makes"),
   data_table.column("needs", "Needs"),
   data_table.column("trusts", "Trusts"),
   data_table.column("items", "Items", numeric: true),
 ]
 
-live player = Trader {
-  name: "You",
-  items: session.port.cargo.total(),
-  fortune: session.poll.fortune(session.port.cargo),
+fn row_for(name: Str, stock: Stock) -> Trader {
+  Trader {
+    name,
+    items: stock.total(),
+    fortune: session.poll.fortune(stock),
+    count: stock.count(@counted),
+  }
+}
+
+live player = row_for("You", session.port.cargo)
+
+live rivals: List<Trader> = if session.game.rival is none {
+  []
+} else {
+  [row_for(rivals_name, session.port.rival_cargo)]
 }
 
 live aliens = session.port.aliens.map(alien => Trader {
-  name: alien.species.title,
+  ..row_for(alien.species.title, alien.hold),
   makes: alien.species.makes,
   needs: alien.need,
   trusts: alien.memory.trusted(),
-  items: alien.hold.total(),
-  fortune: session.poll.fortune(alien.hold),
 })
 
 pub view Roster() {
-  live table =
-    data_table.table(@aliens + [@player], trader => trader.name, columns, default_sort: "-fortune")
+  live table = data_table.table(
+    @aliens + [@player] + @rivals,
+    trader => trader.name,
+    @columns,
+    default_sort: "-fortune",
+  )
 
   <h2>"Who's who"</h2>
   <data_table.Table table={@table} label="Who's who" cards={false} class="pin-first">
@@ -63,6 +85,8 @@ pub view Roster() {
 view Name(trader: Trader) {
   if trader.makes is some(good) {
     <span class="name"><Portrait species={good.maker()}/>{trader.name}</span>
+  } else if trader.name == rivals_name {
+    <span class="name rivals"><RivalPortrait/>{trader.name}</span>
   } else {
     <strong>{trader.name}</strong>
   }
