@@ -1,5 +1,6 @@
 import test_tabs { css, open_blank_tab, open_tab, wait }
-import ./helpers { advised_diary, before_quiet_market, dock, pass_days, resume }
+import ./helpers { advised_diary, before_quiet_market, dock, idle_contest, pass_days, resume }
+import ./news
 
 with test_tabs
 
@@ -86,6 +87,7 @@ test "the guide opens and closes" {
   tab.click("How to play")
   expect tab.is_visible("How aliens think")
   expect tab.has_text(css(".help"), "weighs only your sweetener")
+  expect tab.is_visible("Playing against a rival")
   tab.press("escape")
   expect not tab.is_visible("How aliens think")
 }
@@ -105,6 +107,57 @@ test "the page fits a phone, a tablet and a laptop, and the bell stays in reach"
 test "clicking at random breaks nothing" {
   set_time_limit(120s)
   tab = dock()
+  tab.run_random_steps(80)
+  expect tab.count(css(".berth")) == 12
+}
+
+test "the choice of a rival starts as in the current game, or else alone" {
+  tab = open_tab("/")
+  expect tab.is_checked("Play alone") and not tab.is_checked("Play against a rival")
+  tab.click("Play against a rival")
+  tab.type("Port number", "7")
+  tab.click("Dock with spores")
+  expect tab.texts(css(".rival dd .named")) == ["humming stones", "3 humming stones", "2 spores"]
+
+  // A choice that's called off is forgotten.
+  tab.click("New game")
+  tab.click("Play alone")
+  tab.click("Keep my current game")
+  tab.click("New game")
+  expect tab.is_checked("Play against a rival") and not tab.is_checked("Play alone")
+
+  tab.click("Play alone")
+  tab.click("Dock with spores")
+  expect tab.count(css(".rival")) == 0
+  tab.click("New game")
+  expect tab.is_checked("Play alone")
+}
+
+test "a new game stops the rival in the middle of its turn" {
+  tab = resume(idle_contest(0))
+  tab.click("End the day")
+  tab.click("New game")
+  tab.click("Dock with spores")
+  wait(10s)
+  expect tab.is_visible("Day 1 of 20")
+    and tab.is_visible("It takes its first turn when you end the day.")
+}
+
+test "two tabs face the same rival, even if one ends a day while the other is watching it move" {
+  first = resume(idle_contest(0))
+  second = open_tab("/")
+  first.click("End the day")
+  second.click("End the day")
+  wait(15s)
+  moves = idle_contest(2).replay().dawn().rival_moves.map(news.rivals_move)
+  for tab in [first, second] {
+    expect tab.is_visible("Day 3 of 20") and tab.texts(css(".rival li")) == moves
+  }
+}
+
+test "clicking at random breaks nothing against a rival" {
+  set_time_limit(120s)
+  tab = resume(idle_contest(0))
   tab.run_random_steps(80)
   expect tab.count(css(".berth")) == 12
 }

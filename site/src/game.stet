@@ -82,7 +82,7 @@ proof fn market_adds_no_deals(was: Port, now: Port, start: Size) {
 }
 
 // Only a save that was edited by hand docks with any other good than shells, spores or stones.
-pub table rival_good(docked_with: Good) -> Good {
+table rival_good(docked_with: Good) -> Good {
   :shell => :spore
   :spore => :stone
   else   => :shell

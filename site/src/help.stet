@@ -42,6 +42,29 @@ pub view Help(on.close) {
       </li>
       <li>"You're warned if it would reach either of those two, as things stand."</li>
     </ul>
+    <h3>"Playing against a rival"</h3>
+    <ul>
+      <li>
+        "As you dock, you can ask for a rival. It backs spores against your shells, humming stones "
+        "against your spores, and shells against your humming stones."
+      </li>
+      <li>
+        "It moves when you end a day, before the market, and does just what your seventh arm would "
+        "advise in its place. Undo never takes its moves back."
+      </li>
+      <li>
+        "It has your rules, with its own arms, deals, lockers and rent. It isn't a species, so it "
+        "trusts nothing, and you can't trade with it."
+      </li>
+      <li>
+        "You need more of the money than the rival and every alien. Failing that, the center is the "
+        "rival's if it has more than every alien, so it wins a tie with you."
+      </li>
+      <li>
+        "It's moored at the station's top right, and its nameplate shows what it backs. Its panel has "
+        "what it holds, and its last turn."
+      </li>
+    </ul>
     <h3>"Reading the station"</h3>
     <ul>
       <li>
@@ -55,7 +78,9 @@ pub view Help(on.close) {
     <h3>"From an old hand"</h3>
     <ul>
       <li>"Bring your good's maker what it needs, every day."</li>
-      <li>"Subsidize early. A swap advertises both its goods, so keep clear of your rival."</li>
+      <li>
+        "Subsidize early. A swap advertises both its goods, so keep clear of the other front-runner."
+      </li>
       <li>"If you buy up every last one, nobody will see it change hands."</li>
       <li>
         "From day {day_to_concede}, if another good is money, back that one. Your seventh arm will say so too."

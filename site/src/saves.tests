@@ -28,8 +28,9 @@ test "a first visit and a sound save get neither message" {
 
   tab = open_save(`{"port_number":7,"cargo":"stone","moves":["end_day"]}`)
   expect tab.is_visible("Day 2 of 20") and tab.count(css(".toast")) == 0
+  expect tab.count(css(".rival, .mooring")) == 0
   tab.click("New game")
-  expect not tab.is_visible(unreadable)
+  expect not tab.is_visible(unreadable) and tab.is_checked("Play alone")
 }
 
 test "a save that can't be read is reported, and is untouched until the player docks" {

@@ -37,9 +37,9 @@ pub live poll = Poll(@port)
 pub live rival_moves = @playback?.rival_moves else @settled.dawn().rival_moves
 pub live market_swaps = @port.log[@game.port.log.size..]
 
-pub fn dock(port_number: PortNumber, cargo: Good) {
+pub fn dock(port_number: PortNumber, cargo: Good, has_rival: Bool) {
   skip_market()
-  fresh = Diary { port_number, cargo }
+  fresh = Diary { port_number, cargo, has_rival }
   @saved.set(fresh)
 
   // The slot leaves an unreadable save in place if storage is full, or if it already had this

@@ -6,6 +6,8 @@ h2 { margin: 0; outline: none; color: var(--gold); font-size: clamp(1.6rem, 7vw,
 p { margin: 0.7rem 0 0; font-size: 1.02rem; text-wrap: balance }
 p strong { color: var(--foreground) }
 
+.company { display: flex; flex-wrap: wrap; justify-content: center; gap: 0.4rem 1.5rem; margin: 1rem 0 0; padding: 0; border: 0 }
+
 .cargoes { display: grid; grid-template-columns: repeat(3, 1fr); gap: 0.6rem; margin: 1.2rem 0 1rem }
 
 .cargoes button {
@@ -27,4 +29,4 @@ small { color: var(--muted-foreground) }
 
 .fine-print, label { display: flex; flex-wrap: wrap; align-items: center; justify-content: center; gap: 0.6rem }
 .fine-print + button { margin-top: 1rem }
-input { width: 4.5rem }
+.fine-print input { width: 4.5rem }

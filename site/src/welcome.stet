@@ -1,4 +1,4 @@
-// The start of a game, where the player chooses a port and a cargo.
+// The start of a game, where the player chooses a port, a cargo and whether to have a rival.
 import widgets/dialog
 import ./creatures { Portrait }
 import ./diary { PortNumber }
@@ -17,9 +17,10 @@ table Cargo | good: Good | pitch: Str {
 
 pub view Welcome(on.close) {
   var port_number: PortNumber? = 1 + Random.below(9999)
+  var has_rival = session.has_docked and session.diary.has_rival
 
   fn dock(cargo: Good) {
-    session.dock(@port_number else return, cargo)
+    session.dock(@port_number else return, cargo, @has_rival)
     focus.clear()
     on.close()
   }
@@ -44,6 +45,16 @@ pub view Welcome(on.close) {
         "You have {season_days} days to hoard one thing, and make it what everyone pays with."
       </strong>
     </p>
+    <fieldset class="company" aria-label="Who's playing">
+      <label>
+        <input type="radio" name="company" checked={not @has_rival} on.change={@has_rival = false}/>
+        "Play alone"
+      </label>
+      <label>
+        <input type="radio" name="company" checked={@has_rival} on.change={@has_rival = true}/>
+        "Play against a rival"
+      </label>
+    </fieldset>
     <div class="cargoes">
       for cargo in Cargo.all {
         <button
