@@ -18,11 +18,14 @@ main {
 #counter-top { scroll-margin-bottom: 8rem }
 .roster :global(tr:not(:hover)) { --row-background: var(--card) }
 .roster :global(th) { background: var(--card) }
-.roster { grid-area: roster; width: 100%; max-width: 56rem; margin: 1rem auto 0 }
+/* A good's name wraps, so that its column is in view without scrolling. */
+.roster :global(th:nth-child(3) *) { line-height: 1.1; text-align: end; white-space: normal }
+.roster :global(:is(th, td):is(:nth-child(2), :nth-child(3))) { padding-inline: 0.5rem }
+.roster { grid-area: roster; width: 100%; max-width: 60rem; margin: 1rem auto 0 }
 .you { display: grid; grid-area: you; grid-template-columns: repeat(auto-fit, minmax(16rem, 1fr)); gap: 0.75rem }
 
 /* The rival's panel makes the left column the tallest, so it runs on beside the roster. */
-@media (width >= 72rem) {
+@media (width >= 80rem) {
   main.has-rival { grid-template-areas: "you stage counter" "you roster roster"; grid-template-rows: auto 1fr }
 }
 
@@ -35,8 +38,5 @@ main {
   .page :global(.toasts) { --toasts-inset: auto 0.6rem 4.5rem auto }
   header { flex-direction: column }
   .counter { height: auto }
-  /* A good's name wraps, so that its column is in view without scrolling. */
-  .roster :global(th:nth-child(3) *) { line-height: 1.1; text-align: end; white-space: normal }
-  .roster :global(:is(th, td):is(:nth-child(2), :nth-child(3))) { padding-inline: 0.5rem }
   main { grid-template: "stage" "counter" "you" "roster" / minmax(0, 1fr) }
 }

@@ -1,5 +1,5 @@
 import test_tabs { BrowserTab, css, wait }
-import ./helpers { advised_diary, dock, idle_contest, resume }
+import ./helpers { advised_diary, contested_diary, dock, idle_contest, resume }
 
 with test_tabs
 
@@ -60,5 +60,14 @@ test "a phone shows the count and the fortune without sideways scrolling, under 
     expect column.x + column.width <= table.x + table.width
     expect not tab.overflows_horizontally(css("html"))
       and not tab.overflows_horizontally(css(heading))
+  }
+}
+
+test "a laptop still shows every column, under the longest heading" {
+  set_time_limit(120s)
+  tab = resume(contested_diary(20, port_number: 100, cargo: :spore))
+  for width in [1024, 1152, 1280, 1600] {
+    tab.resize(width, 720)
+    expect not tab.overflows_horizontally(css(".pin-first"))
   }
 }
