@@ -29,6 +29,11 @@ pub data Advice { move: Move, reason: Reason }
 data Idea { swap: Swap, reason: Reason, merit: F64 }
 
 pub fn advise(game: Game, who: Speculator = :player) -> Advice {
+  require game.has(who)
+  claim never panics
+  claim terminates
+  claim game.is_over() or game.allows(result.move, who)
+
   // No rent is due on the last day, so there's none to save.
   claim if game.day() == 20 { result.move != :return_locker }
 
@@ -64,8 +69,11 @@ pub fn advise(game: Game, who: Speculator = :player) -> Advice {
 // How the backed good is doing. A good's fame is how much the port believes in it, where 1 is the
 // best known of the other goods.
 data Outlook { fame: List<F64>, is_safe: Bool, is_closing: Bool, spare_items: Int }
+  where fame.size == 12
 
 fn outlook_of(game: Game, who: Speculator) -> Outlook {
+  require game.has(who)
+
   (port, backed) = (game.port, game.seat(who).backed)
   beliefs = Good.all.map(good => port.aliens.sum(alien => Int(alien.memory.belief(good))))
   best_other =
@@ -81,6 +89,15 @@ fn outlook_of(game: Game, who: Speculator) -> Outlook {
 }
 
 fn ideas(game: Game, who: Speculator) -> List<Idea> {
+  require game.has(who)
+
+  // Only the want of room can stand in an idea's way, and only while there's a locker to rent.
+  claim every idea in result {
+    game.port.allows(idea.swap, who)
+      and idea.swap.terms is not :plain(_)
+      and (game.allows(:rent_locker, who) or idea.swap.lot() <= game.room(who) + 1)
+  }
+
   (backed, outlook) = (game.seat(who).backed, outlook_of(game, who))
   room = if game.allows(:rent_locker, who) { 2 } else { game.room(who) }
   var found =
@@ -98,6 +115,9 @@ fn ideas(game: Game, who: Speculator) -> List<Idea> {
 }
 
 fn weigh_trade(game: Game, who: Speculator, outlook: Outlook, swap: Swap) -> Idea? {
+  require game.has(who)
+  claim if result is some(idea) { idea.swap == swap }
+
   backed = game.seat(who).backed
   maker = game.port.alien(backed.maker())
   lot = F64(swap.lot())

@@ -4,13 +4,27 @@ import ./goods { Good, Species }
 import ./port { Port }
 import ./swap { Speculator, Swap }
 
+spec fn are_open(swaps: [Swap], port: Port, room: Int, who: Speculator) -> Bool {
+  every swap in swaps {
+    port.allows(swap, who) and swap.terms is :haggled(lot) and lot <= room + 1
+  }
+}
+
 // Every trade that an alien would make with `who`, each for the largest lot that it would
 // give and that `room` spare places can take. The most generous come first.
 pub fn trades(port: Port, room: Int, who: Speculator = :player) -> List<Swap> {
+  claim are_open(result, port, room, who)
+
   var swaps = List<Swap>()
   for seller in port.aliens {
+    invariant are_open(swaps, port, room, who)
+
     for paid in port.cargo_of(who).kinds() {
+      invariant are_open(swaps, port, room, who)
+
       for bought in seller.hold.kinds() {
+        invariant are_open(swaps, port, room, who)
+
         lot = Lot.of(min(seller.lot_on_offer(paid, bought), room + 1)) else continue
         swap = Swap { seller: seller.species, paid, bought, terms: :haggled(lot) }
         if port.allows(swap, who) { swaps.push(swap) }
@@ -39,6 +53,10 @@ pub fn Bid.sweetened(self, sweetener: Good) -> Swap {
 
 // Every bid in which an alien is trying to pay with `paid`, and `who` could help.
 pub fn bids(port: Port, paid: Good, who: Speculator = :player) -> List<Bid> {
+  claim every bid in result {
+    every good in bid.sweeteners { port.allows(bid.sweetened(good), who) }
+  }
+
   var found = List<Bid>()
   for buyer in Species.all {
     for seller in port.aliens {

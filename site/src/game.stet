@@ -1,9 +1,11 @@
 // A season in the port: the speculators' moves, storage and rent.
 import random { Rng }
 import ./advice { advise }
-import ./goods { Good }
+import ./goods { Good, Species }
 import ./market
-import ./port { Port, Refused, has_same_items, is_delivered, is_logged, is_willing }
+import ./port {
+  Port, Refused, has_same_items, is_delivered, is_logged, is_willing, leaves_other_cargo,
+}
 import ./rent { is_in_order, left_after, rent_due }
 import ./stock { Stock }
 import ./swap { Exchange, Speculator, Swap }
@@ -47,6 +49,9 @@ pub type Game {
   // Nobody holds more than seven arms and their rented lockers have room for.
   claim @port.cargo.total() <= 7 + 14 * @player.lockers
   claim @port.rival_cargo.total() <= if @rival is some(rival) { 7 + 14 * rival.lockers } else { 0 }
+  claim @player.lockers <= 3 and (@rival?.lockers else 0) <= 3
+  // A rival never joins a game or leaves it.
+  claim every method { (@rival is none) == (old @rival is none) }
   // The dawns divide the log into days.
   claim @dawns.size >= 1 and every dawn in @dawns { dawn.swaps_so_far <= @port.log.size }
   // The log has at most three of each speculator's deals for each day that has ended. Today's deals
@@ -76,6 +81,17 @@ proof fn market_adds_no_deals(was: Port, now: Port, start: Size) {
   require market.only_aliens_traded(was, now) and start <= was.log.size
   claim every who: Speculator {
     deals_in(now.log[start..], who) == deals_in(was.log[start..], who)
+  }
+
+  prove now.log[start..] == was.log[start..] + now.log[was.log.size..]
+}
+
+proof fn deal_is_counted(was: Port, now: Port, start: Size, swap: Swap, dealer: Speculator) {
+  require is_logged(swap, dealer, [], was, now) and swap.terms is not :plain(_)
+  require start <= was.log.size
+  claim every who: Speculator {
+    deals_in(now.log[start..], who)
+      == deals_in(was.log[start..], who) + if who == dealer { 1 } else { 0 }
   }
 
   prove now.log[start..] == was.log[start..] + now.log[was.log.size..]
@@ -123,7 +139,11 @@ pub fn Game.is_last_day(self) -> Bool { @day() == season_days }
 
 pub fn Game.is_over(self) -> Bool { @day() > season_days }
 
+pub fn Game.has(self, who: Speculator) -> Bool { who == :player or @rival is not none }
+
 pub fn Game.seat(self, who: Speculator) -> Seat {
+  require @has(who)
+
   match who {
     :player => @player
     :rival => @rival else panic("this game has no rival")
@@ -133,16 +153,21 @@ pub fn Game.seat(self, who: Speculator) -> Seat {
 pub fn Seat.capacity(self) -> Int { arms + locker_size * @lockers }
 
 pub fn Game.room(self, who: Speculator = :player) -> Int {
+  require @has(who)
+
   @seat(who).capacity() - @port.cargo_of(who).total()
 }
 
 // How many items `who` has beyond its backed good and a night's rent. It can be negative.
 pub fn Game.spare_items(self, who: Speculator) -> Int {
+  require @has(who)
+
   (seat, cargo) = (@seat(who), @port.cargo_of(who))
   cargo.total() - cargo.count(seat.backed) - seat.lockers
 }
 
 pub fn Game.allows(self, move: Move, who: Speculator = :player) -> Bool {
+  require @has(who)
   spec lockers = @seat(who).lockers
   spec items = @port.cargo_of(who).total()
   spec is_open = @dawns.size <= 20
@@ -182,7 +207,9 @@ pub fn Game.allows(self, move: Move, who: Speculator = :player) -> Bool {
 // `who` has lost the items in `rent` and nothing else. That's one for each locker that's kept, and
 // a locker is only taken back when there's nothing left to pay with.
 spec fn is_rent_paid(rent: [Good], who: Speculator, was: Game, now: Game) -> Bool {
-  now.seat(who).lockers == min(Int(was.seat(who).lockers), was.port.cargo_of(who).total())
+  was.has(who)
+    and now.has(who)
+    and now.seat(who).lockers == min(Int(was.seat(who).lockers), was.port.cargo_of(who).total())
     and rent.size == now.seat(who).lockers
     and every good: Good {
       now.port.cargo_of(who).count(good) == left_after(rent, was.port.cargo_of(who), good)
@@ -196,6 +223,30 @@ spec fn spares_money(rent: [Good], who: Speculator, port: Port) -> Bool {
   }
 }
 
+// What the newly logged deals of the rival's brought it and took from it.
+spec fn rivals_gain(was: Port, now: Port, good: Good) -> Int {
+  now.log[was.log.size..].sum(it => if it.dealer == :rival {
+    it.swap.net_for(none, good)
+  } else {
+    0
+  })
+}
+
+// The rival's items have changed by its own deals and by `rent`, and in no other way.
+spec fn rival_follows_log(rent: [Good], was: Port, now: Port) -> Bool {
+  now.log.size >= was.log.size and every good: Good {
+    now.rival_cargo.count(good)
+      == left_after(rent, was.rival_cargo, good) + rivals_gain(was, now, good)
+  }
+}
+
+// All that the log has gained is deals of the rival's.
+spec fn only_rival_dealt(was: Port, now: Port) -> Bool {
+  now.log.size >= was.log.size
+    and now.log[..was.log.size] == was.log
+    and every exchange in now.log[was.log.size..] { exchange.dealer == :rival }
+}
+
 // Each alien holds just what the day's swaps left it, and nobody has paid anything.
 spec fn ends_with_market(was: Game, now: Game) -> Bool {
   market.holds_follow_log(was.port, now.port)
@@ -206,16 +257,13 @@ spec fn ends_with_market(was: Game, now: Game) -> Bool {
 }
 
 spec fn leaves_other_seat(who: Speculator, was: Game, now: Game) -> Bool {
-  if who == :player {
-    now.rival == was.rival
-  } else {
-    now.player == was.player and now.rival is not none
-  }
+  if who == :player { now.rival == was.rival } else { now.player == was.player }
 }
 
 // What a move does, whichever speculator makes it. The lockers and what's backed change only when
 // the move says so. A deal is one swap and nothing more, which makes no item and has no passers-by.
 spec fn is_made(move: Move, who: Speculator, was: Game, now: Game) -> Bool {
+  if not was.has(who) or not now.has(who) { return false }
   (from, to) = (was.seat(who), now.seat(who))
   lockers_rented = match move {
     :rent_locker => 1
@@ -237,6 +285,26 @@ spec fn is_made(move: Move, who: Speculator, was: Game, now: Game) -> Bool {
     }
 }
 
+// What the log has gained over an evening is the rival's deals, and then the market's swaps.
+proof fn turn_then_market(was: Port, opening: Port, now: Port) {
+  require only_rival_dealt(was, opening) and market.only_aliens_traded(opening, now)
+  claim every good: Good {
+    rivals_gain(was, now, good) == rivals_gain(was, opening, good)
+  }
+
+  claim if market.holds_follow_log(was, opening) and market.holds_follow_log(opening, now) {
+    market.holds_follow_log(was, now)
+  }
+
+  claim if market.holds_follow_log(was, opening)
+      and market.traded_then_slept(opening, now)
+      and every species: Species { was.alien(species).need == opening.alien(species).need } {
+    market.traded_then_slept(was, now)
+  }
+
+  prove now.log[was.log.size..] == opening.log[was.log.size..] + now.log[opening.log.size..]
+}
+
 // Makes the player's move. The rival takes its turn as part of ending the day.
 pub fn Game.play(edit self, move: Move) {
   claim succeeds == old @allows(move)
@@ -254,20 +322,39 @@ pub fn Game.play(edit self, move: Move) {
   claim if nights == 1 { market.traded_then_slept(old @port, @port) }
   claim if days_ended == 1 and nights == 0 { ends_with_market(old self, self) }
 
+  // The rival has one turn a day, before the market. Its items change only by its deals and rent.
+  claim Game.take_rivals_turn.calls.size == days_ended
+  claim before market.hold_market(_, _) { Game.take_rivals_turn returned _ }
+  claim if days_ended == 1 { rival_follows_log(@dawn().rival_rent, old @port, @port) }
+
+  // It makes no move that the seventh arm hasn't just advised.
+  claim never uses Port.exchange except [Game.make_move, market.hold_market]
+  claim before Game.make_move(_, made, who) {
+    who == :player
+      or (last advise(_, advised) returned advice and advised == who and advice.move == made)
+  }
+
+  // In a game alone, nothing comes between the player's day and the market.
+  claim if days_ended == 1 and @rival is none { market.only_aliens_traded(old @port, @port) }
+
   if not @allows(move) { fail Refused {} }
   if move != :end_day { return @make_move(move, :player) }
   rival_moves = @take_rivals_turn()
+  spec opening = @port
   @end_day(rival_moves)
+  proof turn_then_market(old @port, opening, @port)
 }
 
 fn Game.make_move(edit self, move: Move, who: Speculator) {
-  proved require move != :end_day and @allows(move, who)
-  claim is_made(move, who, old self, self) and @dawns == old @dawns
+  proved require move != :end_day and @has(who) and @allows(move, who)
+  claim is_made(move, who, old self, self)
+  claim @dawns == old @dawns and identical(@rng, old @rng)
 
   var seat = @seat(who)
   match move {
     :deal(swap) => {
       @port.exchange(swap, [], who) catch _ { panic("the port allowed this deal") }
+      proof deal_is_counted(old @port, @port, old @dawn().swaps_so_far, swap, who)
       seat.deals_left -= 1
     }
     :rent_locker => seat.lockers += 1
@@ -279,8 +366,24 @@ fn Game.make_move(edit self, move: Move, who: Speculator) {
   if who == :player { @player = seat } else { @rival = seat }
 }
 
+spec fn is_rival_done(game: Game) -> Bool {
+  not game.has(:rival) or game.is_over() or advise(game, :rival).move == :end_day
+}
+
 // Makes the rival's next move and returns it, or returns none if its turn is over.
 pub fn Game.move_rival(edit self) -> Move? {
+  // It does what the seventh arm advises, by the player's rules, and stops only when that's to
+  // stop.
+  claim if result is some(move) {
+    old @has(:rival)
+      and move == advise(old self, :rival).move
+      and (old self).allows(move, :rival)
+      and is_made(move, :rival, old self, self)
+  }
+
+  claim if result is none { identical(self, old self) and is_rival_done(self) }
+  claim @dawns == old @dawns and identical(@rng, old @rng)
+
   if @rival is none or @is_over() { return none }
   move = advise(self, :rival).move
   if move == :end_day { return none }
@@ -288,7 +391,20 @@ pub fn Game.move_rival(edit self) -> Move? {
   move
 }
 
+// The turn ends, though that isn't proved. There are only three deals, the seventh arm rents a
+// locker only for a deal that then fits, and only a deal can change which good is money.
 fn Game.take_rivals_turn(edit self) -> List<Move> {
+  claim is_rival_done(self)
+  claim if @rival is none { identical(self, old self) }
+  claim @player == old @player and @port.cargo == old @port.cargo and @dawns == old @dawns
+  claim only_rival_dealt(old @port, @port) and has_same_items(old @port, @port)
+  claim market.holds_follow_log(old @port, @port) and rival_follows_log([], old @port, @port)
+  claim every species: Species { @port.alien(species).need == (old @port).alien(species).need }
+  claim never uses Port.exchange except [Game.move_rival]
+
+  // It leaves the market's chances as they were.
+  claim identical(@rng, old @rng)
+
   var moves = List<Move>()
   while @move_rival() is some(move) { moves.push(move) }
   moves
@@ -297,11 +413,21 @@ fn Game.take_rivals_turn(edit self) -> List<Move> {
 fn Game.end_day(edit self, take rival_moves: List<Move>) {
   proved require not @is_over()
   claim @day() == old @day() + 1
+  claim @player.backed == old @player.backed and @rival?.backed == old @rival?.backed
   claim market.only_aliens_traded(old @port, @port)
   claim if old @day() < 20 { is_rent_paid(@dawn().rent, :player, old self, self) }
   claim if old @day() < 20 { spares_money(@dawn().rent, :player, @port) }
   claim if old @day() < 20 { market.traded_then_slept(old @port, @port) }
   claim if old @day() == 20 { ends_with_market(old self, self) }
+  claim if old @day() < 20 and @has(:rival) {
+    is_rent_paid(@dawn().rival_rent, :rival, old self, self)
+      and spares_money(@dawn().rival_rent, :rival, @port)
+  }
+
+  claim every good: Good {
+    @port.rival_cargo.count(good) == left_after(@dawn().rival_rent, (old @port).rival_cargo, good)
+  }
+
   claim never uses Port.exchange except [market.hold_market]
 
   market.hold_market(edit @port, edit @rng)
@@ -329,7 +455,9 @@ fn Game.end_day(edit self, take rival_moves: List<Move>) {
 
 // Each locker costs one item a night, and one that can't be paid for is taken back.
 fn Game.collect_rent(edit self, who: Speculator) -> List<Good> {
-  proved require @day() < season_days
+  proved require @day() < season_days and @has(who)
+  claim @seat(who).backed == old @seat(who).backed
+  claim leaves_other_seat(who, old self, self) and leaves_other_cargo(who, old @port, @port)
   claim @port.log == old @port.log and @port.aliens == old @port.aliens
   claim is_rent_paid(result, who, old self, self)
   claim spares_money(result, who, @port)
@@ -358,4 +486,11 @@ fn Game.collect_rent(edit self, who: Speculator) -> List<Good> {
 
 spec fn has_only(stock: Stock, kept: Good) -> Bool {
   every good: Good { good == kept or stock.count(good) == 0 }
+}
+
+// The rival may make a move just when a player with its items and its seat could make that move.
+pub proof fn rival_gets_no_favors(game: Game, mirror: Game, move: Move) {
+  require game.rival == mirror.player and game.port.rival_cargo == mirror.port.cargo
+  require game.port.aliens == mirror.port.aliens and game.day() == mirror.day()
+  claim game.allows(move, :rival) == mirror.allows(move, :player)
 }

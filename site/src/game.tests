@@ -1,5 +1,4 @@
 import ./deals
-import ./goods { Species }
 import ./port { in_rivals_place }
 
 // Ooloo makes shells, and the player starts with two of what it needs.

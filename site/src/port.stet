@@ -29,6 +29,10 @@ pub type Port {
   // An alien remembers the exchanges that it witnessed, in order, and nothing else.
   claim every alien in @aliens { alien.memory.seen == seen_by(alien.species, @log) }
   claim every alien in @aliens { alien.memory.span == alien.species.memory_span }
+  // Each deal in the log is somebody's, and the market's swaps are nobody's.
+  claim every exchange in @log {
+    (exchange.dealer is none) == (exchange.swap.terms is :plain(_))
+  }
   // What's been logged is never changed, so nobody is made a witness afterward.
   claim every method {
     @log.size >= old @log.size and @log[..old @log.size] == old @log
@@ -243,6 +247,7 @@ fn Port.hand_over(edit self, swap: Swap, dealer: Speculator) {
 }
 
 fn Port.record(edit self, exchange: Exchange) {
+  proved require (exchange.dealer is none) == (exchange.swap.terms is :plain(_))
   claim @log == old @log + [exchange] and has_same_cargoes(old self, self)
   claim @made == old @made and @used == old @used and @rent_paid == old @rent_paid
   claim every berth in 0..12 { @aliens[berth].hold == (old @aliens)[berth].hold }
