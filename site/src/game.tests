@@ -170,3 +170,27 @@ test "the rival loses a locker that it can't pay for" {
   expect game.collect_rent(:rival) == [:spore, :spore] and game.seat(:rival).lockers == 2
   expect game.port.cargo.total() == 5
 }
+
+// The player follows the hints, but takes every locker before ending a day, so the rent is heavy.
+fn spendthrift_season(seed: Int, has_rival: Bool) -> Game {
+  var game = Game(seed, [Good.spore, :stone, :shell][seed % 3], has_rival)
+  while not game.is_over() {
+    while advise(game).move != :end_day { game.play(advise(game).move) }
+    while game.allows(:rent_locker) { game.play(:rent_locker) }
+    game.play(:end_day)
+  }
+
+  game
+}
+
+// The figures were recorded before a good could be set aside.
+test "with nothing set aside, the rent takes what it always has" {
+  games = List.filled_by(20, seed => spendthrift_season(seed, has_rival: seed % 2 == 0))
+  dawns = games.flat_map(game => game.dawns)
+  (yours, rivals) = (dawns.flat_map(dawn => dawn.rent), dawns.flat_map(dawn => dawn.rival_rent))
+  expect Good.all.map(good => yours.count(item => item == good))
+    == [80, 101, 78, 107, 112, 115, 112, 105, 69, 102, 93, 66]
+  expect Good.all.map(good => rivals.count(item => item == good))
+    == [15, 20, 6, 24, 14, 33, 27, 10, 0, 15, 1, 8]
+  expect games.sum(game => Poll(game.port).fortune(game.port.cargo)) == 3321
+}
