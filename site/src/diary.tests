@@ -59,3 +59,13 @@ test "a save keeps its rival, whose turn follows from the moves that are left af
   diary.undo()
   expect diary == idle
 }
+
+test "a save keeps what's set aside, and that it was cleared" {
+  save =
+    `{"port_number":7,"cargo":"shell","moves":[{"set_aside":"eye"},"end_day",{"set_aside":null}]}`
+  var diary = json.decode<Diary>(save)
+  expect json.decode<Diary>(json.encode(diary)) == diary
+  expect diary.read().left_out == [] and diary.replay().player.aside is none
+  diary.undo()
+  expect diary.replay().player.aside == :eye
+}

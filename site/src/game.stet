@@ -19,7 +19,8 @@ pub const locker_size = 14
 pub const most_lockers = 3
 const days_before_arrival = 2
 
-pub type Move = deal(Swap) | rent_locker | return_locker | back(Good) | end_day
+// Setting none aside clears the choice.
+pub type Move = deal(Swap) | rent_locker | return_locker | back(Good) | set_aside(Good?) | end_day
 
 // How the port stood as a day began, what the player had just paid in rent, and what the rival had
 // just done and paid.
@@ -35,6 +36,8 @@ pub data Dawn {
 pub data Seat {
   // The good that it hopes to make into money. Rent spares it, though less than the money.
   backed: Good,
+  // Rent spares this more than the backed good, though still less than the money.
+  aside: Good? = none,
   deals_left: Size = deals_a_day,
   lockers: Size = 0,
 }
@@ -200,6 +203,8 @@ pub fn Game.allows(self, move: Move, who: Speculator = :player) -> Bool {
     :rent_locker => seat.lockers < most_lockers
     :return_locker => seat.lockers > 0 and @room(who) >= locker_size
     :back(good) => good != seat.backed
+    :set_aside(none) => seat.aside is not none
+    :set_aside(some(good)) => good != seat.aside and @port.cargo_of(who).has(good)
     :end_day => true
   }
 }
@@ -360,6 +365,7 @@ fn Game.make_move(edit self, move: Move, who: Speculator) {
     :rent_locker => seat.lockers += 1
     :return_locker => seat.lockers -= 1
     :back(good) => seat.backed = good
+    :set_aside(choice) => seat.aside = choice
     :end_day => never
   }
 
@@ -461,7 +467,7 @@ fn Game.collect_rent(edit self, who: Speculator) -> List<Good> {
   claim @port.log == old @port.log and @port.aliens == old @port.aliens
   claim is_rent_paid(result, who, old self, self)
   claim spares_money(result, who, @port)
-  claim is_in_order(result, old @port, who, @seat(who).backed)
+  claim is_in_order(result, old @port, who, @seat(who).backed, @seat(who).aside)
 
   // Only one good can be money.
   spec money = Poll(@port).money()
@@ -470,7 +476,7 @@ fn Game.collect_rent(edit self, who: Speculator) -> List<Good> {
   }
 
   var seat = @seat(who)
-  rent = rent_due(@port, who, seat.backed, seat.lockers)
+  rent = rent_due(@port, who, seat.backed, seat.aside, seat.lockers)
   for paid, good in rent {
     invariant every kind: Good {
       @port.cargo_of(who).count(kind) == left_after(rent[..paid], (old @port).cargo_of(who), kind)

@@ -194,3 +194,95 @@ test "with nothing set aside, the rent takes what it always has" {
     == [15, 20, 6, 24, 14, 33, 27, 10, 0, 15, 1, 8]
   expect games.sum(game => Poll(game.port).fortune(game.port.cargo)) == 3321
 }
+
+test "a good that's held can be set aside, with no deal left, until the choice is cleared" {
+  var game = Game(1, :shell)
+  expect game.player.aside is none and not game.allows(:set_aside(none))
+  expect not game.allows(:set_aside(:cog))
+  for _ in 0..3 { game.play(:deal(deals.trades(game.port, 0)[0])) }
+
+  for good in game.port.cargo.kinds() {
+    game.play(:set_aside(good))
+    expect game.player == Seat { backed: :shell, aside: good, deals_left: 0 }
+  }
+
+  game.play(:set_aside(none))
+  expect game.player == Seat { backed: :shell, deals_left: 0 }
+}
+
+test "rent takes the good that's set aside after the backed good, and it stays set aside" {
+  var game = Game(7, :shell)
+  for move in [Move.rent_locker, :rent_locker, :rent_locker, :set_aside(:eye), :end_day] {
+    game.play(move)
+  }
+
+  expect game.dawn().rent == [:shell, :shell, :shell]
+  game.play(:end_day)
+  expect game.dawn().rent == [:eye, :eye] and game.port.cargo.total() == 0
+  expect game.player == Seat { backed: :shell, aside: :eye, lockers: 2 }
+}
+
+test "rent takes the money after the good that's set aside, even if the money is backed" {
+  var game = Game(2, :shell)
+  for _ in 0..4 { game.play(:end_day) }
+  game.play(trade(:murl, :shell, :spore, 2))
+  for move in [Move.rent_locker, :rent_locker, :rent_locker, :set_aside(:feather)] {
+    game.play(move)
+  }
+
+  if each(false, true) { game.play(:back(:spore)) }
+  game.play(:end_day)
+  expect Poll(game.port).money() == :spore and game.dawn().rent == [:shell, :shell, :feather]
+}
+
+test "a good that's set aside can still be spent, or used as a sweetener" {
+  var game = Game(7, :spore)
+  game.play(:set_aside(:feather))
+  game.play(trade(:murl, :feather, :spore, 3))
+  expect game.port.cargo.count(:feather) == 1
+
+  game.play(:rent_locker)
+  game.play(trade(:dromm, :spore, :stone, 3))
+  game.play(:set_aside(:stone))
+  game.play(:deal(Swap {
+    seller: :isk,
+    paid: :spore,
+    bought: :tear,
+    terms: :subsidized(:zizz, :stone),
+  }))
+
+  expect game.port.cargo.count(:stone) == 2 and game.player.aside == :stone
+}
+
+// Each evening is played twice, and only one of the two has anything set aside.
+test "setting a good aside changes no hint and nobody else's evening, and saves no rent" (
+  seed: u16,
+  has_rival: Bool,
+  pick: u8,
+) {
+  set_time_limit(120s)
+  var plain = Game(seed, :shell, has_rival)
+  while plain.day() <= 6 and plain.port.cargo.total() > 0 {
+    var saving = copy plain
+    kinds = plain.port.cargo.kinds()
+    saving.play(:set_aside(kinds[pick % kinds.size]))
+    while advise(plain).move != :end_day {
+      hint = advise(plain)
+      expect advise(saving) == hint
+      plain.play(hint.move)
+      saving.play(hint.move)
+    }
+
+    expect advise(saving) == advise(plain)
+    for move in [Move.rent_locker, :rent_locker, :end_day] {
+      if not plain.allows(move) { continue }
+      plain.play(move)
+      saving.play(move)
+    }
+
+    expect saving.port.aliens == plain.port.aliens and saving.port.log == plain.port.log
+    expect saving.rival == plain.rival and saving.port.rival_cargo == plain.port.rival_cargo
+    expect saving.port.cargo.total() == plain.port.cargo.total()
+    expect saving.player.lockers == plain.player.lockers
+  }
+}

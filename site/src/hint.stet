@@ -11,6 +11,7 @@ fn describe(move: Move) -> Text {
     :rent_locker => "Rent some storage"
     :return_locker => "Return a locker"
     :back(good) => "Back {good.many}"
+    :set_aside(_) => panic("no hint is to set a good aside")
     :end_day => "Call it a day"
   }
 }

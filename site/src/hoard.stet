@@ -105,7 +105,8 @@ view Lease() {
     <small>"A locker holds {locker_size}, and is free on the last day."</small>
   } else {
     <small>"A locker holds {locker_size}, for one item a night."</small>
-    at_stake = goods_at_stake(session.port, session.game.player.backed, session.game.player.lockers)
+    seat = session.game.player
+    at_stake = goods_at_stake(session.port, seat.backed, seat.aside, seat.lockers)
     if not at_stake.is_empty() {
       <small class="caution">
         "Tonight's rent will eat into your {at_stake.map(good => good.many).join(" and ")}."

@@ -41,6 +41,7 @@ pub fn rivals_move(move: Move) -> Text {
     :rent_locker => "The rival rented a locker."
     :return_locker => "The rival returned a locker."
     :back(good) => "The rival switched to backing {good.many}."
+    :set_aside(_) => panic("the rival sets nothing aside")
     :end_day => "The rival called it a day."
   }
 }

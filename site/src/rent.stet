@@ -9,28 +9,30 @@ pub spec fn left_after(rent: [Good], cargo: Stock, good: Good) -> Int {
   cargo.count(good) - rent.count(item => item == good)
 }
 
-// Other goods go first, starting with the least trusted. Then comes the backed good, then the
-// money.
-spec fn goes_before(paid: Good, kept: Good, port: Port, backed: Good) -> Bool {
+// Other goods go first, starting with the least trusted. Then comes the backed good, then the one
+// that's set aside, then the money.
+spec fn goes_before(paid: Good, kept: Good, port: Port, backed: Good, aside: Good?) -> Bool {
   if trusting(port.aliens, kept) >= 9 { return true }
   if trusting(port.aliens, paid) >= 9 { return false }
+  if kept == aside { return true }
+  if paid == aside { return false }
   kept == backed or (paid != backed and trusting(port.aliens, paid) <= trusting(port.aliens, kept))
 }
 
 // Nothing is kept that should have gone before something that was paid.
-pub spec fn is_in_order(rent: [Good], port: Port, who: Speculator, backed: Good) -> Bool {
+pub spec fn is_in_order(rent: [Good], port: Port, who: Speculator, backed: Good, aside: Good?) -> Bool {
   every paid in rent {
     every kept: Good {
-      left_after(rent, port.cargo_of(who), kept) == 0 or goes_before(paid, kept, port, backed)
+      left_after(rent, port.cargo_of(who), kept) == 0 or goes_before(paid, kept, port, backed, aside)
     }
   }
 }
 
 // What these lockers would cost `who` if night fell on the port as it stands.
-pub fn rent_due(port: Port, who: Speculator, backed: Good, lockers: Size) -> List<Good> {
+pub fn rent_due(port: Port, who: Speculator, backed: Good, aside: Good?, lockers: Size) -> List<Good> {
   claim result.size == min(Int(lockers), port.cargo_of(who).total())
   claim every good: Good { left_after(result, port.cargo_of(who), good) >= 0 }
-  claim is_in_order(result, port, who, backed)
+  claim is_in_order(result, port, who, backed, aside)
 
   poll = Poll(port)
   money = poll.money()
@@ -40,10 +42,10 @@ pub fn rent_due(port: Port, who: Speculator, backed: Good, lockers: Size) -> Lis
       left.count(good) == left_after(rent, port.cargo_of(who), good)
     }
 
-    invariant is_in_order(rent, port, who, backed)
+    invariant is_in_order(rent, port, who, backed, aside)
 
     good = left.kinds()
-        .min_by(it => (it == money, it == backed, poll.worth(it), -Int(left.count(it))))
+        .min_by(it => (it == money, it == aside, it == backed, poll.worth(it), -Int(left.count(it))))
       else break
     left.remove(good, 1)
     rent.push(good)
@@ -52,15 +54,18 @@ pub fn rent_due(port: Port, who: Speculator, backed: Good, lockers: Size) -> Lis
   rent
 }
 
-// Returns the backed good and then the money, each if the player's rent would reach it.
-pub fn goods_at_stake(port: Port, backed: Good, lockers: Size) -> List<Good> {
+// Returns the backed good, the one that's set aside and the money, each if the player's rent would
+// reach it.
+pub fn goods_at_stake(port: Port, backed: Good, aside: Good?, lockers: Size) -> List<Good> {
   claim every good: Good {
-    is_prized = good == backed or trusting(port.aliens, good) >= 9
-    result.has(good) == (is_prized and rent_due(port, :player, backed, lockers).has(good))
+    is_prized = good == backed or good == aside or trusting(port.aliens, good) >= 9
+    is_reached = rent_due(port, :player, backed, aside, lockers).has(good)
+    result.count(named => named == good) == if is_prized and is_reached { 1 } else { 0 }
   }
 
-  rent = rent_due(port, :player, backed, lockers)
+  rent = rent_due(port, :player, backed, aside, lockers)
   var prized: List<Good> = [backed]
-  if Poll(port).money() is some(money) and money != backed { prized.push(money) }
+  if aside is some(good) and good != backed { prized.push(good) }
+  if Poll(port).money() is some(money) and not prized.has(money) { prized.push(money) }
   prized.filter(good => rent.has(good))
 }
