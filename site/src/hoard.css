@@ -8,6 +8,9 @@ small { color: var(--muted-foreground); text-align: center }
 
 .caution { color: var(--gold) }
 
+/* Nothing else says which good is set aside, so it has to stay readable. */
+select:disabled { color: var(--muted-foreground); opacity: 1 }
+
 svg { width: 100%; max-width: 17rem; margin-inline: auto; --skin: #e2596f }
 .head { fill: var(--skin) }
 .arm { fill: none; stroke: var(--skin); stroke-width: 9; stroke-linecap: round }

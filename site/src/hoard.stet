@@ -2,6 +2,7 @@
 import icons { Icon }
 import ./game { arms, locker_size, most_lockers }
 import ./goods { Good }
+import ./news
 import ./rent { goods_at_stake }
 import ./session
 import ./tokens { Counted, Disc, Token }
@@ -38,6 +39,7 @@ pub view Hoard() {
     </ul>
     <Arms items={@items}/>
     if not session.game.is_over() { <Lease/> }
+    <SetAside/>
     for locker in 0..session.game.player.lockers {
       <div class="locker">
         for slot in 0..locker_size {
@@ -77,6 +79,24 @@ view Arms(items: [Good]) {
   </svg>
 }
 
+// The good that's set aside stays in the list while none of it is held, so that it can be read.
+view SetAside() {
+  live aside = session.game.player.aside
+  live choices = Good.all.filter(good => session.port.cargo.has(good) or good == @aside)
+
+  <label>
+    "Set aside from the rent"
+    <select
+      disabled={session.is_market_open or session.game.is_over()}
+      value={@aside}
+      on.change={session.play(:set_aside(value))}
+    >
+      <option value="">"nothing"</option>
+      for good in @choices { <option value={good.name}>{good.many}</option> }
+    </select>
+  </label>
+}
+
 view Lease() {
   <p class="room">
     "{session.port.cargo.total()} of {session.game.player.capacity()} places filled"
@@ -108,9 +128,7 @@ view Lease() {
     seat = session.game.player
     at_stake = goods_at_stake(session.port, seat.backed, seat.aside, seat.lockers)
     if not at_stake.is_empty() {
-      <small class="caution">
-        "Tonight's rent will eat into your {at_stake.map(good => good.many).join(" and ")}."
-      </small>
+      <small class="caution">"Tonight's rent will eat into your {news.named(at_stake)}."</small>
     }
   }
 }

@@ -1,8 +1,8 @@
-import test_tabs { css }
+import test_tabs { BrowserTab, css, open_tab, wait }
 import ./diary { Diary }
 import ./game { Move }
 import ./wealth { Poll }
-import ./helpers { advised_diary, dock, pass_days, resume }
+import ./helpers { advised_diary, contested_diary, dock, open_save, pass_days, resume }
 
 with test_tabs
 
@@ -120,4 +120,164 @@ test "the fortune names each good that's held, once and with its count, in a few
   tab.resize(390, 800)
   expect not tab.overflows_horizontally(css("html, .hoard"))
   expect tab.bounding_box(css(".ledger")).height <= 130.0
+}
+
+const set_aside = "Set aside from the rent"
+
+fn warning(tab: BrowserTab) -> List<Text> { tab.texts(css(".caution")) }
+
+fn held(tab: BrowserTab) -> List<Text> { tab.texts(css(".ledger .named")) }
+
+fn choices(tab: BrowserTab) -> List<Text> { tab.texts(css(".hoard option")) }
+
+// The player has a locker, 6 shells and 1 glass eye.
+fn save_last_eye() -> BrowserTab {
+  tab = dock("7")
+  tab.click("Rent a locker")
+  tab.click("Give Ooloo 1 glass eye for 3 shells")
+  expect tab.value(set_aside) == "" and choices(tab) == ["nothing", "shells", "glass eyes"]
+  tab.type(set_aside, "glass eyes")
+  tab
+}
+
+test "rent spares the good that's set aside, and the choice outlasts the night and a reload" {
+  tab = save_last_eye()
+  expect tab.is_visible("2 deals left")
+  expect warning(tab) == ["Tonight's rent will eat into your shells."]
+
+  pass_days(tab, 1)
+  for _ in 0..2 {
+    expect tab.is_visible("Day 2 of 20") and tab.is_visible("Last night's rent was 1 shell.")
+    expect held(tab) == ["5 shells", "1 glass eye"]
+    expect tab.value(set_aside) == "eye" and tab.is_disabled("Undo")
+    tab.reload()
+  }
+}
+
+test "the choice can be undone, cleared or replaced" {
+  tab = save_last_eye()
+  instead: Text? = each(none, "nothing", "shells")
+  if instead is some(choice) { tab.type(set_aside, choice) } else { tab.click("Undo") }
+  expect tab.value(set_aside) == (if instead == "shells" { "shell" } else { "" })
+  expect warning(tab) == []
+
+  pass_days(tab, 1)
+  expect tab.is_visible("Last night's rent was 1 glass eye.") and held(tab) == ["6 shells"]
+}
+
+test "rent takes the good that's set aside in the end, and the choice stays until it's cleared" {
+  tab = dock("7")
+  for _ in 0..3 { tab.click("Rent a locker") }
+  tab.type(set_aside, "glass eyes")
+  pass_days(tab, 1)
+  expect tab.is_visible("Last night's rent was 3 shells.")
+  expect warning(tab) == ["Tonight's rent will eat into your glass eyes."]
+
+  pass_days(tab, 1)
+  expect tab.is_visible("Day 3 of 20") and tab.is_visible("Last night's rent was 2 glass eyes.")
+  expect tab.count(css(".locker")) == 2 and tab.is_visible("0 of 35 places filled")
+  expect tab.value(set_aside) == "eye" and choices(tab) == ["nothing", "glass eyes"]
+
+  tab.type(set_aside, "nothing")
+  expect tab.value(set_aside) == "" and choices(tab) == ["nothing"]
+  tab.click("Undo")
+  expect tab.value(set_aside) == "eye"
+}
+
+test "setting the backed good aside changes no rent, and the warning names it once" {
+  tab = dock("7")
+  for _ in 0..3 { tab.click("Rent a locker") }
+  tab.type(set_aside, "shells")
+  expect warning(tab) == ["Tonight's rent will eat into your shells."]
+  pass_days(tab, 1)
+  expect tab.is_visible("Last night's rent was 1 shell and 2 glass eyes.")
+}
+
+test "an old save opens with nothing set aside, and no notice" {
+  tab = open_save(`{"port_number":7,"cargo":"shell","moves":["rent_locker","end_day"]}`)
+  expect tab.is_visible("Day 2 of 20") and held(tab) == ["3 shells", "1 glass eye"]
+  expect tab.value(set_aside) == "" and tab.count(css(".toast")) == 0
+}
+
+test "a good can be set aside with no deal left, and the rival fares the same" {
+  var diary = contested_diary(2, port_number: 100, cargo: :spore)
+  while diary.moves.last() is not some(:deal(_)) { _ = diary.moves.pop() }
+  tab = resume(diary)
+  expect tab.is_visible("0 deals left") and tab.count(css(".locker")) == 1
+  expect held(tab) == ["8 spores", "1 frost flake", "1 cog"]
+
+  is_spared = each(true, false)
+  if is_spared { tab.type(set_aside, "frost flakes") }
+  expect warning(tab) == []
+  pass_days(tab, 1)
+  expect tab.is_visible("Last night's rent was 1 {if is_spared { "cog" } else { "frost flake" }}.")
+  expect tab.is_visible("Day 3 of 20") and tab.is_visible("Its rent that night was 1 ember.")
+  expect tab.texts(css(".rival dd:nth-of-type(3) .named"))
+    == ["5 humming stones", "1 ember", "1 frost flake", "2 old bones"]
+}
+
+test "the warning names the backed good, the one that's set aside and the money, each once" {
+  tab = dock("2")
+  pass_days(tab, 4)
+  tab.click(css("[role=tab]:nth-child(2)"))
+  tab.click("Give Murl 1 shell for 2 spores")
+  tab.click("Rent a locker")
+
+  // One night takes a feather, and the next a shell.
+  pass_days(tab, 1)
+  tab.type(set_aside, "feathers")
+  pass_days(tab, 1)
+  for _ in 0..2 { tab.click("Rent a locker") }
+  expect tab.is_visible("Spores are money") and held(tab) == ["1 shell", "2 spores", "1 feather"]
+  expect warning(tab) == ["Tonight's rent will eat into your shells, feathers and spores."]
+
+  tab.type(set_aside, "spores")
+  expect warning(tab) == ["Tonight's rent will eat into your shells and spores."]
+}
+
+test "the choice shows but can't be changed while the rival or the market plays, or at the end" {
+  set_time_limit(120s)
+  days = List.filled(each(0, 19), Move.end_day)
+  tab = resume(Diary { port_number: 7, has_rival: true, moves: days })
+  tab.type(set_aside, "glass eyes")
+  tab.click("End the day")
+  expect tab.is_visible("The rival is moving…")
+  for _ in 0..30 {
+    is_locked = tab.is_visible("Skip") or not tab.is_visible("End the day")
+    expect tab.is_disabled(set_aside) == is_locked and tab.value(set_aside) == "eye"
+    wait(500ms)
+  }
+
+  expect not tab.is_visible("Skip") and tab.is_disabled(set_aside) == (days.size == 19)
+}
+
+test "two tabs share the choice, and a new game starts with none" {
+  first = dock("7")
+  second = open_tab("/")
+  first.type(set_aside, "glass eyes")
+  expect second.value(set_aside) == "eye"
+  second.type(set_aside, "shells")
+  expect first.value(set_aside) == "shell"
+
+  first.click("New game")
+  first.click("Dock with shells")
+  expect first.value(set_aside) == "" and second.value(set_aside) == ""
+}
+
+test "a tab that slept can't set aside a good that has gone meanwhile" {
+  tab = dock("7")
+  spent = `{"port_number":7,"cargo":"shell","moves":["rent_locker","rent_locker","end_day"]}`
+  tab.store(:local, "season", spent, is_heard: false)
+  tab.type(set_aside, "glass eyes")
+  expect tab.value(set_aside) == "" and tab.stored(:local, "season") == spent
+}
+
+test "a good can be set aside and cleared by keyboard, and on a phone's screen" {
+  tab = dock("7")
+  tab.resize(390, 800)
+  tab.press_in(set_aside, "end")
+  expect tab.value(set_aside) == "eye" and tab.is_focused(set_aside) and not tab.is_disabled("Undo")
+  expect not tab.overflows_horizontally(css("html, .hoard"))
+  tab.press("home")
+  expect tab.value(set_aside) == "" and tab.is_focused(set_aside)
 }

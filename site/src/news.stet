@@ -59,6 +59,12 @@ pub fn listed(items: [Good]) -> Text {
   pile.kinds().map(good => good.counted(pile.count(good))).join(" and ")
 }
 
+pub fn named(goods: [Good]) -> Text {
+  names = goods.map(good => good.many)
+  if names.size <= 2 { return names.join(" and ") }
+  "{names[..names.size - 1].join(", ")} and {names[names.size - 1]}"
+}
+
 pub fn proposal(swap: Swap) -> Text {
   terms = terms_of(swap)
   match swap.terms {

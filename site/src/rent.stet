@@ -20,16 +20,29 @@ spec fn goes_before(paid: Good, kept: Good, port: Port, backed: Good, aside: Goo
 }
 
 // Nothing is kept that should have gone before something that was paid.
-pub spec fn is_in_order(rent: [Good], port: Port, who: Speculator, backed: Good, aside: Good?) -> Bool {
+pub spec fn is_in_order(
+  rent: [Good],
+  port: Port,
+  who: Speculator,
+  backed: Good,
+  aside: Good?,
+) -> Bool {
   every paid in rent {
     every kept: Good {
-      left_after(rent, port.cargo_of(who), kept) == 0 or goes_before(paid, kept, port, backed, aside)
+      left_after(rent, port.cargo_of(who), kept) == 0
+        or goes_before(paid, kept, port, backed, aside)
     }
   }
 }
 
 // What these lockers would cost `who` if night fell on the port as it stands.
-pub fn rent_due(port: Port, who: Speculator, backed: Good, aside: Good?, lockers: Size) -> List<Good> {
+pub fn rent_due(
+  port: Port,
+  who: Speculator,
+  backed: Good,
+  aside: Good?,
+  lockers: Size,
+) -> List<Good> {
   claim result.size == min(Int(lockers), port.cargo_of(who).total())
   claim every good: Good { left_after(result, port.cargo_of(who), good) >= 0 }
   claim is_in_order(result, port, who, backed, aside)
@@ -44,9 +57,9 @@ pub fn rent_due(port: Port, who: Speculator, backed: Good, aside: Good?, lockers
 
     invariant is_in_order(rent, port, who, backed, aside)
 
-    good = left.kinds()
-        .min_by(it => (it == money, it == aside, it == backed, poll.worth(it), -Int(left.count(it))))
-      else break
+    good = left.kinds().min_by(
+      it => (it == money, it == aside, it == backed, poll.worth(it), -Int(left.count(it)))
+    ) else break
     left.remove(good, 1)
     rent.push(good)
   }
