@@ -87,6 +87,7 @@ test "the guide opens and closes" {
   tab.click("How to play")
   expect tab.is_visible("How aliens think")
   expect tab.has_text(css(".help"), "weighs only your sweetener")
+  expect tab.has_text(css(".help"), "you can set aside one good that you hold")
   expect tab.is_visible("Playing against a rival")
   tab.press("escape")
   expect not tab.is_visible("How aliens think")

@@ -38,9 +38,16 @@ pub view Help(on.close) {
     <ul>
       <li>
         "Each locker costs one item a night. Rent takes your other goods first, cheapest first, then "
-        "the good that you're backing, and last whatever is money after that day's market."
+        "the good that you're backing, then any that you've set aside, and last whatever is money "
+        "after that day's market. The money goes last even if you're backing it."
       </li>
-      <li>"You're warned if it would reach either of those two, as things stand."</li>
+      <li>"You're warned if it would reach any of those three, as things stand."</li>
+      <li>
+        "In “Your fortune”, you can set aside one good that you hold. That uses no deal, and lasts "
+        "until you choose another or nothing, even while you have none left. You can still spend "
+        "it, and rent still takes it rather than go unpaid."
+      </li>
+      <li>"Your seventh arm takes no notice of what's set aside, and a rival sets nothing aside."</li>
     </ul>
     <h3>"Playing against a rival"</h3>
     <ul>
