@@ -34,6 +34,9 @@ pub fn advise(game: Game, who: Speculator = :player) -> Advice {
   claim terminates
   claim game.is_over() or game.allows(result.move, who)
 
+  // What to set aside is left to the player.
+  claim result.move is not :set_aside(_)
+
   // No rent is due on the last day, so there's none to save.
   claim if game.day() == 20 { result.move != :return_locker }
 

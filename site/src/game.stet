@@ -55,6 +55,8 @@ pub type Game {
   claim @player.lockers <= 3 and (@rival?.lockers else 0) <= 3
   // A rival never joins a game or leaves it.
   claim every method { (@rival is none) == (old @rival is none) }
+  // The rival sets nothing aside.
+  claim @rival?.aside is none
   // The dawns divide the log into days.
   claim @dawns.size >= 1 and every dawn in @dawns { dawn.swaps_so_far <= @port.log.size }
   // The log has at most three of each speculator's deals for each day that has ended. Today's deals
@@ -116,6 +118,8 @@ fn first_cargo(backed: Good, needs: [Good; 12]) -> Stock {
 }
 
 pub fn Game.new(seed: Int, backed: Good, has_rival: Bool = false) -> Game {
+  claim result.player.aside is none
+
   var rng = random.new(seed)
   needs = market.chain_of_needs(edit rng)
   rival: Seat? = if has_rival { Seat { backed: rival_good(backed) } } else { none }
@@ -192,6 +196,12 @@ pub fn Game.allows(self, move: Move, who: Speculator = :player) -> Bool {
     result == (lockers > 0 and items <= 7 + 14 * (lockers - 1))
   }
 
+  // Any good that's held can be set aside, and any choice can be cleared, with no deal to spend.
+  claim if is_open and move is :set_aside(choice) {
+    is_held = if choice is some(good) { @port.cargo_of(who).count(good) > 0 } else { true }
+    result == (is_held and choice != @seat(who).aside)
+  }
+
   if @is_over() { return false }
 
   seat = @seat(who)
@@ -225,6 +235,17 @@ spec fn is_rent_paid(rent: [Good], who: Speculator, was: Game, now: Game) -> Boo
 spec fn spares_money(rent: [Good], who: Speculator, port: Port) -> Bool {
   every paid in rent {
     wealth.trusting(port.aliens, paid) < 9 or has_only(port.cargo_of(who), paid)
+  }
+}
+
+// The rent has none of the good that's set aside, unless all that's left is that and the money.
+spec fn spares_aside(rent: [Good], aside: Good?, who: Speculator, port: Port) -> Bool {
+  every paid in rent {
+    paid != aside or every kept: Good {
+      kept == aside
+        or port.cargo_of(who).count(kept) == 0
+        or wealth.trusting(port.aliens, kept) >= 9
+    }
   }
 }
 
@@ -265,8 +286,9 @@ spec fn leaves_other_seat(who: Speculator, was: Game, now: Game) -> Bool {
   if who == :player { now.rival == was.rival } else { now.player == was.player }
 }
 
-// What a move does, whichever speculator makes it. The lockers and what's backed change only when
-// the move says so. A deal is one swap and nothing more, which makes no item and has no passers-by.
+// What a move does, whichever speculator makes it. The lockers, what's backed and what's set aside
+// change only when the move says so. A deal is one swap and nothing more, which makes no item and
+// has no passers-by.
 spec fn is_made(move: Move, who: Speculator, was: Game, now: Game) -> Bool {
   if not was.has(who) or not now.has(who) { return false }
   (from, to) = (was.seat(who), now.seat(who))
@@ -279,6 +301,7 @@ spec fn is_made(move: Move, who: Speculator, was: Game, now: Game) -> Bool {
   leaves_other_seat(who, was, now)
     and to.lockers == from.lockers + lockers_rented
     and to.backed == (if move is :back(good) { good } else { from.backed })
+    and to.aside == (if move is :set_aside(choice) { choice } else { from.aside })
     and if move is :deal(swap) {
       to.deals_left == from.deals_left - 1
         and is_willing(swap, was.port)
@@ -315,7 +338,9 @@ pub fn Game.play(edit self, move: Move) {
   claim succeeds == old @allows(move)
   claim if fails { identical(self, old self) }
   claim if succeeds and move != :end_day { is_made(move, :player, old self, self) }
+  claim if move != :end_day { identical(@rng, old @rng) }
   claim if move == :end_day { @player.backed == old @player.backed }
+  claim if move == :end_day { @player.aside == old @player.aside }
 
   // A day ends with one market and, unless it's the last, one night. No other move has either.
   spec days_ended = if succeeds and move == :end_day { 1 } else { 0 }
@@ -324,6 +349,7 @@ pub fn Game.play(edit self, move: Move) {
   claim market.hold_market.calls.size == days_ended and market.pass_night.calls.size == nights
   claim if nights == 1 { is_rent_paid(@dawn().rent, :player, old self, self) }
   claim if nights == 1 { spares_money(@dawn().rent, :player, @port) }
+  claim if nights == 1 { spares_aside(@dawn().rent, @player.aside, :player, @port) }
   claim if nights == 1 { market.traded_then_slept(old @port, @port) }
   claim if days_ended == 1 and nights == 0 { ends_with_market(old self, self) }
 
@@ -352,6 +378,7 @@ pub fn Game.play(edit self, move: Move) {
 
 fn Game.make_move(edit self, move: Move, who: Speculator) {
   proved require move != :end_day and @has(who) and @allows(move, who)
+  proved require who == :player or move is not :set_aside(_)
   claim is_made(move, who, old self, self)
   claim @dawns == old @dawns and identical(@rng, old @rng)
 
@@ -397,6 +424,21 @@ pub fn Game.move_rival(edit self) -> Move? {
   move
 }
 
+// The log has gained only the rival's deals, and they account for its items and the aliens'.
+spec fn is_rivals_doing(was: Port, now: Port) -> Bool {
+  only_rival_dealt(was, now)
+    and market.holds_follow_log(was, now)
+    and rival_follows_log([], was, now)
+}
+
+proof fn rival_deals_again(was: Port, so_far: Port, now: Port, swap: Swap) {
+  require is_rivals_doing(was, so_far) and swap.terms is not :plain(_)
+  require is_delivered(swap, :rival, so_far, now) and is_logged(swap, :rival, [], so_far, now)
+  claim is_rivals_doing(was, now)
+
+  prove now.log[was.log.size..] == so_far.log[was.log.size..] + [now.log[so_far.log.size]]
+}
+
 // The turn ends, though that isn't proved. There are only three deals, the seventh arm rents a
 // locker only for a deal that then fits, and only a deal can change which good is money.
 fn Game.take_rivals_turn(edit self) -> List<Move> {
@@ -412,7 +454,15 @@ fn Game.take_rivals_turn(edit self) -> List<Move> {
   claim identical(@rng, old @rng)
 
   var moves = List<Move>()
-  while @move_rival() is some(move) { moves.push(move) }
+  loop {
+    invariant is_rivals_doing(old @port, @port)
+
+    spec so_far = @port
+    move = @move_rival() else break
+    proof if move is :deal(swap) { rival_deals_again(old @port, so_far, @port, swap) }
+    moves.push(move)
+  }
+
   moves
 }
 
@@ -420,9 +470,11 @@ fn Game.end_day(edit self, take rival_moves: List<Move>) {
   proved require not @is_over()
   claim @day() == old @day() + 1
   claim @player.backed == old @player.backed and @rival?.backed == old @rival?.backed
+  claim @player.aside == old @player.aside
   claim market.only_aliens_traded(old @port, @port)
   claim if old @day() < 20 { is_rent_paid(@dawn().rent, :player, old self, self) }
   claim if old @day() < 20 { spares_money(@dawn().rent, :player, @port) }
+  claim if old @day() < 20 { spares_aside(@dawn().rent, @player.aside, :player, @port) }
   claim if old @day() < 20 { market.traded_then_slept(old @port, @port) }
   claim if old @day() == 20 { ends_with_market(old self, self) }
   claim if old @day() < 20 and @has(:rival) {
@@ -462,11 +514,12 @@ fn Game.end_day(edit self, take rival_moves: List<Move>) {
 // Each locker costs one item a night, and one that can't be paid for is taken back.
 fn Game.collect_rent(edit self, who: Speculator) -> List<Good> {
   proved require @day() < season_days and @has(who)
-  claim @seat(who).backed == old @seat(who).backed
+  claim @seat(who).backed == old @seat(who).backed and @seat(who).aside == old @seat(who).aside
   claim leaves_other_seat(who, old self, self) and leaves_other_cargo(who, old @port, @port)
   claim @port.log == old @port.log and @port.aliens == old @port.aliens
   claim is_rent_paid(result, who, old self, self)
   claim spares_money(result, who, @port)
+  claim spares_aside(result, @seat(who).aside, who, @port)
   claim is_in_order(result, old @port, who, @seat(who).backed, @seat(who).aside)
 
   // Only one good can be money.

@@ -47,7 +47,9 @@ pub view Help(on.close) {
         "until you choose another or nothing, even while you have none left. You can still spend "
         "it, and rent still takes it rather than go unpaid."
       </li>
-      <li>"Your seventh arm takes no notice of what's set aside, and a rival sets nothing aside."</li>
+      <li>
+        "Your seventh arm takes no notice of what's set aside, and a rival sets nothing aside."
+      </li>
     </ul>
     <h3>"Playing against a rival"</h3>
     <ul>
