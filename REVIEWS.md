@@ -43,3 +43,56 @@ Each of these was seen on the page, and could be what you want.
    of the 9999 seasons.
 6. **Should the page fit a phone that's 320 pixels wide?** There, the last 37 pixels of "End the
    day" are off the screen. It can still be pressed.
+
+## 2027-01-08, of d65cdcb
+
+**One bug found.** The six questions above are still open.
+
+### The bug: on a slow phone, a double tap ends the day
+
+The slow phone was Chromium with touch on and its CPU throttled six times, as DevTools does it
+(`Emulation.setCPUThrottlingRate`). No real phone was tried. The two taps were 0.2 seconds apart, on
+one spot. To repeat this from a script, send the second tap on time, without waiting for the page to
+answer the first.
+
+- **Input.** On a screen of 390 by 844, dock alone in port 42 with shells, and follow three hints.
+  The next is "Give Quill 1 shell for 2 spores". Double tap "Do it".
+- **The right answer.** The deal is made, and it's still day 1, with Undo enabled. README.md says
+  that a repeated press ends no extra day, and that moves can be undone until the day ends.
+- **What it did.** It made the deal and ended the day, which can't be undone. That happened in 15 of
+  16 tries. Throttled four times, it was 2 of 10, and at full speed none of 10. With a mouse, it was
+  none of 6, even throttled six times.
+
+It can cost deals too, and it isn't only the hint's button:
+
+- Dock in port 7 with shells, against a rival, and follow the hints until day 15 begins. Double tap
+  "Do it", throttled four times. The day ended with two deals unspent in 5 of 9 tries.
+- On that same morning, on a screen of 360 by 640, press "New game". Double tap the bottom right
+  corner of "Keep my current game", at (250, 591), which lies over "End the day". Throttled six
+  times, the day ended with all three deals unspent in 4 of 5 tries. At full speed it was none of 5.
+
+Slow double taps on "New game" and "Play again" erased no game, and one on the bell ended one day.
+
+### What else was tried
+
+- 36 seasons on the built page, alone and against a rival, checked against a separate model after
+  every move and every step of the rival's turn and the market, some 14,000 screens in all. It
+  checked who accepted and witnessed each swap, the web's lines and shares, the berths, the
+  dossiers, the race, the chart, Who's who, both selects, and every deal on offer with its lot and
+  reason. Then it checked each day of the replay, in a random order. Nothing differed.
+- Sorting Who's who both ways by every column, choosing goods by keyboard, and pressing Escape again
+  and again at the opening dialog.
+- Twelve screens from 320 by 568 to 2560 by 1440, including tablets and phones held sideways.
+- Speed on day 20 against a rival. A move takes about 0.1 seconds, or 0.5 to 0.7 on the slow phone.
+
+### For the owner to decide
+
+7. **Should a run of clicks on "Do it" stop short of ending the day?** A run of Enters does. At the
+   hint in port 42 above, at full speed, click or tap "Do it" three times, 0.3 seconds apart. The
+   deal is made and the day ends, though "Call it a day" has only shown for about half a second.
+8. **Should one Undo take back a choice that's made with the arrow keys?** Each good that's passed
+   on the way is a move. Dock in port 7 with shells, focus "Set aside from the rent", and press Down
+   twice to reach glass eyes. Undo then leaves shells set aside, and not nothing.
+9. **Should the station fit a phone that's held sideways?** End a day at 844 by 390, or 667 by 375.
+   The lowest berths, the line that tells each swap, and Skip are below the screen while the market
+   plays. You can scroll to them.
