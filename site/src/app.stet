@@ -31,6 +31,9 @@ claim never uses Port.pay_rent except [Game.play]
 // The rival moves only as a day ends. session.end_day repeats its turn on a copy of the game.
 claim never uses Game.move_rival except [Game.play, session.end_day]
 
+// Only the bell ends a day. session.skip_market just stops the showing of it.
+claim never uses session.end_day except [DayBar, session.skip_market]
+
 var is_choosing_cargo = false
 var is_reading_help = false
 
