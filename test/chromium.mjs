@@ -84,6 +84,7 @@ export async function open(test, save, width, height, pointer = "finger") {
 
     text: selector => tab.run(it => document.querySelector(it)?.textContent ?? null, selector),
     save: () => tab.run(() => JSON.parse(localStorage.season)),
+    daysEnded: async () => (await tab.save()).moves.filter(move => move === "end_day").length,
     slowDown: rate => call("Emulation.setCPUThrottlingRate", { rate }),
 
     // Scrolls to a button, and gives its box.
@@ -95,8 +96,8 @@ export async function open(test, save, width, height, pointer = "finger") {
 
     // Presses each spot in turn, `apart` milliseconds after the last, and never waits for the page.
     // Each press after the first reaches the page `late` by that much more, as if it were busy.
-    async press(spots, { apart = 200, late = 0 } = {}) {
-      const start = Date.now(), answers = [];
+    async press(spots, { start = Date.now(), apart = 200, late = 0 } = {}) {
+      const answers = [];
       for (const [index, spot] of spots.entries()) {
         for (const isDown of [true, false]) {
           const at = start + index * apart + (isDown ? 0 : 40);

@@ -11,6 +11,7 @@ import ./hoard { Hoard }
 import ./keyboard { KeepPlace }
 import ./market
 import ./port { Port }
+import ./presses
 import ./race { Race }
 import ./rival { Rival }
 import ./roster { Roster }
@@ -34,11 +35,15 @@ claim never uses Game.move_rival except [Game.play, session.end_day]
 // Only the bell ends a day. session.skip_market just stops the showing of it.
 claim never uses session.end_day except [DayBar, session.skip_market]
 
+// Nothing that can't be undone is done by the second half of a double tap or click.
+claim before session.end_day() { presses.is_repeat returned false }
+claim before session.dock(_, _, _) { presses.is_repeat returned false }
+
 var is_choosing_cargo = false
 var is_reading_help = false
 
 view Page() {
-  <div class="page">
+  <div class="page" on.pointerdown={presses.begin(event)} on.pointerup={presses.end(event)}>
     <header>
       <h1>"Seven Arms, No Money"</h1>
       <nav>

@@ -141,14 +141,22 @@ test "a double click on the day's last suggestion doesn't end the day" {
   tab.click("Undo")
   tab.double_click("Do it")
   expect tab.is_visible("Call it a day") and not tab.is_visible("Skip")
-  tab.click("Do it")
+  expect tab.texts(css(".hint .row > *")) == ["Press “End the day”.", "Hush"]
+  tab.click("End the day")
   expect tab.is_visible("Skip")
 }
 
-test "after the day's last suggestion, the keyboard is one Tab from ending the day" {
+test "a run of Enters on the suggestions ends no day, and the keyboard stays at the hint" {
+  pause = each(0s, 1s)
   tab = dock()
-  while not tab.is_visible("Call it a day") { tab.press_in("Do it", "enter") }
+  tab.focus("Do it")
+  for _ in 0..10 {
+    tab.press("enter")
+    wait(pause)
+  }
+
+  expect tab.is_visible("Call it a day") and tab.is_visible("Day 1 of 20")
+  expect tab.is_focused(css(".hint")) and not tab.is_visible("Skip")
   tab.press("tab")
-  tab.press("enter")
-  expect tab.is_visible("Skip")
+  expect tab.is_focused("Hush")
 }

@@ -1,6 +1,7 @@
 // The date, the deals that are left, and the bell that ends the day.
 import icons { Icon }
 import ./game { deals_a_day, season_days }
+import ./presses
 import ./session
 
 pub view DayBar() {
@@ -21,7 +22,7 @@ pub view DayBar() {
       id="bell"
       class="primary"
       disabled={not session.allows(:end_day)}
-      on.click={session.play(:end_day)}
+      on.click={if not presses.is_repeat(event) { session.ring_bell() }}
     >
       <Icon name={icons.bell_ring}/>"End the day"
     </button>

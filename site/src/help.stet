@@ -14,6 +14,10 @@ pub view Help(on.close) {
       "to {deals_a_day} deals, and then the aliens trade among themselves. The last day has no "
       "night, so nothing more is made or used up, and no rent is due."
     </p>
+    <p>
+      "Only “End the day” ends a day, and the second half of a double tap or click never does. "
+      "Until then, Undo takes back your moves."
+    </p>
     <h3>"How aliens think"</h3>
     <ul>
       <li>

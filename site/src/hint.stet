@@ -27,14 +27,12 @@ pub view Hint() {
       <strong>{describe(suggestion.move)}</strong>
       <small>{suggestion.reason.text}</small>
       <div class="row">
-        // Ending the day can't be undone, so it gets a new button, which a repeated press misses.
-        <button
-          class="small"
-          key={suggestion.move == :end_day}
-          on.click={session.play(suggestion.move)}
-        >
-          "Do it"
-        </button>
+        // The words take the button's place, so a repeated press lands on nothing.
+        if suggestion.move == :end_day {
+          <span>"Press “End the day”."</span>
+        } else {
+          <button class="small" on.click={session.play(suggestion.move)}>"Do it"</button>
+        }
         <button class="small ghost" on.click={@is_wanted = false}>"Hush"</button>
       </div>
     </aside>

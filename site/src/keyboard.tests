@@ -21,7 +21,7 @@ test "the next morning, one Tab reaches the counter's first control, and Enter d
 
 type Evening = ordinary | quiet | last
 
-// The day's deals have been made, so the seventh arm offers to end it too.
+// The day's deals have been made, so the seventh arm says to end it.
 fn diary_at(evening: Evening) -> Diary {
   if evening == :quiet { return before_quiet_market() }
   var diary = advised_diary(if evening == :last { 20 } else { 2 })
@@ -43,7 +43,7 @@ test "however a market is opened and closed, the focus goes to what comes next" 
   set_time_limit(120s)
   evening = each(Evening.ordinary, :quiet, :last)
   tab = open_at(evening)
-  tab.press_in(each("End the day", "Do it"), "enter")
+  tab.press_in("End the day", "enter")
   if each(false, true) { tab.press_in("Skip", "enter") } else { wait(10s) }
   expect tab.is_focused(next_place(evening))
 }
@@ -61,7 +61,7 @@ test "a focus that was moved during the market stays where it was put" {
 test "a key that's held or hammered past the market's close makes no further move" {
   set_time_limit(120s)
   evening = each(Evening.ordinary, :quiet)
-  (button, is_held) = (each("End the day", "Do it", "Skip"), each(false, true))
+  (button, is_held) = (each("End the day", "Skip"), each(false, true))
   tab = open_at(evening)
   if button == "Skip" { tab.click("End the day") }
   tab.focus(button)
@@ -88,7 +88,7 @@ test "a phone shows the station while the market plays, and the counter or the e
   tab = open_at(evening)
   tab.resize(390, 700)
   tab.scroll_by(css(".counter"), 0.0, 450.0)
-  tab.press_in(each("End the day", "Do it"), "enter")
+  tab.press_in("End the day", "enter")
   wait(1s)
   station = tab.bounding_box(css(".station"))
   expect tab.is_visible("Skip") and 0.0 <= station.y <= 640.0 - station.height

@@ -53,13 +53,18 @@ pub fn dock(port_number: PortNumber, cargo: Good, has_rival: Bool) {
 
 pub fn allows(move: Move) -> Bool { @has_docked and not @is_market_open and @game.allows(move) }
 
-// This and `undo` look at the save first. A tab that slept may have missed a write, and mustn't
-// save over one that it can't read.
+// This, `ring_bell` and `undo` look at the save first. A tab that slept may have missed a write,
+// and mustn't save over one that it can't read.
 pub fn play(move: Move) {
+  proved require move != :end_day
+
   @saved.read_again()
-  if not allows(move) { return }
-  if move == :end_day { return end_day() }
-  @saved.change(it => it.moves.push(move))
+  if allows(move) { @saved.change(it => it.moves.push(move)) }
+}
+
+pub fn ring_bell() {
+  @saved.read_again()
+  if allows(:end_day) { end_day() }
 }
 
 pub fn undo() {

@@ -1,7 +1,6 @@
 // Ending a day and starting a game can't be undone, so a slip of the finger must never do either.
 import json
 import test_tabs { css }
-import ./advice
 import ./helpers { advised_diary, before_quiet_market, resume }
 
 with test_tabs
@@ -32,11 +31,10 @@ fn undone(take kept: Diary) -> Diary {
   kept
 }
 
-// A button that offers to end the day ends one, and no other does anything that lasts.
+// The bell ends one day, and no other button does anything that lasts.
 fn meant_by(start: Diary, label: Str) -> Diary {
-  ends_day =
-    label == "End the day" or (label == "Do it" and advice.advise(start.replay()).move == :end_day)
-  if ends_day { Diary { ..start, moves: start.moves + [:end_day] } } else { undone(start) }
+  if label != "End the day" { return undone(start) }
+  Diary { ..start, moves: start.moves + [:end_day] }
 }
 
 fn before_last_suggestion() -> Diary {

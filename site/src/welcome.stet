@@ -6,6 +6,7 @@ import ./focus
 import ./game { season_days }
 import ./goods { Good, Species }
 import ./news
+import ./presses
 import ./session
 import ./tokens { Token }
 
@@ -61,7 +62,7 @@ pub view Welcome(on.close) {
           class="plain good-{cargo.good.name}"
           aria-label="Dock with {cargo.good.many}"
           disabled={@port_number is none}
-          on.click={dock(cargo.good)}
+          on.click={if not presses.is_repeat(event) { dock(cargo.good) }}
         >
           <span class="sample"><Token good={cargo.good}/></span>
           <strong>{news.capitalized(cargo.good.many)}</strong>
