@@ -102,7 +102,8 @@ pub view Help(on.close) {
     <h3>"Coming back"</h3>
     <p>
       "Your game is kept in this browser, and plays by today's rules. You're told if they leave out "
-      "any of your moves, or if the save can't be read."
+      "any of your moves, or if the save can't be read. There's one save, so docking erases the "
+      "game that's under way, and you're told which that is first."
     </p>
     <button class="primary" on.click={on.close()}>"Back to the port"</button>
   </dialog.Dialog>

@@ -51,6 +51,9 @@ pub fn dock(port_number: PortNumber, cargo: Good, has_rival: Bool) {
   }
 }
 
+// A tab that slept may have missed a write.
+pub fn catch_up() { @saved.read_again() }
+
 pub fn allows(move: Move) -> Bool { @has_docked and not @is_market_open and @game.allows(move) }
 
 // This, `ring_bell` and `undo` look at the save first. A tab that slept may have missed a write,

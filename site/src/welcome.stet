@@ -20,7 +20,20 @@ pub view Welcome(on.close) {
   var port_number: PortNumber? = 1 + Random.below(9999)
   var has_rival = session.has_docked and session.diary.has_rival
 
+  live warning: Text? = if session.has_docked and not session.game.is_over() {
+    "Docking erases your game in port {session.diary.port_number}, on day {session.game.day()}."
+  } else {
+    none
+  }
+
+  task look_at_save { session.catch_up() }
+
   fn dock(cargo: Good) {
+    // If the save has changed unheard, the player has yet to be told what this would erase.
+    shown = @warning
+    session.catch_up()
+    if @warning is not none and @warning != shown { return }
+
     session.dock(@port_number else return, cargo, @has_rival)
     focus.clear()
     on.close()
@@ -56,6 +69,7 @@ pub view Welcome(on.close) {
         "Play against a rival"
       </label>
     </fieldset>
+    if @warning is some(warning) { <p class="alert warning" role="alert">{warning}</p> }
     <div class="cargoes">
       for cargo in Cargo.all {
         <button
