@@ -2,6 +2,7 @@
 import json
 import test_tabs { BrowserTab, css, open_blank_tab }
 import ./diary { Diary }
+import ./helpers { contested_diary }
 
 with test_tabs
 
@@ -35,4 +36,19 @@ test "a narrow phone shows the day, the deals left, both buttons and all four ta
 
   bar = tab.bounding_box(css(".day-bar"))
   expect bar.y >= 0.0 and bar.y + bar.height <= 568.0
+}
+
+// Port 24 opens with the longest counts of the first 150 ports, and day 20 has the longest date.
+test "nothing is cut off at any width, with a finger or a mouse, early or late in a season" {
+  set_time_limit(120s)
+  diary = each(Diary { port_number: 24, cargo: :stone }, contested_diary(19))
+  tab = open_on(diary, each(true, false))
+  var faults = List<(Int, List<Text>)>()
+  for width in List.filled_by(14, step => 320 + 8 * step) + [600, 767, 768, 1152, 1280] {
+    tab.resize(width, 568)
+    found = cut_off(tab, width)
+    if not found.is_empty() { faults.push((width, found)) }
+  }
+
+  expect faults == []
 }
