@@ -1,4 +1,4 @@
-.desks { flex: none; justify-content: space-between; gap: 0 }
+.desks { flex: none; flex-wrap: wrap; justify-content: space-between; gap: 0 }
 .desks :global([role=tab]) { gap: 0.3rem; padding-inline: 0.3rem }
 .desks small { color: var(--muted-foreground); font-weight: 400 }
 .desk { display: flex; flex-direction: column; gap: 0.5rem; min-height: 9rem; margin: 0; padding: 0 }
@@ -8,4 +8,9 @@ ul { display: grid; gap: 0.35rem; margin: 0; padding: 0; overflow-y: auto; list-
 
 @media (width < 48rem) {
   ul { max-height: 20rem }
+}
+
+/* Each count goes under its title, so that the four tabs still share a row. */
+@media (width < 24rem) {
+  .desks :global([role=tab]) { flex-direction: column; gap: 0; padding-block: 0.3rem }
 }

@@ -15,3 +15,9 @@ i.spent { background: none; opacity: 0.5 }
     background: var(--card);
   }
 }
+
+/* The words need the room that the icons take. */
+@media (width < 24rem) {
+  button { padding-inline: 0.75rem }
+  button :global(svg) { display: none }
+}
