@@ -93,3 +93,24 @@ test "what's picked is described as it's pictured, in the season after a replay"
   expect tab.is_visible("After day 20")
   expect_dossiers_of(Diary { moves: List.filled(20, :end_day) }.replay().port, tab)
 }
+
+fn idle(days: Size) -> Diary { Diary { port_number: 7, moves: List.filled(days, :end_day) } }
+
+// Picks an alien, and gives what's said of its wares and its need.
+fn said_of(species: Species, tab: BrowserTab) -> List<Text> {
+  tab.press_in(css(".berth[aria-label^={species.title}]"), "enter")
+  tab.texts(css(".dossier p"))
+}
+
+test "an alien is ready for the night on day 1, but not on day 20, which has none" {
+  (days, words) = each((0, "tonight's"), (19, "its"))
+  tab = resume(idle(days))
+  tab.click("Give Ooloo 1 glass eye for 3 shells")
+  expect said_of(:ooloo, tab) == ["Makes shells. Has {words} glass eye."]
+}
+
+test "no alien is ready for a night at the ending" {
+  tab = resume(idle(20))
+  expect said_of(:krag, tab) == ["Makes embers. Has its spark."]
+  expect said_of(:zizz, tab) == ["Makes sparks. Needs comet tears."]
+}
