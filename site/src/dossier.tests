@@ -1,5 +1,5 @@
 import test_tabs { BrowserTab, css, role, wait }
-import ./diary { Diary }
+import ./diary { Diary, PortNumber }
 import ./port { Port }
 import ./helpers { advised_diary, dock, pass_days, resume }
 
@@ -94,7 +94,9 @@ test "what's picked is described as it's pictured, in the season after a replay"
   expect_dossiers_of(Diary { moves: List.filled(20, :end_day) }.replay().port, tab)
 }
 
-fn idle(days: Size) -> Diary { Diary { port_number: 7, moves: List.filled(days, :end_day) } }
+fn idle(days: Size, port_number: PortNumber = 7) -> Diary {
+  Diary { port_number, moves: List.filled(days, :end_day) }
+}
 
 // Picks an alien, and gives what's said of its wares and its need.
 fn said_of(species: Species, tab: BrowserTab) -> List<Text> {
@@ -113,4 +115,27 @@ test "no alien is ready for a night at the ending" {
   tab = resume(idle(20))
   expect said_of(:krag, tab) == ["Makes embers. Has its spark."]
   expect said_of(:zizz, tab) == ["Makes sparks. Needs comet tears."]
+}
+
+// Whether the rules have anything used up after this many days have ended.
+fn has_night_after(days: Size) -> Bool {
+  idle(days + 1).replay().port.used != idle(days).replay().port.used
+}
+
+type Showing = by_day | in_market | in_replay
+
+// Port 15 is one of the few in which some alien wakes up supplied on each of these days.
+test "the page speaks of tonight just when the day that's pictured has a night" {
+  set_time_limit(120s)
+  (days, showing) = (each(0, 18, 19, 20), each(Showing.by_day, :in_market, :in_replay))
+  if days == 20 and showing == :in_market { return }
+  tab = resume(idle(if showing == :in_replay { 20 } else { days }, port_number: 15))
+  if showing == :in_market { tab.click("End the day") }
+  if showing == :in_replay { tab.type("Days since you docked", "{days}") }
+
+  (has_night, words) = (has_night_after(days), Species.all.flat_map(it => said_of(it, tab)))
+  supplied = words.filter(it => not it.contains(". Needs "))
+  expect not supplied.is_empty()
+  expect supplied.all(it => it.contains(if has_night { ". Has tonight's " } else { ". Has its " }))
+  expect has_night or not tab.screen().lower_ascii().contains("tonight")
 }
