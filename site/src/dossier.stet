@@ -49,8 +49,10 @@ view AboutAlien(alien: Alien) {
     "Makes {alien.species.makes.many}. "
     if alien.needs(alien.need) {
       "Needs {alien.need.many}."
-    } else {
+    } else if hindsight.has_night_ahead {
       "Has tonight's {alien.need.one}."
+    } else {
+      "Has its {alien.need.one}."
     }
   </p>
   <div class="hold">
