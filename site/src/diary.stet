@@ -51,6 +51,8 @@ pub fn Diary.first_days(self, days: Int) -> Diary {
   Diary { ..self, moves }
 }
 
+pub fn Diary.record(edit self, move: Move) { @moves.push(move) }
+
 // The player's own moves involve no chance, so they can be taken back until the day ends.
 pub fn Diary.can_undo(self) -> Bool { @moves.last() is some(move) and move != :end_day }
 

@@ -69,3 +69,49 @@ test "a save keeps what's set aside, and that it was cleared" {
   diary.undo()
   expect diary.replay().player.aside == :eye
 }
+
+// With so few goods, choices often come back to where they began.
+type Pick = shell | eye | neither
+type Step = back(Pick) | set_aside(Pick) | deal | rent_locker | end_day | undo
+type Steps = List<Step> where it.size <= 30
+
+fn move_for(step: Step, game: Game) -> Move? {
+  match step {
+    :back(pick) => Move.back(Good.from_name(pick.name) else :bone)
+    :set_aside(pick) => Move.set_aside(Good.from_name(pick.name))
+    :deal => Move.deal(try deals.trades(game.port, game.room()).first())
+    :rent_locker => Move.rent_locker
+    :end_day => Move.end_day
+    :undo => none
+  }
+}
+
+// What one Undo should bring back, and which list was being chosen from, if any.
+data Mark { before: Game, list: Text? }
+
+test "each Undo takes back one move, or one whole run of choices in a list" (steps: Steps) {
+  var diary = Diary { port_number: 7 }
+  var game = diary.replay(), marks = List<Mark>()
+  for step in steps {
+    if step == :undo {
+      diary.undo()
+      if marks.pop() is some(mark) { game = mark.before }
+    } else if move_for(step, game) is some(move) and game.allows(move) {
+      list: Text? = match step {
+        :back(_) => "backing"
+        :set_aside(_) => "aside"
+        else => none
+      }
+
+      if list is none or marks.last()?.list != list { marks.push(Mark { before: game, list }) }
+      diary.record(move)
+      game.play(move)
+      if list is not none and marks.last()?.before.player == game.player { _ = marks.pop() }
+      if move == :end_day { marks.clear() }
+    }
+
+    reading = diary.read()
+    expect reading.game.player == game.player and reading.game.port == game.port
+    expect reading.left_out == [] and diary.can_undo() == not marks.is_empty()
+  }
+}

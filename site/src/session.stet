@@ -62,7 +62,7 @@ pub fn play(move: Move) {
   proved require move != :end_day
 
   @saved.read_again()
-  if allows(move) { @saved.change(it => it.moves.push(move)) }
+  if allows(move) { @saved.change(it => it.record(move)) }
 }
 
 pub fn ring_bell() {
