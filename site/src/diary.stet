@@ -51,7 +51,36 @@ pub fn Diary.first_days(self, days: Int) -> Diary {
   Diary { ..self, moves }
 }
 
-pub fn Diary.record(edit self, move: Move) { @moves.push(move) }
+fn are_from_one_list(first: Move, second: Move) -> Bool {
+  (first, second) is (:back(_), :back(_)) | (:set_aside(_), :set_aside(_))
+}
+
+// Adds a move that the rules allow. Choices in a row in one list are kept as one move, or as none
+// if they end where they began.
+pub fn Diary.record(edit self, move: Move) {
+  // Nothing is ever dropped but a last move that was a choice from the same list.
+  claim @moves == old @moves + [move] or match ((old @moves).last(), move) {
+    (some(:back(_)), :back(_)) | (some(:set_aside(_)), :set_aside(_)) => {
+      earlier = (old @moves)[..(old @moves).size - 1]
+      @moves == earlier or @moves == earlier + [move]
+    }
+    else => false
+  }
+
+  if @moves.last() is some(last) and are_from_one_list(last, move) {
+    before = Diary { ..self, moves: @moves[..@moves.size - 1] }.replay()
+
+    // A choice that was refused stays in the save, like any other.
+    if before.allows(last) {
+      _ = @moves.pop()
+
+      // The rules refuse a choice that changes nothing.
+      if not before.allows(move) { return }
+    }
+  }
+
+  @moves.push(move)
+}
 
 // The player's own moves involve no chance, so they can be taken back until the day ends.
 pub fn Diary.can_undo(self) -> Bool { @moves.last() is some(move) and move != :end_day }

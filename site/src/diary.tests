@@ -115,3 +115,9 @@ test "each Undo takes back one move, or one whole run of choices in a list" (ste
     expect reading.left_out == [] and diary.can_undo() == not marks.is_empty()
   }
 }
+
+test "a new choice doesn't replace one that the rules left out" {
+  var diary = Diary { port_number: 7, moves: [:set_aside(:bone)] }
+  diary.record(:set_aside(:eye))
+  expect diary.moves == [:set_aside(:bone), :set_aside(:eye)] and diary.read().left_out == [0]
+}

@@ -16,7 +16,8 @@ pub view Help(on.close) {
     </p>
     <p>
       "Only “End the day” ends a day, and the second half of a double tap or click never does. "
-      "Until then, Undo takes back your moves."
+      "Until then, Undo takes back your moves. Choices in a row in “You're backing”, or in “Set "
+      "aside from the rent”, count as one move."
     </p>
     <h3>"How aliens think"</h3>
     <ul>
