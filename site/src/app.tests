@@ -88,6 +88,8 @@ test "the guide opens and closes" {
   expect tab.is_visible("How aliens think")
   expect tab.has_text(css(".help"), "weighs only your sweetener")
   expect tab.has_text(css(".help"), "you can set aside one good that you hold")
+  expect tab.has_text(css(".help"), "Only “End the day” ends a day")
+  expect tab.has_text(css(".help"), "count as one move")
   expect tab.is_visible("Playing against a rival")
   tab.press("escape")
   expect not tab.is_visible("How aliens think")

@@ -44,7 +44,8 @@ pub view Help(on.close) {
       <li>
         "Each locker costs one item a night. Rent takes your other goods first, cheapest first, then "
         "the good that you're backing, then any that you've set aside, and last whatever is money "
-        "after that day's market. The money goes last even if you're backing it."
+        "after that day's market. The money goes last even if you're backing it. A locker that you "
+        "can't pay for is taken back."
       </li>
       <li>"You're warned if it would reach any of those three, as things stand."</li>
       <li>
@@ -86,7 +87,8 @@ pub view Help(on.close) {
       </li>
       <li>"A ring round its berth shows the good that it trusts."</li>
       <li>
-        "The lines are the aliens' last {swaps_in_web} swaps. Busy goods are pulled inward, and money sits at the center."
+        "The lines are the aliens' last {swaps_in_web} swaps. Busy goods are pulled inward, and money "
+        "sits at the center. While nothing is money, a busy good may get there."
       </li>
     </ul>
     <h3>"From an old hand"</h3>

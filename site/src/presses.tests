@@ -1,4 +1,4 @@
-// test/double_taps.mjs tries the same on a page that's slow.
+// The scripts in test/ try the same on a page that's slow.
 import test_tabs { wait }
 import ./helpers { dock }
 
