@@ -11,14 +11,15 @@ const slowly = { apart: 450, late: 400 };
 // Gives a spot on each button that can be scrolled over the bell, and one on the dialog's backdrop.
 function spotsOverBell() {
   const dialog = document.querySelector("dialog"), spots = new Map();
-  const bell = button("End the day").getBoundingClientRect();
+  const bell = button("End the day").getBoundingClientRect(), edge = dialog.getBoundingClientRect();
   for (let scroll = 0; scroll <= dialog.scrollHeight - dialog.clientHeight; scroll += 8) {
     dialog.scrollTop = scroll;
     for (let x = bell.left + 12; x < Math.min(bell.right, innerWidth) - 4; x += 2) {
-      const y = bell.top + 8, hit = document.elementFromPoint(x, y);
-      const isBackdrop = x > dialog.getBoundingClientRect().right + 4;
-      const name = isBackdrop ? "the backdrop" : hit.closest("button")?.textContent;
-      if (name) spots.set(name, [...spots.get(name) ?? [], { name, scroll, x, y }]);
+      for (const [y, inward] of [[bell.top + 8, 8], [bell.bottom - 3, -8]]) {
+        const hit = document.elementFromPoint(x, y).closest("button");
+        const name = x > edge.right + 4 || y > edge.bottom + 4 ? "the backdrop" : hit?.textContent;
+        if (name) spots.set(name, [...spots.get(name) ?? [], { name, scroll, x, y, inward }]);
+      }
     }
   }
 
@@ -44,13 +45,13 @@ for (const [opener, width, height, pointer] of dialogs) {
 
     const spots = await (await openDialog()).run(spotsOverBell), harmful = [];
     assert(spots.length > 0);
-    for (const { name, scroll, x, y } of spots) {
+    for (const { name, scroll, x, y, inward } of spots) {
       const tab = await openDialog();
       await tab.run(top => { document.querySelector("dialog").scrollTop = top }, scroll);
       await tab.settle();
 
       // A finger never comes down on quite the same pixel.
-      await tab.press([{ x, y }, { x: x - 6, y: y + 8 }, { x, y }], slowly);
+      await tab.press([{ x, y }, { x: x - 6, y: y + inward }, { x, y }], slowly);
       if (await tab.daysEnded() > 0) harmful.push(name);
     }
 
