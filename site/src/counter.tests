@@ -57,6 +57,22 @@ test "a subsidy costs one item, is seen by everyone, and there are only three de
   expect tab.is_visible("0 deals left") and tab.count(css(".deal")) == 0
 }
 
+test "a sweetener wins over a seller who refuses the bid" {
+  tab = dock("7")
+  tab.click(css("[role=tab]:nth-child(4)"))
+  sweeten = "Add 1 glass eye so that Krag gives Ooloo 1 shell for 1 old bone"
+  row = ".deal:has([aria-label='{sweeten}'])"
+  expect tab.has_text(css(row), "Krag offers, and Ooloo refuses")
+  expect tab.texts(css("{row} .sweeteners .named")) == ["1 glass eye"]
+
+  tab.click(sweeten)
+  expect tab.is_visible(
+    "Krag gave Ooloo 1 shell for 1 old bone, and you added 1 glass eye. 12 saw it."
+  )
+  expect tab.texts(css(".ledger .named")) == ["3 shells", "1 glass eye"]
+  expect tab.is_visible("2 deals left")
+}
+
 test "a double click makes one deal" {
   tab = dock()
   tab.click(css("[role=tab]:nth-child(2)"))

@@ -2,7 +2,7 @@ import test_tabs { BrowserTab, css, wait }
 import ./diary { Diary }
 import ./game { Move }
 import ./goods { Good }
-import ./helpers { advised_diary, contested_diary, idle_contest, pass_days, resume }
+import ./helpers { advised_diary, contested_diary, dock, idle_contest, pass_days, resume }
 
 with test_tabs
 
@@ -93,6 +93,19 @@ test "the last day has no rent, even for a locker that's rented that day" {
 // Who holds the center, the counts, the player's fortune and the rival's.
 fn outcome(tab: BrowserTab) -> List<Text> {
   tab.texts(css(".ending h2, .ending p, .rank small:first-child"))
+}
+
+test "the ending gives the player's rank, and the fortune that the next one takes" {
+  set_time_limit(120s)
+  tab = dock("7")
+  pass_days(tab, 20)
+  expect outcome(tab) == [
+    "Nib holds the center",
+    "The port pays in moon eggs. Nib has 6, and you have 0.",
+    "With a fortune of 5, you leave as a",
+  ]
+
+  expect tab.is_visible("Stowaway") and tab.is_visible("A Peddler would have 30.")
 }
 
 test "the rival takes the center from a player who does nothing" {

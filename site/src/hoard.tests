@@ -130,6 +130,22 @@ fn held(tab: BrowserTab) -> List<Text> { tab.texts(css(".ledger .named")) }
 
 fn choices(tab: BrowserTab) -> List<Text> { tab.texts(css(".hoard option")) }
 
+test "of two goods that are equally trusted, rent takes the one that there's more of" {
+  tab = dock("7")
+  tab.click("Rent a locker")
+  tab.click(css("[role=tab]:nth-child(2)"))
+  tab.click("Give Nib 1 shell for 3 moon eggs")
+  expect held(tab) == ["2 shells", "2 glass eyes", "3 moon eggs"]
+
+  pass_days(tab, 1)
+  expect tab.count(css(".faith.good-eye, .faith.good-egg")) == 0
+  expect tab.is_visible("Last night's rent was 1 moon egg.")
+
+  pass_days(tab, 1)
+  expect tab.count(css(".faith.good-eye")) == 0 and tab.count(css(".faith.good-egg")) == 1
+  expect tab.is_visible("Last night's rent was 1 glass eye.")
+}
+
 // The player has a locker, 6 shells and 1 glass eye.
 fn save_last_eye() -> BrowserTab {
   tab = dock("7")

@@ -158,6 +158,15 @@ test "the rival backs the money from day 15, and it's said when it makes no move
   expect tab.is_visible("Its turn on day 16") and last_turn(tab) == ["The rival made no move."]
 }
 
+test "the rival returns a locker that it doesn't need, and pays no rent that night" {
+  tab = resume(idle_contest(0, port_number: 1))
+  pass_days(tab, 3)
+  expect tab.is_visible("Its turn on day 3") and last_turn(tab).size == 4
+  expect last_turn(tab)[3] == "The rival returned a locker."
+  expect standing(tab)[2..] == ["3 spores 2 cogs 1 old bone", "0"]
+  expect not tab.has_text(css(".rival"), "rent")
+}
+
 test "the rival moves on day 20 too, pays no rent, and its turn can be read at the ending" {
   tab = resume(idle_contest(19))
   pass_days(tab, 1)

@@ -33,6 +33,13 @@ test "a first visit and a sound save get neither message" {
   expect not tab.is_visible(unreadable) and tab.is_checked("Play alone")
 }
 
+test "a save that was edited to dock with another good opens, and its rival backs shells" {
+  tab = open_save(`{"port_number":7,"cargo":"cog","has_rival":true,"moves":[]}`)
+  expect not tab.is_visible(unreadable) and tab.count(css(".toast")) == 0
+  expect tab.texts(css(".ledger .named")) == ["3 cogs", "2 embers"]
+  expect tab.texts(css(".rival dd .named")) == ["shells", "3 shells", "2 glass eyes"]
+}
+
 test "a save that can't be read is reported, and is untouched until the player docks" {
   save = `{"port_number": -5}`
   tab = open_save(save)
