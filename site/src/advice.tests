@@ -1,10 +1,10 @@
-import ./helpers { advised_diary }
+import ./helpers { advised, alone, follow_hints }
 import ./port { Refused }
 import ./wealth { Poll }
 
 fn advised_season(seed: Int, backed: Good) -> Game {
   var game = Game(seed, backed)
-  while not game.is_over() { game.play(advise(game).move) }
+  _ = follow_hints(edit game, season_days)
   game
 }
 
@@ -35,7 +35,7 @@ test "every suggestion is a legal move" (seed: u16, backed: Good) {
 
 test "no hint on the last day speaks of rent, or says to return a locker" {
   set_time_limit(120s)
-  var game = advised_diary(19, port_number: each(1, 2, 3, 4, 5, 6)).replay()
+  var game = advised(alone(each(1, 2, 3, 4, 5, 6), :stone), 19).replay()
   if game.allows(:rent_locker) { game.play(:rent_locker) }
   while not game.is_over() {
     hint = advise(game)

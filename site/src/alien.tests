@@ -1,5 +1,4 @@
-import ./diary { Diary }
-import ./game { Move }
+import ./helpers { alone, idle }
 import ./memory { Sighting }
 
 // Zizz makes sparks, and trusts a good after seeing it eight times.
@@ -40,7 +39,7 @@ test "an alien gives more of its own wares, and more for what it needs or trusts
 }
 
 test "an alien that pays in the good that it trusts holds back one extra, and not both" {
-  port = Diary { port_number: 2, moves: List.filled(4, Move.end_day) }.replay().port
+  port = idle(alone(2), 4).replay().port
   murl = port.alien(:murl)
   expect murl.needs(:shell) and murl.memory.trusted() == :spore
   expect murl.best_lot(:shell, :spore) == 2

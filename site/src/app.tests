@@ -1,5 +1,5 @@
 import test_tabs { css, open_blank_tab, open_tab, wait }
-import ./helpers { advised_diary, before_quiet_market, dock, idle_contest, pass_days, resume }
+import ./helpers { advised, alone, before_quiet_market, contest, dock, idle, pass_days, resume }
 import ./news
 
 with test_tabs
@@ -58,7 +58,7 @@ test "a new game can be called off, and stops the market if it isn't" {
 }
 
 test "pressing Enter twice on New game doesn't erase the game" {
-  tab = resume(advised_diary(2))
+  tab = resume(advised(alone(7, :stone), 2))
   tab.press_in("New game", "enter")
   tab.press("enter")
   tab.reload()
@@ -97,7 +97,7 @@ test "the guide opens and closes" {
 
 test "the page fits a phone, a tablet and a laptop, and the bell stays in reach" {
   set_time_limit(120s)
-  tab = resume(advised_diary(8))
+  tab = resume(advised(alone(7, :stone), 8))
   for (width, height) in [(360, 700), (800, 1000), (800, 600), (1280, 640)] {
     tab.resize(width, height)
     pass_days(tab, 1)
@@ -137,7 +137,7 @@ test "the choice of a rival starts as in the current game, or else alone" {
 }
 
 test "a new game stops the rival in the middle of its turn" {
-  tab = resume(idle_contest(0))
+  tab = resume(contest(7))
   tab.click("End the day")
   tab.click("New game")
   tab.click("Dock with spores")
@@ -147,12 +147,12 @@ test "a new game stops the rival in the middle of its turn" {
 }
 
 test "two tabs face the same rival, even if one ends a day while the other is watching it move" {
-  first = resume(idle_contest(0))
+  first = resume(contest(7))
   second = open_tab("/")
   first.click("End the day")
   second.click("End the day")
   wait(15s)
-  moves = idle_contest(2).replay().dawn().rival_moves.map(news.rivals_move)
+  moves = idle(contest(7), 2).replay().dawn().rival_moves.map(news.rivals_move)
   for tab in [first, second] {
     expect tab.is_visible("Day 3 of 20") and tab.texts(css(".rival li")) == moves
   }
@@ -160,7 +160,7 @@ test "two tabs face the same rival, even if one ends a day while the other is wa
 
 test "clicking at random breaks nothing against a rival" {
   set_time_limit(120s)
-  tab = resume(idle_contest(0))
+  tab = resume(contest(7))
   tab.run_random_steps(80)
   expect tab.count(css(".berth")) == 12
 }

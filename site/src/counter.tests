@@ -1,7 +1,6 @@
 import test_tabs { css, wait }
-import ./diary { Diary }
 import ./game { Game, Move }
-import ./helpers { dock, pass_days, resume }
+import ./helpers { alone, dock, idle, pass_days, resume }
 
 with test_tabs
 
@@ -99,7 +98,7 @@ test "the seventh arm speaks up on the first day, and after that when it's asked
 }
 
 test "from day 15, the seventh arm says to back the money, and why" {
-  tab = resume(Diary { port_number: 7, moves: List.filled(13, Move.end_day) })
+  tab = resume(idle(alone(7), 13))
   tab.click("Ask your seventh arm")
   expect tab.is_visible("Day 14 of 20") and tab.is_visible("Moon eggs are money")
   expect tab.texts(css(".hint strong")) == ["Give Ooloo 1 glass eye for 3 shells"]

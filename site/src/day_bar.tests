@@ -1,19 +1,9 @@
 // The controls that every day needs show whole on any screen from 320 pixels wide.
 import json
 import test_tabs { BrowserTab, css, open_blank_tab }
-import ./diary { Diary }
-import ./helpers { contested_diary }
+import ./helpers { advised, alone, contest, open_save }
 
 with test_tabs
-
-// A touch screen gets larger controls.
-fn open_on(diary: Diary, has_touch: Bool) -> BrowserTab {
-  tab = open_blank_tab()
-  if has_touch { tab.add_touch_screen() }
-  tab.store(:local, "season", json.encode(diary))
-  tab.visit("/")
-  tab
-}
 
 // Returns each selector that has something spilling out of it, or off the side of the screen.
 fn cut_off(tab: BrowserTab, width: Int) -> List<Text> {
@@ -27,7 +17,7 @@ fn cut_off(tab: BrowserTab, width: Int) -> List<Text> {
 }
 
 test "a narrow phone shows the day, the deals left, both buttons and all four tabs" {
-  tab = open_on(Diary { port_number: 42 }, true)
+  tab = open_save(json.encode(alone(42)), has_touch: true)
   tab.resize(320, 568)
   expect tab.texts(css(".date > *, .day-bar button"))
     == ["Day 1 of 20", "3 deals left", "Undo", "End the day"]
@@ -38,11 +28,12 @@ test "a narrow phone shows the day, the deals left, both buttons and all four ta
   expect bar.y >= 0.0 and bar.y + bar.height <= 568.0
 }
 
-// Port 24 opens with the longest counts of the first 150 ports, and day 20 has the longest date.
+// Port 24 opens with the longest counts of the first 150 ports, and day 20 has the longest date. A
+// touch screen gets larger controls.
 test "nothing is cut off at any width, with a finger or a mouse, early or late in a season" {
   set_time_limit(120s)
-  diary = each(Diary { port_number: 24, cargo: :stone }, contested_diary(19))
-  tab = open_on(diary, each(true, false))
+  diary = each(alone(24, :stone), advised(contest(7), 19))
+  tab = open_save(json.encode(diary), has_touch: each(true, false))
   var faults = List<(Int, List<Text>)>()
   for width in List.filled_by(14, step => 320 + 8 * step) + [600, 767, 768, 1152, 1280] {
     tab.resize(width, 568)

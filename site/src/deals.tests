@@ -1,5 +1,5 @@
 import ./game { Game, Move }
-import ./helpers { advised_diary }
+import ./helpers { advised, alone }
 import ./stock { Stock }
 
 // Ooloo has shells and needs embers. Krag has embers, and needs frost, as everyone else does.
@@ -65,7 +65,7 @@ test "however the player plays, each listed deal goes through on its terms" (
 
 test "every deal that the rules allow is listed, at its largest lot" {
   set_time_limit(120s)
-  season = advised_diary(each(0, 5, 12, 19), port_number: each(7, 116)).replay()
+  season = advised(alone(each(7, 116), :stone), each(0, 5, 12, 19)).replay()
   listed = trades(season.port, season.room())
   expect not listed.is_empty()
 

@@ -1,4 +1,5 @@
 import ./deals
+import ./helpers { contest, idle }
 import ./market
 import ./swap { Swap }
 
@@ -18,9 +19,7 @@ const two_days = `{"port_number":7,"cargo":"stone","moves":[`
 
 // The figures were recorded from the first version. If they change, so do people's saved games.
 test "a saved game plays out as it did when it was saved" {
-  var diary = json.decode<Diary>(two_days)
-  diary.moves += List.filled(18, Move.end_day)
-  var port = copy diary.replay().port
+  var port = copy idle(json.decode<Diary>(two_days), 18).replay().port
   expect port.log.size == 206 and port.log.sum(exchange => Int(exchange.witnesses.size)) == 1599
 
   // That version had a night after the last market.
@@ -35,10 +34,8 @@ test "a save that was edited by hand gains no fourth deal, and no twenty-first d
   diary.moves.push(:deal(deals.trades(port, 0)[0]))
   expect diary.replay().port == port
 
-  diary.moves += List.filled(19, Move.end_day)
-  ended = diary.replay()
-  diary.moves.push(:end_day)
-  expect ended.is_over() and diary.replay().port == ended.port
+  ended = idle(diary, 19).replay()
+  expect ended.is_over() and idle(diary, 20).replay().port == ended.port
 }
 
 test "a save from before there was a rival is a game alone" {
@@ -46,18 +43,18 @@ test "a save from before there was a rival is a game alone" {
 }
 
 test "a save keeps its rival, whose turn follows from the moves that are left after an undo" {
-  idle = Diary { port_number: 42, has_rival: true, moves: [:end_day] }
+  passed = idle(contest(42), 1)
   deal = Move.deal(Swap { seller: :ooloo, paid: :spore, bought: :shell, terms: :haggled(2) })
-  var diary = json.decode<Diary>(json.encode(Diary { ..idle, moves: [deal] }))
+  var diary = json.decode<Diary>(json.encode(Diary { ..passed, moves: [deal] }))
   expect Diary { ..diary, moves: [deal, :end_day] }.replay().dawn().rival_moves
-    != idle.replay().dawn().rival_moves
+    != passed.replay().dawn().rival_moves
 
   diary.undo()
   diary.moves.push(:end_day)
-  expect diary.replay().port == idle.replay().port
+  expect diary.replay().port == passed.replay().port
 
   diary.undo()
-  expect diary == idle
+  expect diary == passed
 }
 
 test "a save keeps what's set aside, and that it was cleared" {

@@ -1,7 +1,7 @@
 import test_tabs { BrowserTab, css, role, wait }
 import ./diary { Diary, PortNumber }
 import ./port { Port }
-import ./helpers { advised_diary, dock, pass_days, resume }
+import ./helpers { advised, alone, dock, idle, pass_days, resume }
 
 with test_tabs
 
@@ -35,7 +35,7 @@ test "picking a good shows only the deals that have it" {
 }
 
 test "a good that's picked in the replay is described as it was on that day" {
-  tab = resume(advised_diary(20))
+  tab = resume(advised(alone(7, :stone), 20))
   tab.type("Days since you docked", "0")
   tab.click(css(".node.good-stone"))
   expect tab.texts(css(".dossier p"))
@@ -62,25 +62,26 @@ fn expect_dossiers_of(port: Port, tab: BrowserTab) {
 test "what's picked is described as it's pictured, on any day of the replay" {
   set_time_limit(120s)
   days = each(0, 7, 14, 20)
-  tab = resume(advised_diary(20))
+  tab = resume(advised(alone(7, :stone), 20))
   tab.type("Days since you docked", "{days}")
-  expect_dossiers_of(advised_diary(days).replay().port, tab)
+  expect_dossiers_of(advised(alone(7, :stone), days).replay().port, tab)
 }
 
 test "what's picked is described as it's pictured, in the middle of a market" {
-  var port = advised_diary(7).replay().port
-  ended = Diary { ..advised_diary(7), moves: advised_diary(7).moves + [:end_day] }.replay().port
+  diary = advised(alone(7, :stone), 7)
+  var port = diary.replay().port
+  ended = idle(diary, 1).replay().port
   first = ended.log[port.log.size]
   port.exchange(first.swap, first.witnesses)
 
-  tab = resume(advised_diary(7))
+  tab = resume(diary)
   tab.click("End the day")
   expect_dossiers_of(port, tab)
 }
 
 test "what's picked is described as it's pictured, in the season after a replay" {
   set_time_limit(120s)
-  tab = resume(advised_diary(20))
+  tab = resume(advised(alone(7, :stone), 20))
   tab.click("Replay")
   wait(1s)
   tab.click("Play again")
@@ -91,11 +92,7 @@ test "what's picked is described as it's pictured, in the season after a replay"
   pass_days(tab, 20)
   wait(1s)
   expect tab.is_visible("After day 20")
-  expect_dossiers_of(Diary { moves: List.filled(20, :end_day) }.replay().port, tab)
-}
-
-fn idle(days: Size, port_number: PortNumber = 7) -> Diary {
-  Diary { port_number, moves: List.filled(days, :end_day) }
+  expect_dossiers_of(idle(alone(1), 20).replay().port, tab)
 }
 
 // Picks an alien, and gives what's said of its wares and its need.
@@ -106,20 +103,20 @@ fn said_of(species: Species, tab: BrowserTab) -> List<Text> {
 
 test "an alien is ready for the night on day 1, but not on day 20, which has none" {
   (days, words) = each((0, "tonight's"), (19, "its"))
-  tab = resume(idle(days))
+  tab = resume(idle(alone(7), days))
   tab.click("Give Ooloo 1 glass eye for 3 shells")
   expect said_of(:ooloo, tab) == ["Makes shells. Has {words} glass eye."]
 }
 
 test "no alien is ready for a night at the ending" {
-  tab = resume(idle(20))
+  tab = resume(idle(alone(7), 20))
   expect said_of(:krag, tab) == ["Makes embers. Has its spark."]
   expect said_of(:zizz, tab) == ["Makes sparks. Needs comet tears."]
 }
 
 // Whether the rules have anything used up after this many days have ended.
 fn has_night_after(days: Size) -> Bool {
-  idle(days + 1).replay().port.used != idle(days).replay().port.used
+  idle(alone(7), days + 1).replay().port.used != idle(alone(7), days).replay().port.used
 }
 
 type Showing = by_day | in_market | in_replay
@@ -129,7 +126,7 @@ test "the page speaks of tonight just when the day that's pictured has a night" 
   set_time_limit(120s)
   (days, showing) = (each(0, 18, 19, 20), each(Showing.by_day, :in_market, :in_replay))
   if days == 20 and showing == :in_market { return }
-  tab = resume(idle(if showing == :in_replay { 20 } else { days }, port_number: 15))
+  tab = resume(idle(alone(15), if showing == :in_replay { 20 } else { days }))
   if showing == :in_market { tab.click("End the day") }
   if showing == :in_replay { tab.type("Days since you docked", "{days}") }
 

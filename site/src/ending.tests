@@ -1,13 +1,11 @@
 import test_tabs { BrowserTab, css, wait }
-import ./diary { Diary }
-import ./game { Move }
 import ./goods { Good }
-import ./helpers { advised_diary, contested_diary, dock, idle_contest, pass_days, resume }
+import ./helpers { advised, alone, contest, dock, idle, pass_days, resume }
 
 with test_tabs
 
 test "a season that's played well ends with the player at the center" {
-  diary = advised_diary(20)
+  diary = advised(alone(7, :stone), 20)
   port = diary.replay().port
   tab = resume(diary)
   stones = port.cargo.count(:stone)
@@ -30,7 +28,7 @@ test "a season that's played well ends with the player at the center" {
 }
 
 test "an idle season ends after day 20, with an alien at the center" {
-  tab = resume(Diary { moves: List.filled(19, Move.end_day) })
+  tab = resume(idle(alone(1), 19))
   expect tab.is_visible("Day 20 of 20")
   pass_days(tab, 1)
   expect tab.is_visible("Zizz holds the center") and tab.is_visible("Stowaway")
@@ -43,12 +41,12 @@ test "an idle season ends after day 20, with an alien at the center" {
 }
 
 test "nobody wins in a port that couldn't agree" {
-  tab = resume(Diary { port_number: 31, moves: List.filled(20, Move.end_day) })
+  tab = resume(idle(alone(31), 20))
   expect tab.texts(css(".ending h2")) == ["Still no money"] and tab.count(css(".rays")) == 0
 }
 
 test "the replay runs from the arrival, and stops when the slider is moved" {
-  tab = resume(Diary { moves: List.filled(20, Move.end_day) })
+  tab = resume(idle(alone(1), 20))
   expect tab.is_visible("Sparks are money")
   tab.click("Replay")
   expect tab.is_visible("On arrival") and tab.is_visible("Nothing is money yet")
@@ -61,14 +59,14 @@ test "the replay runs from the arrival, and stops when the slider is moved" {
 }
 
 test "a deal can still be made on the last day" {
-  tab = resume(advised_diary(19))
+  tab = resume(advised(alone(7, :stone), 19))
   tab.click(css("[role=tab]:nth-child(2)"))
   tab.click(css("li:first-child > button.deal"))
   expect tab.is_visible("Day 20 of 20") and tab.is_visible("2 deals left")
 }
 
 test "whoever leads as the last market closes has won" {
-  tab = resume(advised_diary(20, port_number: 299))
+  tab = resume(advised(alone(299, :stone), 20))
   expect tab.texts(css(".ending h2")) == ["The center is yours"]
   expect tab.is_visible("The port pays in humming stones, and you have 6. That's more than anyone.")
   expect tab.is_visible("With a fortune of 83, you leave as a")
@@ -82,7 +80,7 @@ test "whoever leads as the last market closes has won" {
 }
 
 test "the last day has no rent, even for a locker that's rented that day" {
-  tab = resume(Diary { moves: List.filled(19, Move.end_day) })
+  tab = resume(idle(alone(1), 19))
   for _ in 0..2 { tab.click("Rent a locker") }
   pass_days(tab, 1)
   expect tab.is_visible("With a fortune of 5, you leave as a")
@@ -109,7 +107,7 @@ test "the ending gives the player's rank, and the fortune that the next one take
 }
 
 test "the rival takes the center from a player who does nothing" {
-  expect outcome(resume(idle_contest(20))) == [
+  expect outcome(resume(idle(contest(7), 20))) == [
     "The rival holds the center",
     "The port pays in spores. The rival has 16, and you have 0.",
     "With a fortune of 5, you leave as a",
@@ -118,7 +116,7 @@ test "the rival takes the center from a player who does nothing" {
 }
 
 test "a player who wins is told how the rival did" {
-  expect outcome(resume(contested_diary(20, port_number: 1))) == [
+  expect outcome(resume(advised(contest(1), 20))) == [
     "The center is yours",
     "The port pays in shells, and you have 19. That's more than anyone. The rival has 2.",
     "With a fortune of 251, you leave as a",
@@ -127,7 +125,7 @@ test "a player who wins is told how the rival did" {
 }
 
 test "a tie with the rival goes to the rival, even though the player is richer" {
-  diary = contested_diary(20, port_number: 100, cargo: :spore)
+  diary = advised(contest(100, :spore), 20)
   expect diary.replay().port.aliens.map(alien => alien.hold.count(:stone)).max() == 4
   expect outcome(resume(diary)) == [
     "The rival holds the center",
@@ -138,22 +136,19 @@ test "a tie with the rival goes to the rival, even though the player is richer" 
 }
 
 test "a tie between the rival and an alien goes to the alien" {
-  expect outcome(resume(contested_diary(20, port_number: 265, cargo: :stone)))[..2] == [
+  expect outcome(resume(advised(contest(265, :stone), 20)))[..2] == [
     "Vee holds the center",
     "The port pays in shells. Vee has 9, the rival has 9, and you have 3. A tie goes to the alien.",
   ]
 }
 
 test "the ending of a game alone doesn't speak of a rival" {
-  tab = resume(each(advised_diary(20, port_number: 299), Diary {
-    moves: List.filled(20, Move.end_day),
-  }))
-
+  tab = resume(each(advised(alone(299, :stone), 20), idle(alone(1), 20)))
   expect outcome(tab).size == 3 and not tab.has_text(css("main"), "rival")
 }
 
 test "both fortunes are given, even if there's no money" {
-  diary = idle_contest(20, port_number: 5)
+  diary = idle(contest(5), 20)
   port = diary.replay().port
   trusted = port.aliens.filter_map(alien => alien.memory.trusted())
   fortunes = [port.cargo, port.rival_cargo].map(

@@ -1,4 +1,5 @@
 import ./deals
+import ./helpers { alone, idle }
 import ./port { in_rivals_place }
 
 // Ooloo makes shells, and the player starts with two of what it needs.
@@ -39,8 +40,7 @@ test "rent takes the backed good after the others, and lockers that can't be pai
 }
 
 test "nothing can be done after the twentieth day" (move: Move) {
-  var game = Game(1, :spore)
-  for _ in 0..20 { game.play(:end_day) }
+  game = idle(alone(1, :spore), 20).replay()
   expect game.is_over() and not game.allows(move)
 }
 
@@ -70,13 +70,13 @@ test "the rival docks with three of its good, and two of what that good's maker 
 }
 
 test "the player arrives in the same port, with or without a rival" (seed: u32, backed: Good) {
-  (alone, against) = (Game(seed, backed), Game(seed, backed, has_rival: true))
-  expect alone.rival is none and against.rival?.backed != backed
-  expect against.port.aliens == alone.port.aliens and against.port.log == alone.port.log
-  expect against.port.cargo == alone.port.cargo
+  (solo, against) = (Game(seed, backed), Game(seed, backed, has_rival: true))
+  expect solo.rival is none and against.rival?.backed != backed
+  expect against.port.aliens == solo.port.aliens and against.port.log == solo.port.log
+  expect against.port.cargo == solo.port.cargo
 
   // The chances to come are the same too.
-  var one = copy alone.rng, other = copy against.rng
+  var one = copy solo.rng, other = copy against.rng
   expect one.below(1_000_000) == other.below(1_000_000)
 }
 
@@ -107,13 +107,13 @@ test "the rival moves before the market, and pays its own rent" {
 }
 
 test "the rival finds the port as the player's deals left it" {
-  var idle = Game(42, :shell, has_rival: true), busy = copy idle
-  idle.play(:end_day)
+  var quiet = Game(42, :shell, has_rival: true), busy = copy quiet
+  quiet.play(:end_day)
   busy.play(trade(:ooloo, :spore, :shell, 2))
   busy.play(:end_day)
 
   (murl, krag) = (trade(:murl, :tear, :spore, 3), trade(:krag, :spore, :ember, 2))
-  expect idle.dawn().rival_moves.filter(move => move is :deal(_))
+  expect quiet.dawn().rival_moves.filter(move => move is :deal(_))
     == [murl, trade(:ooloo, :spore, :shell, 2), krag]
   expect busy.dawn().rival_moves.filter(move => move is :deal(_))
     == [murl, krag, trade(:isk, :spore, :frost, 2)]
@@ -223,8 +223,7 @@ test "rent takes the good that's set aside after the backed good, and it stays s
 }
 
 test "rent takes the money after the good that's set aside, even if the money is backed" {
-  var game = Game(2, :shell)
-  for _ in 0..4 { game.play(:end_day) }
+  var game = idle(alone(2), 4).replay()
   game.play(trade(:murl, :shell, :spore, 2))
   for move in [Move.rent_locker, :rent_locker, :rent_locker, :set_aside(:feather)] {
     game.play(move)

@@ -2,8 +2,52 @@ import json
 import test_tabs { BrowserTab, open_blank_tab, open_tab }
 import ./advice
 import ./diary { Diary, PortNumber }
-import ./game { Move }
+import ./game { Game, Move }
 import ./goods { Good }
+
+// A game alone, in which the player has just docked.
+pub fn alone(port_number: PortNumber, cargo: Good = :shell) -> Diary {
+  Diary { port_number, cargo }
+}
+
+// A game against a rival, in which the player has just docked.
+pub fn contest(port_number: PortNumber, cargo: Good = :shell) -> Diary {
+  Diary { port_number, cargo, has_rival: true }
+}
+
+// The game once the player has ended this many more days, and done nothing else.
+pub fn idle(take diary: Diary, days: Size) -> Diary {
+  diary.moves += List.filled(days, Move.end_day)
+  diary
+}
+
+// The game once the player has done as the seventh arm said, to the end of this day.
+pub fn advised(take diary: Diary, last_day: Int) -> Diary {
+  var game = diary.replay()
+  diary.moves += follow_hints(edit game, last_day)
+  diary
+}
+
+// Does as the seventh arm says to the end of this day, and returns the moves.
+pub fn follow_hints(edit game: Game, last_day: Int) -> List<Move> {
+  var moves = List<Move>()
+  while game.day() <= last_day {
+    move = advice.advise(game).move
+    game.play(move)
+    moves.push(move)
+  }
+
+  moves
+}
+
+// It's day 16, and the deals have been made. The aliens will find nothing to swap today.
+pub fn before_quiet_market() -> Diary {
+  var diary = advised(alone(116, :stone), 16)
+  swaps = diary.replay().port.log.size
+  _ = diary.moves.pop()
+  expect diary.replay().port.log.size == swaps
+  diary
+}
 
 // Opens the page, and starts a game with shells.
 pub fn dock(port_number: Str = "1") -> BrowserTab {
@@ -14,9 +58,24 @@ pub fn dock(port_number: Str = "1") -> BrowserTab {
   tab
 }
 
-// A game against a rival, in which the player docked with shells and has only ended days.
-pub fn idle_contest(days: Size, port_number: PortNumber = 7) -> Diary {
-  Diary { port_number, has_rival: true, moves: List.filled(days, Move.end_day) }
+pub fn resume(diary: Diary) -> BrowserTab { open_save(json.encode(diary)) }
+
+pub fn open_save(save: Str, has_touch: Bool = false) -> BrowserTab {
+  tab = open_blank_tab()
+  if has_touch { tab.add_touch_screen() }
+  tab.store(:local, "season", save)
+  tab.visit("/")
+  tab.set_frame_rate(4)
+  tab
+}
+
+// How a save comes to a tab. It's there as the page loads, or another tab writes it. A tab that's
+// asleep misses that, and then acts on what it last saw.
+pub type Arrival = loaded | heard | missed
+
+pub fn deliver(tab: BrowserTab, save: Str, arrival: Arrival) {
+  tab.store(:local, "season", save, is_heard: arrival == :heard)
+  if arrival == :loaded { tab.reload() }
 }
 
 pub fn pass_days(tab: BrowserTab, days: Int) {
@@ -24,44 +83,4 @@ pub fn pass_days(tab: BrowserTab, days: Int) {
     tab.click("End the day")
     if tab.is_visible("Skip") { tab.click("Skip") }
   }
-}
-
-// A game in which the player has done as the seventh arm said for this many days.
-pub fn advised_diary(days: Int, port_number: PortNumber = 7) -> Diary {
-  follow_hints(Diary { port_number, cargo: :stone }, days)
-}
-
-// The same, against a rival.
-pub fn contested_diary(days: Int, port_number: PortNumber = 7, cargo: Good = :shell) -> Diary {
-  follow_hints(Diary { port_number, cargo, has_rival: true }, days)
-}
-
-fn follow_hints(take diary: Diary, days: Int) -> Diary {
-  var game = diary.replay()
-  while game.day() <= days {
-    move = advice.advise(game).move
-    game.play(move)
-    diary.moves.push(move)
-  }
-
-  diary
-}
-
-// It's day 16, and the deals have been made. The aliens will find nothing to swap today.
-pub fn before_quiet_market() -> Diary {
-  var diary = advised_diary(16, port_number: 116)
-  swaps = diary.replay().port.log.size
-  _ = diary.moves.pop()
-  expect diary.replay().port.log.size == swaps
-  diary
-}
-
-pub fn resume(diary: Diary) -> BrowserTab { open_save(json.encode(diary)) }
-
-pub fn open_save(save: Str) -> BrowserTab {
-  tab = open_blank_tab()
-  tab.store(:local, "season", save)
-  tab.visit("/")
-  tab.set_frame_rate(4)
-  tab
 }

@@ -1,8 +1,7 @@
 import test_tabs { BrowserTab, css, open_tab, wait }
-import ./diary { Diary }
 import ./game { Move }
 import ./wealth { Poll }
-import ./helpers { advised_diary, contested_diary, dock, open_save, pass_days, resume }
+import ./helpers { advised, alone, contest, deliver, dock, idle, open_save, pass_days, resume }
 
 with test_tabs
 
@@ -46,7 +45,9 @@ test "the player is warned before rent takes the hoard, and told when nothing is
 }
 
 test "the eve of the last day warns of rent, and the last day doesn't" {
-  tab = resume(Diary { moves: List.filled(18, Move.end_day) + List.filled(3, Move.rent_locker) })
+  var diary = idle(alone(1), 18)
+  diary.moves += List.filled(3, Move.rent_locker)
+  tab = resume(diary)
   expect tab.texts(css(".caution")) == ["Tonight's rent will eat into your shells."]
   expect tab.is_visible("A locker holds 14, for one item a night.")
 
@@ -75,7 +76,7 @@ test "rent takes a worthless backed good before the port's money, and warns of e
 // The player gathers stones, and then backs something else and lets the rent eat it all.
 test "the warning names just the backed good and the money that the night goes on to take" {
   set_time_limit(120s)
-  var diary = advised_diary(each(4, 8), port_number: each(2, 7))
+  var diary = advised(alone(each(2, 7), :stone), each(4, 8))
   var season = diary.replay()
   backed = season.port.cargo.kinds().last_where(good => good != :stone) else :bone
   for move in [Move.back(backed), :rent_locker, :rent_locker, :rent_locker] {
@@ -111,7 +112,7 @@ test "a phone can read what's held, with no hovering and no sideways scrolling" 
 
 test "the fortune names each good that's held, once and with its count, in a few lines" {
   set_time_limit(120s)
-  diary = advised_diary(each(1, 3, 9, 20), port_number: each(7, 42))
+  diary = advised(alone(each(7, 42), :stone), each(1, 3, 9, 20))
   cargo = diary.replay().port.cargo
   tab = resume(diary)
   expect tab.texts(css(".ledger .named")).sorted()
@@ -216,7 +217,7 @@ test "an old save opens with nothing set aside, and no notice" {
 }
 
 test "a good can be set aside with no deal left, and the rival fares the same" {
-  var diary = contested_diary(2, port_number: 100, cargo: :spore)
+  var diary = advised(contest(100, :spore), 2)
   while diary.moves.last() is not some(:deal(_)) { _ = diary.moves.pop() }
   tab = resume(diary)
   expect tab.is_visible("0 deals left") and tab.count(css(".locker")) == 1
@@ -253,8 +254,8 @@ test "the warning names the backed good, the one that's set aside and the money,
 
 test "the choice shows but can't be changed while the rival or the market plays, or at the end" {
   set_time_limit(120s)
-  days = List.filled(each(0, 19), Move.end_day)
-  tab = resume(Diary { port_number: 7, has_rival: true, moves: days })
+  days = each(0, 19)
+  tab = resume(idle(contest(7), days))
   tab.type(set_aside, "glass eyes")
   tab.click("End the day")
   expect tab.is_visible("The rival is moving…")
@@ -264,7 +265,7 @@ test "the choice shows but can't be changed while the rival or the market plays,
     wait(500ms)
   }
 
-  expect not tab.is_visible("Skip") and tab.is_disabled(set_aside) == (days.size == 19)
+  expect not tab.is_visible("Skip") and tab.is_disabled(set_aside) == (days == 19)
 }
 
 test "two tabs share the choice, and a new game starts with none" {
@@ -283,7 +284,7 @@ test "two tabs share the choice, and a new game starts with none" {
 test "a tab that slept can't set aside a good that has gone meanwhile" {
   tab = dock("7")
   spent = `{"port_number":7,"cargo":"shell","moves":["rent_locker","rent_locker","end_day"]}`
-  tab.store(:local, "season", spent, is_heard: false)
+  deliver(tab, spent, :missed)
   tab.type(set_aside, "glass eyes")
   expect tab.value(set_aside) == "" and tab.stored(:local, "season") == spent
 }

@@ -2,7 +2,7 @@
 import json
 import test_tabs { BrowserTab, css, wait }
 import ./diary { Diary }
-import ./helpers { advised_diary, before_quiet_market, dock, resume }
+import ./helpers { advised, alone, before_quiet_market, dock, idle, resume }
 
 with test_tabs
 
@@ -24,7 +24,7 @@ type Evening = ordinary | quiet | last
 // The day's deals have been made, so the seventh arm says to end it.
 fn diary_at(evening: Evening) -> Diary {
   if evening == :quiet { return before_quiet_market() }
-  var diary = advised_diary(if evening == :last { 20 } else { 2 })
+  var diary = advised(alone(7, :stone), if evening == :last { 20 } else { 2 })
   _ = diary.moves.pop()
   diary
 }
@@ -71,15 +71,13 @@ test "a key that's held or hammered past the market's close makes no further mov
     wait(400ms)
   }
 
-  start = diary_at(evening)
   expect not tab.is_visible("Skip")
-  expect tab.stored(:local, "season")
-    == json.encode(Diary { ..start, moves: start.moves + [:end_day] })
+  expect tab.stored(:local, "season") == json.encode(idle(diary_at(evening), 1))
 }
 
 test "loading a game leaves the focus alone, unless the game is over" {
-  expect resume(advised_diary(2)).count(css(":focus")) == 0
-  expect resume(advised_diary(20)).is_focused(css(".ending"))
+  expect resume(advised(alone(7, :stone), 2)).count(css(":focus")) == 0
+  expect resume(advised(alone(7, :stone), 20)).is_focused(css(".ending"))
 }
 
 test "a phone shows the station while the market plays, and the counter or the ending after it" {

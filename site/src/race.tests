@@ -1,5 +1,5 @@
 import test_tabs { css }
-import ./helpers { dock, idle_contest, resume }
+import ./helpers { contest, dock, resume }
 
 with test_tabs
 
@@ -15,7 +15,7 @@ test "backing another good sorts the deals by that one" {
 }
 
 test "the rival's good is in the race and marked, even if nobody trusts it or we both back it" {
-  tab = resume(idle_contest(0))
+  tab = resume(contest(7))
   rivals = "spores trusted by 0 The rival backs these"
   expect tab.texts(css(".runner")) == ["shells trusted by 0", rivals]
   tab.type("You're backing", "spores")

@@ -2,7 +2,7 @@ import json
 import test_tabs { BrowserTab, css, open_tab, wait }
 import ./diary { Diary }
 import ./goods { Species }
-import ./helpers { contested_diary, idle_contest, pass_days, resume }
+import ./helpers { advised, contest, idle, pass_days, resume }
 
 with test_tabs
 
@@ -22,7 +22,7 @@ fn standing(tab: BrowserTab) -> List<Text> { tab.texts(css(".rival dd")) }
 fn last_turn(tab: BrowserTab) -> List<Text> { tab.texts(css(".rival .moves li, .rival p.moves")) }
 
 test "the rival's moves play out one at a time, ahead of the market, and are told as its own" {
-  tab = resume(idle_contest(0))
+  tab = resume(contest(7))
   tab.click("End the day")
   wait(300ms)
   for turn, audience in [" 3 saw it.", "", " 3 saw it.", " 12 saw it."] {
@@ -40,8 +40,8 @@ test "the rival's moves play out one at a time, ahead of the market, and are tol
 }
 
 test "the whole market follows the rival's turn" {
-  tab = resume(idle_contest(0))
-  season = idle_contest(1).replay()
+  tab = resume(contest(7))
+  season = idle(contest(7), 1).replay()
   market = season.port.log[season.dawns[0].swaps_so_far + 3..]
   tab.click("End the day")
   wait(4s + 650ms * market.size - 300ms)
@@ -52,7 +52,7 @@ test "the whole market follows the rival's turn" {
 }
 
 test "the rival's items fly to and from its own corner" {
-  tab = resume(idle_contest(0))
+  tab = resume(contest(7))
   corner = tab.attribute(css(".mooring"), "transform") else panic("it has no place")
   tab.click("End the day")
   wait(300ms)
@@ -61,7 +61,7 @@ test "the rival's items fly to and from its own corner" {
 }
 
 test "a quiet market isn't given away while the rival is moving" {
-  tab = resume(idle_contest(18, port_number: 56))
+  tab = resume(idle(contest(56), 18))
   tab.click("End the day")
   wait(2500ms)
   expect not tab.is_visible("The aliens find nothing to swap")
@@ -72,11 +72,11 @@ test "a quiet market isn't given away while the rival is moving" {
 }
 
 test "the replay includes the rival's deals, and shows what it backed on each day" {
-  tab = resume(contested_diary(20, port_number: 1))
+  tab = resume(advised(contest(1), 20))
   for (days, backed) in [(1, "spores"), (14, "spores"), (15, "shells")] {
     tab.type("Days since you docked", "{days}")
     expect tab.attribute(css(".mooring"), "aria-label") == "The rival backs {backed}"
-    port = contested_diary(days, port_number: 1).replay().port
+    port = advised(contest(1), days).replay().port
     for alien in port.aliens { expect tab.is_visible(news.introduction(alien)) }
   }
 }
@@ -85,7 +85,7 @@ test "the rival's place in the station is clear of every berth, and a game alone
   set_time_limit(120s)
   expect resume(Diary {}).count(css(".mooring")) == 0
 
-  tab = resume(contested_diary(20, port_number: 1))
+  tab = resume(advised(contest(1), 20))
   (place, station) = (tab.bounding_box(css(".mooring")), tab.bounding_box(css(".station")))
   expect place.y >= station.y and place.x + place.width <= station.x + station.width
   for species in Species.all {
@@ -95,7 +95,7 @@ test "the rival's place in the station is clear of every berth, and a game alone
 }
 
 test "what the rival holds changes only as each move plays" {
-  tab = resume(idle_contest(0))
+  tab = resume(contest(7))
   expect standing(tab) == ["5", "spores", "3 spores 2 feathers", "0"]
   expect last_turn(tab) == ["It takes its first turn when you end the day."]
 
@@ -118,7 +118,7 @@ type Exit = watched | skipped | reloaded | in_another_tab
 test "however the rival's turn is left, day 2 is the same, and has all four of its moves" {
   set_time_limit(120s)
   exit = each(Exit.watched, :skipped, :reloaded, :in_another_tab)
-  first = resume(idle_contest(0))
+  first = resume(contest(7))
   tab = if exit == :in_another_tab { open_tab("/") } else { first }
   first.click("End the day")
   expect ticker(first).starts_with(first_turn[0])
@@ -144,7 +144,7 @@ test "however the rival's turn is left, day 2 is the same, and has all four of i
 }
 
 test "the rival backs the money from day 15, and it's said when it makes no move" {
-  var diary = contested_diary(15, port_number: 1)
+  var diary = advised(contest(1), 15)
   _ = diary.moves.pop()
   tab = resume(diary)
   expect standing(tab)[1] == "spores"
@@ -154,12 +154,12 @@ test "the rival backs the money from day 15, and it's said when it makes no move
   expect tab.count(css(".runner:has(.rivals)")) == 1
     and tab.count(css(".good-shell > .rivals")) == 1
 
-  tab.store(:local, "season", json.encode(contested_diary(16, port_number: 1)))
+  tab.store(:local, "season", json.encode(advised(contest(1), 16)))
   expect tab.is_visible("Its turn on day 16") and last_turn(tab) == ["The rival made no move."]
 }
 
 test "the rival returns a locker that it doesn't need, and pays no rent that night" {
-  tab = resume(idle_contest(0, port_number: 1))
+  tab = resume(contest(1))
   pass_days(tab, 3)
   expect tab.is_visible("Its turn on day 3") and last_turn(tab).size == 4
   expect last_turn(tab)[3] == "The rival returned a locker."
@@ -168,16 +168,16 @@ test "the rival returns a locker that it doesn't need, and pays no rent that nig
 }
 
 test "the rival moves on day 20 too, pays no rent, and its turn can be read at the ending" {
-  tab = resume(idle_contest(19))
+  tab = resume(idle(contest(7), 19))
   pass_days(tab, 1)
-  moves = idle_contest(20).replay().dawn().rival_moves
+  moves = idle(contest(7), 20).replay().dawn().rival_moves
   expect not moves.is_empty() and last_turn(tab) == moves.map(news.rivals_move)
   expect tab.is_visible("Its turn on day 20") and tab.count(css(".rival small")) == 0
   expect standing(tab)[0] == "214" and standing(tab)[3] != "0"
 }
 
 test "a phone can read all about the rival without sideways scrolling" {
-  tab = resume(contested_diary(4))
+  tab = resume(advised(contest(7), 4))
   tab.resize(360, 700)
   expect standing(tab).size == 4 and not tab.overflows_horizontally(css("html, .rival"))
 }

@@ -1,5 +1,5 @@
 import test_tabs { BrowserTab, css, wait }
-import ./helpers { advised_diary, contested_diary, dock, idle_contest, resume }
+import ./helpers { advised, alone, contest, dock, idle, resume }
 
 with test_tabs
 
@@ -22,26 +22,26 @@ fn counts(tab: BrowserTab, names: [Str]) -> List<Text> {
 }
 
 test "the roster counts the backed good until there's money, and then the money" {
-  tab = resume(idle_contest(0))
+  tab = resume(contest(7))
   expect counts(tab, ["Ooloo", "You", "The rival"]) == ["Shells", "6", "3", "0"]
   tab.type("You're backing", "glass eyes")
   expect counts(tab, ["You"]) == ["Glass eyes", "2"]
 
-  ended = resume(idle_contest(20))
+  ended = resume(idle(contest(7), 20))
   expect counts(ended, ["The rival", "Tokk", "You"]) == ["Spores", "16", "11", "0"]
   expect ended.texts(css("tbody tr:first-child td"))[..6]
     == ["The rival", "214", "16", "–", "–", "–"]
 }
 
 test "the roster counts the money in a game alone too, which has no row for a rival" {
-  diary = advised_diary(20, port_number: 299)
+  diary = advised(alone(299, :stone), 20)
   tab = resume(diary)
   expect counts(tab, ["You", "Dromm"]) == ["Humming stones", "6", "4"]
   expect tab.count(css("tbody tr")) == 13
 }
 
 test "the rival's row changes only as each move plays" {
-  tab = resume(idle_contest(0))
+  tab = resume(contest(7))
   tab.type("You're backing", "humming stones")
   tab.click("End the day")
   wait(300ms)
@@ -52,7 +52,7 @@ test "the rival's row changes only as each move plays" {
 }
 
 test "a phone shows the count and the fortune without sideways scrolling, under the longest heading" {
-  tab = resume(idle_contest(0))
+  tab = resume(contest(7))
   tab.type("You're backing", "humming stones")
   for width in [390, 360, 320] {
     tab.resize(width, 800)
@@ -65,7 +65,7 @@ test "a phone shows the count and the fortune without sideways scrolling, under 
 
 test "a laptop still shows every column, under the longest heading" {
   set_time_limit(120s)
-  tab = resume(contested_diary(20, port_number: 100, cargo: :spore))
+  tab = resume(advised(contest(100, :spore), 20))
   for width in [1024, 1152, 1280, 1600] {
     tab.resize(width, 720)
     expect not tab.overflows_horizontally(css(".pin-first"))

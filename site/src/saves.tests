@@ -3,7 +3,7 @@ import json
 import test_tabs { BrowserTab, css, open_tab, wait }
 import ./diary { Diary }
 import ./game { Game, Move }
-import ./helpers { advised_diary, open_save, pass_days, resume }
+import ./helpers { Arrival, advised, alone, deliver, idle, open_save, pass_days, resume }
 
 with test_tabs
 
@@ -97,7 +97,7 @@ test "the notice is for one save, so another brings it back, and a new game take
   }))
 
   expect reported(tab) == [1]
-  tab.store(:local, "season", json.encode(Diary { moves: List.filled(23, Move.end_day) }))
+  tab.store(:local, "season", json.encode(idle(alone(1), 23)))
   expect reported(tab) == [3]
 
   tab.click("Play again")
@@ -105,22 +105,14 @@ test "the notice is for one save, so another brings it back, and a new game take
   expect reported(tab) == []
 }
 
-// A tab that's asleep misses what another writes, and then acts on what it last saw.
-type Arrival = loaded | heard | missed(press: Str)
-
 test "any save that can't be read is reported and kept, however it comes" {
   set_time_limit(120s)
-  whole = json.encode(advised_diary(1))
+  whole = json.encode(advised(alone(7, :stone), 1))
   save = each("", "null", `{"cargo":"gold"}`, `{"moves":["fly"]}`, whole[..whole.size - 1])
-  arrival =
-    each(Arrival.loaded, :heard, :missed("Undo"), :missed("Return one"), :missed("End the day"))
-
-  tab = if arrival == :loaded { open_save(save) } else { resume(Diary { moves: [:rent_locker] }) }
-  if arrival != :loaded {
-    tab.store(:local, "season", save, is_heard: arrival == :heard)
-  }
-
-  if arrival is :missed(label) { tab.click(label) }
+  arrival = each(Arrival.loaded, :heard, :missed)
+  tab = resume(Diary { moves: [:rent_locker] })
+  deliver(tab, save, arrival)
+  if arrival == :missed { tab.click(each("Undo", "Return one", "End the day")) }
   expect tab.is_visible(unreadable) and tab.stored(:local, "season") == save
 
   // This is the same diary that stands in for one that can't be read.
@@ -131,7 +123,7 @@ test "any save that can't be read is reported and kept, however it comes" {
 
 test "a move that another tab has made impossible is either not saved, or reported" {
   tab = resume(Diary { moves: [:rent_locker] })
-  tab.store(:local, "season", json.encode(Diary {}), is_heard: false)
+  deliver(tab, json.encode(Diary {}), :missed)
   tab.click("Return one")
   saved = json.decode<Diary>(tab.stored(:local, "season") else panic("the save has gone"))
   expect reported(tab).sum() == count_refused(saved)

@@ -1,7 +1,7 @@
 // Ending a day and starting a game can't be undone, so a slip of the finger must never do either.
 import json
 import test_tabs { css }
-import ./helpers { advised_diary, before_quiet_market, resume }
+import ./helpers { advised, alone, before_quiet_market, idle, resume }
 
 with test_tabs
 
@@ -34,11 +34,11 @@ fn undone(take kept: Diary) -> Diary {
 // The bell ends one day, and no other button does anything that lasts.
 fn meant_by(start: Diary, label: Str) -> Diary {
   if label != "End the day" { return undone(start) }
-  Diary { ..start, moves: start.moves + [:end_day] }
+  idle(start, 1)
 }
 
 fn before_last_suggestion() -> Diary {
-  var start = advised_diary(1)
+  var start = advised(alone(7, :stone), 1)
   start.moves.truncate(start.moves.size - 2)
   start
 }
@@ -46,7 +46,7 @@ fn before_last_suggestion() -> Diary {
 // Returns each button on which this slip does lasting harm, with the day on which it does.
 fn harmed_by(slip: Slip) -> List<(Text, Int)> {
   var harmed = List<(Text, Int)>()
-  for start in [before_last_suggestion(), before_quiet_market(), advised_diary(20)] {
+  for start in [before_last_suggestion(), before_quiet_market(), advised(alone(7, :stone), 20)] {
     // These are all the buttons but the deals, the tabs and the roster's headings.
     tab = resume(start)
     labels = tab.texts(css("button:enabled:not([aria-label], [role=tab], table *)"))

@@ -1,18 +1,13 @@
 // These read the picture and the race back, and compare them with what's worked out here from the
 // port's bare log.
 import test_tabs { BrowserTab, css, wait }
-import ./game { Game }
 import ./goods { Species }
-import ./helpers { advised_diary, dock, pass_days, resume }
+import ./helpers { advised, alone, dock, idle, pass_days, resume }
 import ./swap { Swap }
 
 with test_tabs
 
-fn log_after(days: Int) -> List<Exchange> {
-  var season = Game(1, :shell)
-  for _ in 0..days { season.play(:end_day) }
-  season.port.log
-}
+fn log_after(days: Size) -> List<Exchange> { idle(alone(1), days).replay().port.log }
 
 fn last_swaps(log: [Exchange], count: Int) -> List<Swap> {
   log.reversed()[..min(count, log.size)].map(exchange => exchange.swap)
@@ -91,7 +86,7 @@ test "the good that becomes money ends up shining at the center" {
 }
 
 test "the money is at the center, even if another good has lately been busier" {
-  tab = resume(advised_diary(20, port_number: 341))
+  tab = resume(advised(alone(341, :stone), 20))
   expect tab.is_visible("Humming stones are money") and tab.is_visible("The center is yours")
   expect tab.is_visible("Humming stones are in 50% of recent swaps")
   expect tab.is_visible("Feathers are in 56% of recent swaps")

@@ -1,7 +1,7 @@
 // Docking never erases a season that's under way without saying so.
 import json
 import test_tabs { BrowserTab, css, open_tab, wait }
-import ./helpers { dock, idle_contest, open_save, pass_days, resume }
+import ./helpers { Arrival, contest, deliver, dock, idle, pass_days, resume }
 
 with test_tabs
 
@@ -20,22 +20,18 @@ test "the dialog names the game that docking erases, and docking still takes one
   expect tab.is_visible("Port 42") and tab.is_visible("Day 1 of 20")
 }
 
-// A tab that's asleep misses what another writes, before its dialog opens or while it's open.
-type Arrival = loaded | heard | missed_before | missed_while_open
-
 test "a season is erased only once the dialog has named it, however it came to be in the save" {
   set_time_limit(120s)
   (port_number, days) = each((1, 0), (42, 19))
-  arrival = each(Arrival.loaded, :heard, :missed_before, :missed_while_open)
-  save = json.encode(idle_contest(days, port_number: port_number))
-  tab = if arrival == :loaded { open_save(save) } else { resume(idle_contest(each(3, 20))) }
-  if arrival == :missed_before { tab.store(:local, "season", save, is_heard: false) }
-  tab.click("New game")
-  if arrival is :heard | :missed_while_open {
-    tab.store(:local, "season", save, is_heard: arrival == :heard)
-  }
+  (arrival, is_dialog_open) =
+    each<(Arrival, Bool)>((:loaded, false), (:heard, true), (:missed, false), (:missed, true))
+  save = json.encode(idle(contest(port_number), days))
+  tab = resume(idle(contest(7), each(3, 20)))
+  if is_dialog_open { tab.click("New game") }
+  deliver(tab, save, arrival)
+  if not is_dialog_open { tab.click("New game") }
 
-  if arrival == :missed_while_open { tab.click("Dock with spores") }
+  if arrival == :missed and is_dialog_open { tab.click("Dock with spores") }
   expect tab.stored(:local, "season") == save
   expect warnings(tab) == ["Docking erases your game in port {port_number}, on day {days + 1}."]
 
@@ -45,7 +41,7 @@ test "a season is erased only once the dialog has named it, however it came to b
 }
 
 test "the dialog gives the day that's on the screen, until the last market has closed" {
-  tab = resume(idle_contest(19))
+  tab = resume(idle(contest(7), 19))
   tab.click("End the day")
   tab.click("New game")
   expect warnings(tab) == ["Docking erases your game in port 7, on day 20."]
@@ -57,7 +53,7 @@ test "nothing is said to be erased on a first visit, at an ending, or if the sav
   first = open_tab("/", browser: "new")
   expect first.is_visible("Dock with shells") and warnings(first) == []
 
-  tab = resume(idle_contest(20))
+  tab = resume(idle(contest(7), 20))
   tab.click("Play again")
   expect tab.is_visible("Dock with shells") and warnings(tab) == []
 
@@ -68,7 +64,7 @@ test "nothing is said to be erased on a first visit, at an ending, or if the sav
 
 test "the warning is just above the cargoes, and on a small phone's screen with them" {
   (width, height) = each((320, 568), (360, 640))
-  tab = resume(idle_contest(9))
+  tab = resume(idle(contest(7), 9))
   tab.resize(width, height)
   tab.click("New game")
   tab.focus("Dock with shells")
