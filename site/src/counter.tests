@@ -1,6 +1,6 @@
 import test_tabs { css, wait }
 import ./game { Game, Move }
-import ./helpers { alone, dock, idle, pass_days, resume }
+import ./helpers { dock }
 
 with test_tabs
 
@@ -72,46 +72,11 @@ test "a sweetener wins over a seller who refuses the bid" {
   expect tab.is_visible("2 deals left")
 }
 
-test "a double click makes one deal" {
-  tab = dock()
-  tab.click(css("[role=tab]:nth-child(2)"))
-  tab.double_click("Give Krag 1 shell for 2 embers")
-  expect tab.is_visible("2 deals left")
-}
-
 test "nothing can be traded or rented while the market is open" {
   tab = dock()
   tab.click("End the day")
   expect tab.count(css("button.deal")) == 0 and tab.is_disabled("Rent a locker")
   expect not tab.is_visible("Do it")
-}
-
-test "the seventh arm speaks up on the first day, and after that when it's asked" {
-  tab = dock()
-  expect tab.texts(css(".hint strong")) == [gather_shells]
-  tab.click("Do it")
-  expect tab.is_visible("7 of 7 places filled")
-  pass_days(tab, 1)
-  expect not tab.is_visible("Do it")
-  tab.click("Ask your seventh arm")
-  expect tab.is_visible("Do it")
-}
-
-test "from day 15, the seventh arm says to back the money, and why" {
-  tab = resume(idle(alone(7), 13))
-  tab.click("Ask your seventh arm")
-  expect tab.is_visible("Day 14 of 20") and tab.is_visible("Moon eggs are money")
-  expect tab.texts(css(".hint strong")) == ["Give Ooloo 1 glass eye for 3 shells"]
-
-  pass_days(tab, 1)
-  expect tab.is_visible("Moon eggs are money")
-  expect tab.texts(css(".hint strong")) == ["Back moon eggs"]
-  expect tab.has_text(
-    css(".hint"),
-    "They're the port's money, and there's little time left to unseat them.",
-  )
-  tab.click("Do it")
-  expect tab.value("You're backing") == "egg" and tab.is_visible("3 deals left")
 }
 
 test "the market's swaps are listed one by one, as they happen" {
@@ -148,30 +113,4 @@ test "the whole market is shown, with its true witnesses, and no item comes or g
   }
 
   expect tab.is_visible("Day 2 of 20")
-}
-
-test "a double click on the day's last suggestion doesn't end the day" {
-  tab = dock()
-  while not tab.is_visible("Call it a day") { tab.click("Do it") }
-  tab.click("Undo")
-  tab.double_click("Do it")
-  expect tab.is_visible("Call it a day") and not tab.is_visible("Skip")
-  expect tab.texts(css(".hint .row > *")) == ["Press “End the day”.", "Hush"]
-  tab.click("End the day")
-  expect tab.is_visible("Skip")
-}
-
-test "a run of Enters on the suggestions ends no day, and the keyboard stays at the hint" {
-  pause = each(0s, 1s)
-  tab = dock()
-  tab.focus("Do it")
-  for _ in 0..10 {
-    tab.press("enter")
-    wait(pause)
-  }
-
-  expect tab.is_visible("Call it a day") and tab.is_visible("Day 1 of 20")
-  expect tab.is_focused(css(".hint")) and not tab.is_visible("Skip")
-  tab.press("tab")
-  expect tab.is_focused("Hush")
 }

@@ -84,3 +84,19 @@ pub fn pass_days(tab: BrowserTab, days: Int) {
     if tab.is_visible("Skip") { tab.click("Skip") }
   }
 }
+
+pub type Evening = ordinary | quiet | last
+
+// The day's deals have been made, so the seventh arm says to end it.
+pub fn diary_at(evening: Evening) -> Diary {
+  if evening == :quiet { return before_quiet_market() }
+  var diary = advised(alone(7, :stone), if evening == :last { 20 } else { 2 })
+  _ = diary.moves.pop()
+  diary
+}
+
+pub fn open_at(evening: Evening) -> BrowserTab {
+  tab = resume(diary_at(evening))
+  tab.click("Ask your seventh arm")
+  tab
+}

@@ -1,6 +1,6 @@
 // The seventh arm's suggestions, as the page gives them.
 import test_tabs { BrowserTab, css }
-import ./helpers { dock, pass_days }
+import ./helpers { alone, dock, idle, pass_days, resume }
 
 with test_tabs
 
@@ -53,4 +53,32 @@ test "a hint that was asked for stays from day to day, until a reload" {
   expect tab.is_visible("Day 3 of 20") and suggested(tab) == []
   tab.click("Ask your seventh arm")
   expect suggested(tab) == shown
+}
+
+test "the seventh arm speaks up on the first day, and after that when it's asked" {
+  tab = dock()
+  expect suggested(tab) == ["Give Ooloo 1 old bone for 3 shells"]
+  tab.click("Do it")
+  expect tab.is_visible("7 of 7 places filled")
+  pass_days(tab, 1)
+  expect not tab.is_visible("Do it")
+  tab.click("Ask your seventh arm")
+  expect tab.is_visible("Do it")
+}
+
+test "from day 15, the seventh arm says to back the money, and why" {
+  tab = resume(idle(alone(7), 13))
+  tab.click("Ask your seventh arm")
+  expect tab.is_visible("Day 14 of 20") and tab.is_visible("Moon eggs are money")
+  expect suggested(tab) == ["Give Ooloo 1 glass eye for 3 shells"]
+
+  pass_days(tab, 1)
+  expect tab.is_visible("Moon eggs are money")
+  expect suggested(tab) == ["Back moon eggs"]
+  expect tab.has_text(
+    css(".hint"),
+    "They're the port's money, and there's little time left to unseat them.",
+  )
+  tab.click("Do it")
+  expect tab.value("You're backing") == "egg" and tab.is_visible("3 deals left")
 }

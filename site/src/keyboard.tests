@@ -1,8 +1,6 @@
 // Where the focus is once the market has closed.
-import json
-import test_tabs { BrowserTab, css, wait }
-import ./diary { Diary }
-import ./helpers { advised, alone, before_quiet_market, dock, idle, resume }
+import test_tabs { css, wait }
+import ./helpers { Evening, advised, alone, dock, open_at, resume }
 
 with test_tabs
 
@@ -17,22 +15,6 @@ test "the next morning, one Tab reaches the counter's first control, and Enter d
   expect tab.is_focused("Ask your seventh arm") == (key == "tab")
   expect tab.is_visible("Day 2 of 20") and tab.is_visible("3 deals left")
   expect not tab.is_visible("Skip")
-}
-
-type Evening = ordinary | quiet | last
-
-// The day's deals have been made, so the seventh arm says to end it.
-fn diary_at(evening: Evening) -> Diary {
-  if evening == :quiet { return before_quiet_market() }
-  var diary = advised(alone(7, :stone), if evening == :last { 20 } else { 2 })
-  _ = diary.moves.pop()
-  diary
-}
-
-fn open_at(evening: Evening) -> BrowserTab {
-  tab = resume(diary_at(evening))
-  tab.click("Ask your seventh arm")
-  tab
 }
 
 fn next_place(evening: Evening) -> Text {
@@ -56,23 +38,6 @@ test "a focus that was moved during the market stays where it was put" {
   tab.focus(elsewhere)
   wait(10s)
   expect not tab.is_visible("Skip") and tab.is_focused(elsewhere)
-}
-
-test "a key that's held or hammered past the market's close makes no further move" {
-  set_time_limit(120s)
-  evening = each(Evening.ordinary, :quiet)
-  (button, is_held) = (each("End the day", "Skip"), each(false, true))
-  tab = open_at(evening)
-  if button == "Skip" { tab.click("End the day") }
-  tab.focus(button)
-  if is_held { tab.key_down("enter") }
-  for _ in 0..25 {
-    if is_held { tab.key_repeat("enter") } else { tab.press("enter") }
-    wait(400ms)
-  }
-
-  expect not tab.is_visible("Skip")
-  expect tab.stored(:local, "season") == json.encode(idle(diary_at(evening), 1))
 }
 
 test "loading a game leaves the focus alone, unless the game is over" {

@@ -1,6 +1,6 @@
 // The page never leaves out a saved move, or sets a save aside, without saying so.
 import json
-import test_tabs { BrowserTab, css, open_tab, wait }
+import test_tabs { BrowserTab, css, open_blank_tab, open_tab, wait }
 import ./diary { Diary }
 import ./game { Game, Move }
 import ./helpers { Arrival, advised, alone, deliver, idle, open_save, pass_days, resume }
@@ -38,6 +38,14 @@ test "a save that was edited to dock with another good opens, and its rival back
   expect not tab.is_visible(unreadable) and tab.count(css(".toast")) == 0
   expect tab.texts(css(".ledger .named")) == ["3 cogs", "2 embers"]
   expect tab.texts(css(".rival dd .named")) == ["shells", "3 shells", "2 glass eyes"]
+}
+
+test "a damaged save leads to a new game" {
+  tab = open_blank_tab()
+  tab.store(:local, "season", `{"port_number": -5}`)
+  tab.visit("/")
+  tab.click("Dock with shells")
+  expect tab.is_visible("Day 1 of 20")
 }
 
 test "a save that can't be read is reported, and is untouched until the player docks" {

@@ -1,9 +1,66 @@
-// Docking never erases a season that's under way without saying so.
+// The opening dialog. Docking never erases a season that's under way without saying so.
 import json
 import test_tabs { BrowserTab, css, open_tab, wait }
 import ./helpers { Arrival, contest, deliver, dock, idle, pass_days, resume }
 
 with test_tabs
+
+test "a game can't start without a cargo and a real port" {
+  tab = open_tab("/")
+  tab.press("escape")
+  tab.type("Port number", each("", "0", "10000", "moon"))
+  expect tab.is_disabled("Dock with spores")
+  tab.type("Port number", "42")
+  tab.click("Dock with spores")
+  expect tab.is_visible("Port 42") and not tab.is_visible("Dock with spores")
+}
+
+test "the choice of a rival starts as in the current game, or else alone" {
+  tab = open_tab("/")
+  expect tab.is_checked("Play alone") and not tab.is_checked("Play against a rival")
+  tab.click("Play against a rival")
+  tab.type("Port number", "7")
+  tab.click("Dock with spores")
+  expect tab.texts(css(".rival dd .named")) == ["humming stones", "3 humming stones", "2 spores"]
+
+  // A choice that's called off is forgotten.
+  tab.click("New game")
+  tab.click("Play alone")
+  tab.click("Keep my current game")
+  tab.click("New game")
+  expect tab.is_checked("Play against a rival") and not tab.is_checked("Play alone")
+
+  tab.click("Play alone")
+  tab.click("Dock with spores")
+  expect tab.count(css(".rival")) == 0
+  tab.click("New game")
+  expect tab.is_checked("Play alone")
+}
+
+test "a new game can be called off, and stops the market if it isn't" {
+  tab = dock()
+  pass_days(tab, 2)
+  tab.click("New game")
+  tab.click("Keep my current game")
+  expect tab.is_visible("Day 3 of 20")
+
+  tab.click("End the day")
+  tab.click("New game")
+  tab.click("Dock with spores")
+  expect not tab.is_visible("Skip")
+  wait(10s)
+  expect tab.is_visible("Day 1 of 20")
+}
+
+test "a new game stops the rival in the middle of its turn" {
+  tab = resume(contest(7))
+  tab.click("End the day")
+  tab.click("New game")
+  tab.click("Dock with spores")
+  wait(10s)
+  expect tab.is_visible("Day 1 of 20")
+    and tab.is_visible("It takes its first turn when you end the day.")
+}
 
 fn warnings(tab: BrowserTab) -> List<Text> { tab.texts(css(".welcome .warning")) }
 
