@@ -41,7 +41,7 @@ fn Alien.finds_easier(self, offered: Good, asked: Good) -> Bool {
   belief > @memory.belief(asked) and belief * 3 >= @memory.strongest_belief()
 }
 
-// How many of `asked` the player can haggle out of the alien for one `offered`, if it accepts.
+// How many of `asked` a speculator can haggle out of the alien for one `offered`, if it accepts.
 pub fn Alien.best_lot(self, offered: Good, asked: Good) -> Lot {
   // It's one item and the extras. Only an extra is ever held back, and only one.
   spec is_wanted = (offered == @need and @hold.count(offered) == 0) or @memory.trusted() == offered

@@ -3,13 +3,13 @@ import ./counter { Counter }
 import ./day_bar { DayBar }
 import ./dossier { Dossier }
 import ./ending { Ending }
-import ./focus
 import ./game { Game }
 import ./help { Help }
 import ./hint { Hint }
 import ./hoard { Hoard }
 import ./keyboard { KeepPlace }
 import ./market
+import ./picked
 import ./port { Port }
 import ./presses
 import ./race { Race }
@@ -62,7 +62,7 @@ view Page() {
         if session.game.is_over() {
           <Ending on.restart={@is_choosing_cargo = true}/>
         } else {
-          if focus.subject is none { <Hint/> }
+          if picked.subject is none { <Hint/> }
           <Counter/>
         }
       </section>

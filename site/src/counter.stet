@@ -2,8 +2,8 @@
 import widgets/tabs
 import ./deal_rows { BidRow, ExchangeRow, TradeRow }
 import ./deals
-import ./focus
 import ./goods { Good }
+import ./picked
 import ./rival { RivalsMoves }
 import ./session
 import ./swap { Swap }
@@ -77,9 +77,9 @@ view MarketReport() {
 view Desks() {
   live backed = session.game.player.backed
   live trades =
-    deals.trades(session.game.port, session.game.room()).filter(swap => focus.includes(swap))
+    deals.trades(session.game.port, session.game.room()).filter(swap => picked.includes(swap))
   live bids =
-    deals.bids(session.game.port, @backed).filter(bid => focus.includes(bid.unsweetened()))
+    deals.bids(session.game.port, @backed).filter(bid => picked.includes(bid.unsweetened()))
 
   fn count_at(desk: Desk) -> Int {
     if desk == :subsidize {
@@ -101,7 +101,7 @@ view Desks() {
   </tabs.Tabs>
   <tabs.Panel id="desks" class="desk">
     <p class="purpose">{@desk.purpose(@backed)}</p>
-    if count_at(@desk) == 0 and focus.subject is not none {
+    if count_at(@desk) == 0 and picked.subject is not none {
       <p class="notice">"No deal here matches what you've picked."</p>
     } else if count_at(@desk) == 0 {
       <p class="notice">{@desk.excuse(@backed, session.port.alien(@backed.maker()).need)}</p>

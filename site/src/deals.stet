@@ -35,7 +35,7 @@ pub fn trades(port: Port, room: Int, who: Speculator = :player) -> List<Swap> {
   swaps.sorted_by(swap => -full_lot(port, swap))
 }
 
-// What the trade would bring if the player had room for it all.
+// What the trade would bring if the speculator had room for it all.
 pub fn full_lot(port: Port, swap: Swap) -> Int {
   port.alien(swap.seller).lot_on_offer(swap.paid, swap.bought)
 }

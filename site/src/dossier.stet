@@ -2,10 +2,10 @@
 import icons { Icon }
 import ./alien { Alien }
 import ./creatures { Portrait }
-import ./focus
 import ./goods { Good, Species }
 import ./hindsight
 import ./news
+import ./picked
 import ./tokens { Named, Token }
 import ./wealth { Poll }
 
@@ -25,10 +25,10 @@ table rumor_about(species: Species) -> Str {
 }
 
 pub view Dossier() {
-  subject = focus.subject else return
+  subject = picked.subject else return
 
   <div class="dossier">
-    <button class="icon ghost small close" aria-label="Show all deals" on.click={focus.clear()}>
+    <button class="icon ghost small close" aria-label="Show all deals" on.click={picked.clear()}>
       <Icon name={icons.x}/>
     </button>
     match subject {

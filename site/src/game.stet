@@ -22,11 +22,10 @@ const days_before_arrival = 2
 // Setting none aside clears the choice.
 pub type Move = deal(Swap) | rent_locker | return_locker | back(Good) | set_aside(Good?) | end_day
 
-// How the port stood as a day began, what the player had just paid in rent, and what the rival had
-// just done and paid.
+// How long the log was as a day began, what the player had just paid in rent, and what the rival
+// had just done and paid.
 pub data Dawn {
   swaps_so_far: Size,
-  poll: Poll,
   rent: List<Good> = [],
   rival_moves: List<Move> = [],
   rival_rent: List<Good> = [],
@@ -131,7 +130,7 @@ pub fn Game.new(seed: Int, backed: Good, has_rival: Bool = false) -> Game {
     market.pass_night(edit port)
   }
 
-  dawn = Dawn { swaps_so_far: port.log.size, poll: Poll(port) }
+  dawn = Dawn { swaps_so_far: port.log.size }
   Game { port, player: Seat { backed }, rival, dawns: [dawn], rng }
 }
 
@@ -499,14 +498,7 @@ fn Game.end_day(edit self, take rival_moves: List<Move>) {
     if @rival is not none { rival_rent = @collect_rent(:rival) }
   }
 
-  @dawns.push(Dawn {
-    swaps_so_far: @port.log.size,
-    poll: Poll(@port),
-    rent,
-    rival_moves,
-    rival_rent,
-  })
-
+  @dawns.push(Dawn { swaps_so_far: @port.log.size, rent, rival_moves, rival_rent })
   @player.deals_left = deals_a_day
   if edit @rival is some(rival) { rival.deals_left = deals_a_day }
 }

@@ -29,7 +29,7 @@ pub fn node(good: Good, pull: F64) -> Point {
 }
 
 // The more swaps a good is in, the further it's pulled. Only one can go all the way, so that two
-// rivals don't meet in the middle. That's the money, or the hub while there's none.
+// busy goods don't meet in the middle. That's the money, or the hub while there's none.
 pub fn pulls(web: Web, money: Good?) -> List<F64> {
   // The money is at the center, and every other good is less than halfway there.
   claim result.size == 12

@@ -42,7 +42,7 @@ pub fn rivals_move(move: Move) -> Text {
     :return_locker => "The rival returned a locker."
     :back(good) => "The rival switched to backing {good.many}."
     :set_aside(_) => panic("the rival sets nothing aside")
-    :end_day => "The rival called it a day."
+    :end_day => panic("the rival's turn stops short of ending the day")
   }
 }
 

@@ -1,4 +1,4 @@
-// The page never leaves out a saved move, or sets a save aside, without saying so.
+// The page never leaves out a saved move, or passes over a save, without saying so.
 import json
 import test_tabs { BrowserTab, css, open_blank_tab, open_tab, wait }
 import ./diary { Diary }

@@ -1,11 +1,11 @@
 // The picture of the station: twelve berths in a ring, round the web of exchanges.
 import ./alien { Alien }
 import ./creatures { Creature, RivalCreature }
-import ./focus
 import ./game { Seat }
 import ./goods { Good }
 import ./layout { Point }
 import ./news
+import ./picked
 import ./port { Port }
 import ./swap { Exchange }
 import ./tokens { Disc }
@@ -113,17 +113,17 @@ view Mooring(backed: Good) {
 }
 
 // A part of the picture that works as a toggle button.
-view Pickable(subject: focus.Subject, at: Point, label: Str, children: view(), ...g) {
+view Pickable(subject: picked.Subject, at: Point, label: Str, children: view(), ...g) {
   <g
     transform="translate({at.text()})"
     role="button"
     tabindex="0"
     aria-label={label}
-    aria-pressed={focus.subject == subject}
+    aria-pressed={picked.subject == subject}
     data-tip="{label}"
-    on.click={focus.toggle(subject)}
-    on.keydown.enter={focus.toggle(subject)}
-    on.keydown.space.prevent={focus.toggle(subject)}
+    on.click={picked.toggle(subject)}
+    on.keydown.enter={picked.toggle(subject)}
+    on.keydown.space.prevent={picked.toggle(subject)}
     ...
   >
     children()

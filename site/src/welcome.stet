@@ -2,10 +2,10 @@
 import widgets/dialog
 import ./creatures { Portrait }
 import ./diary { PortNumber }
-import ./focus
 import ./game { season_days }
 import ./goods { Good, Species }
 import ./news
+import ./picked
 import ./presses
 import ./session
 import ./tokens { Token }
@@ -35,7 +35,7 @@ pub view Welcome(on.close) {
     if @warning is not none and @warning != shown { return }
 
     session.dock(@port_number else return, cargo, @has_rival)
-    focus.clear()
+    picked.clear()
     on.close()
   }
 

@@ -6,8 +6,8 @@ pub type Subject = species(Species) | good(Good)
 
 pub var subject: Subject? = none
 
-pub fn toggle(picked: Subject) {
-  @subject = if @subject == picked { none } else { picked }
+pub fn toggle(choice: Subject) {
+  @subject = if @subject == choice { none } else { choice }
 }
 
 pub fn clear() { @subject = none }
