@@ -28,7 +28,7 @@ pub data Advice { move: Move, reason: Reason }
 // The merits were tuned by playing a few hundred seasons.
 data Idea { swap: Swap, reason: Reason, merit: F64 }
 
-pub fn advise(game: Game, who: Speculator = :player) -> Advice {
+pub fn advise(game: Game, who: Speculator) -> Advice {
   require game.has(who)
   claim never panics
   claim terminates
@@ -97,7 +97,6 @@ fn ideas(game: Game, who: Speculator) -> List<Idea> {
   // Only the want of room can stand in an idea's way, and only while there's a locker to rent.
   claim every idea in result {
     game.port.allows(idea.swap, who)
-      and idea.swap.terms is not :plain(_)
       and (game.allows(:rent_locker, who) or idea.swap.lot() <= game.room(who) + 1)
   }
 

@@ -36,9 +36,9 @@ test "every suggestion is a legal move" (seed: u16, backed: Good) {
 test "no hint on the last day speaks of rent, or says to return a locker" {
   set_time_limit(120s)
   var game = advised(alone(each(1, 2, 3, 4, 5, 6), :stone), 19).replay()
-  if game.allows(:rent_locker) { game.play(:rent_locker) }
+  if game.allows(:rent_locker, :player) { game.play(:rent_locker) }
   while not game.is_over() {
-    hint = advise(game)
+    hint = advise(game, :player)
     expect hint.move != :return_locker and not hint.reason.text.contains("rent")
     game.play(hint.move)
   }
@@ -47,7 +47,7 @@ test "no hint on the last day speaks of rent, or says to return a locker" {
 test "the rival is advised as a player who had docked with its cargo would be" (seed: u16) {
   for docked_with in [Good.shell, :spore, :stone] {
     against = Game(seed, docked_with, has_rival: true)
-    expect advise(against, :rival) == advise(Game(seed, against.seat(:rival).backed))
+    expect advise(against, :rival) == advise(Game(seed, against.seat(:rival).backed), :player)
   }
 }
 

@@ -76,10 +76,10 @@ view MarketReport() {
 
 view Desks() {
   live backed = session.game.player.backed
-  live trades =
-    deals.trades(session.game.port, session.game.room()).filter(swap => picked.includes(swap))
-  live bids =
-    deals.bids(session.game.port, @backed).filter(bid => picked.includes(bid.unsweetened()))
+  live trades = deals.trades(session.game.port, session.game.room(:player), :player)
+    .filter(swap => picked.includes(swap))
+  live bids = deals.bids(session.game.port, @backed, :player)
+    .filter(bid => picked.includes(bid.unsweetened()))
 
   fn count_at(desk: Desk) -> Int {
     if desk == :subsidize {

@@ -12,7 +12,7 @@ spec fn are_open(swaps: [Swap], port: Port, room: Int, who: Speculator) -> Bool 
 
 // Every trade that an alien would make with `who`, each for the largest lot that it would
 // give and that `room` spare places can take. The most generous come first.
-pub fn trades(port: Port, room: Int, who: Speculator = :player) -> List<Swap> {
+pub fn trades(port: Port, room: Int, who: Speculator) -> List<Swap> {
   claim are_open(result, port, room, who)
 
   var swaps = List<Swap>()
@@ -52,7 +52,7 @@ pub fn Bid.sweetened(self, sweetener: Good) -> Swap {
 }
 
 // Every bid in which an alien is trying to pay with `paid`, and `who` could help.
-pub fn bids(port: Port, paid: Good, who: Speculator = :player) -> List<Bid> {
+pub fn bids(port: Port, paid: Good, who: Speculator) -> List<Bid> {
   claim every bid in result {
     every good in bid.sweeteners { port.allows(bid.sweetened(good), who) }
   }

@@ -71,11 +71,11 @@ pub fn Diary.record(edit self, move: Move) {
     before = Diary { ..self, moves: @moves[..@moves.size - 1] }.replay()
 
     // A choice that was refused stays in the save, like any other.
-    if before.allows(last) {
+    if before.allows(last, :player) {
       _ = @moves.pop()
 
       // The rules refuse a choice that changes nothing.
-      if not before.allows(move) { return }
+      if not before.allows(move, :player) { return }
     }
   }
 

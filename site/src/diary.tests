@@ -31,7 +31,7 @@ test "a save that was edited by hand gains no fourth deal, and no twenty-first d
   var diary = json.decode<Diary>(two_days)
   _ = diary.moves.pop()
   port = diary.replay().port
-  diary.moves.push(:deal(deals.trades(port, 0)[0]))
+  diary.moves.push(:deal(deals.trades(port, 0, :player)[0]))
   expect diary.replay().port == port
 
   ended = idle(diary, 19).replay()
@@ -76,7 +76,7 @@ fn move_for(step: Step, game: Game) -> Move? {
   match step {
     :back(pick) => Move.back(Good.from_name(pick.name) else :bone)
     :set_aside(pick) => Move.set_aside(Good.from_name(pick.name))
-    :deal => Move.deal(try deals.trades(game.port, game.room()).first())
+    :deal => Move.deal(try deals.trades(game.port, game.room(:player), :player).first())
     :rent_locker => Move.rent_locker
     :end_day => Move.end_day
     :undo => none
@@ -93,7 +93,7 @@ test "each Undo takes back one move, or one whole run of choices in a list" (ste
     if step == :undo {
       diary.undo()
       if marks.pop() is some(mark) { game = mark.before }
-    } else if move_for(step, game) is some(move) and game.allows(move) {
+    } else if move_for(step, game) is some(move) and game.allows(move, :player) {
       list: Text? = match step {
         :back(_) => "backing"
         :set_aside(_) => "aside"

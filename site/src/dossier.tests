@@ -72,7 +72,7 @@ test "what's picked is described as it's pictured, in the middle of a market" {
   var port = diary.replay().port
   ended = idle(diary, 1).replay().port
   first = ended.log[port.log.size]
-  port.exchange(first.swap, first.witnesses)
+  port.exchange(first.swap, first.witnesses, dealer: none)
 
   tab = resume(diary)
   tab.click("End the day")

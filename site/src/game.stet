@@ -158,7 +158,7 @@ pub fn Game.seat(self, who: Speculator) -> Seat {
 
 pub fn Seat.capacity(self) -> Int { arms + locker_size * @lockers }
 
-pub fn Game.room(self, who: Speculator = :player) -> Int {
+pub fn Game.room(self, who: Speculator) -> Int {
   require @has(who)
 
   @seat(who).capacity() - @port.cargo_of(who).total()
@@ -172,7 +172,7 @@ pub fn Game.spare_items(self, who: Speculator) -> Int {
   cargo.total() - cargo.count(seat.backed) - seat.lockers
 }
 
-pub fn Game.allows(self, move: Move, who: Speculator = :player) -> Bool {
+pub fn Game.allows(self, move: Move, who: Speculator) -> Bool {
   require @has(who)
   spec lockers = @seat(who).lockers
   spec items = @port.cargo_of(who).total()
@@ -181,10 +181,7 @@ pub fn Game.allows(self, move: Move, who: Speculator = :player) -> Bool {
   claim if is_open and move == :end_day { result }
 
   // A deal that the port allows is refused only for want of room, or of a deal to spend on it.
-  claim if is_open
-      and move is :deal(swap)
-      and swap.terms is not :plain(_)
-      and @port.allows(swap, who) {
+  claim if is_open and move is :deal(swap) and @port.allows(swap, who) {
     gained = if swap.terms is :haggled(lot) { lot - 1 } else { -1 }
     result == (@seat(who).deals_left > 0 and items + gained <= 7 + 14 * lockers)
   }
@@ -205,10 +202,7 @@ pub fn Game.allows(self, move: Move, who: Speculator = :player) -> Bool {
 
   seat = @seat(who)
   match move {
-    :deal(swap) => seat.deals_left > 0
-      and swap.terms is not :plain(_)
-      and swap.lot() <= @room(who) + 1
-      and @port.allows(swap, who)
+    :deal(swap) => seat.deals_left > 0 and swap.lot() <= @room(who) + 1 and @port.allows(swap, who)
     :rent_locker => seat.lockers < most_lockers
     :return_locker => seat.lockers > 0 and @room(who) >= locker_size
     :back(good) => good != seat.backed
@@ -334,7 +328,7 @@ proof fn turn_then_market(was: Port, opening: Port, now: Port) {
 
 // Makes the player's move. The rival takes its turn as part of ending the day.
 pub fn Game.play(edit self, move: Move) {
-  claim succeeds == old @allows(move)
+  claim succeeds == old @allows(move, :player)
   claim if fails { identical(self, old self) }
   claim if succeeds and move != :end_day { is_made(move, :player, old self, self) }
   claim if move != :end_day { identical(@rng, old @rng) }
@@ -367,7 +361,7 @@ pub fn Game.play(edit self, move: Move) {
   // In a game alone, nothing comes between the player's day and the market.
   claim if days_ended == 1 and @rival is none { market.only_aliens_traded(old @port, @port) }
 
-  if not @allows(move) { fail Refused {} }
+  if not @allows(move, :player) { fail Refused {} }
   if move != :end_day { return @make_move(move, :player) }
   rival_moves = @take_rivals_turn()
   spec opening = @port

@@ -11,7 +11,9 @@ fn buy_shells(game: Game, lot: Int) -> Move {
 test "a trade uses a deal, and the next day brings three more" {
   var game = Game(1, :shell)
   game.play(buy_shells(game, 3))
-  expect game.port.cargo.count(:shell) == 6 and game.room() == 0 and game.player.deals_left == 2
+  expect game.port.cargo.count(:shell) == 6
+    and game.room(:player) == 0
+    and game.player.deals_left == 2
   game.play(:end_day)
   expect game.day() == 2 and game.player.deals_left == 3
 }
@@ -20,18 +22,18 @@ test "a lot that doesn't fit needs a locker, which can't be returned while it's 
   var game = Game(1, :shell)
   game.play(buy_shells(game, 3))
   game.play(:end_day)
-  expect not game.allows(buy_shells(game, 2)) and game.allows(buy_shells(game, 1))
+  expect not game.allows(buy_shells(game, 2), :player) and game.allows(buy_shells(game, 1), :player)
   game.play(:rent_locker)
-  expect game.allows(:return_locker)
+  expect game.allows(:return_locker, :player)
   game.play(buy_shells(game, 2))
-  expect game.room() == 13 and not game.allows(:return_locker)
+  expect game.room(:player) == 13 and not game.allows(:return_locker, :player)
 }
 
 test "rent takes the backed good after the others, and lockers that can't be paid for are lost" {
   var game = Game(1, :shell)
   spare = game.port.alien(:ooloo).need
   for _ in 0..3 { game.play(:rent_locker) }
-  expect not game.allows(:rent_locker)
+  expect not game.allows(:rent_locker, :player)
 
   game.play(:end_day)
   expect game.dawns[1].rent == [spare, spare, :shell] and game.player.lockers == 3
@@ -41,7 +43,7 @@ test "rent takes the backed good after the others, and lockers that can't be pai
 
 test "nothing can be done after the twentieth day" (move: Move) {
   game = idle(alone(1, :spore), 20).replay()
-  expect game.is_over() and not game.allows(move)
+  expect game.is_over() and not game.allows(move, :player)
 }
 
 test "the player docks in a port that has no money" (seed: u32, backed: Good) {
@@ -51,13 +53,13 @@ test "the player docks in a port that has no money" (seed: u32, backed: Good) {
 test "a fourth deal is refused, whatever other moves come between" {
   var game = Game(1, :shell)
   for other in [Move.rent_locker, :back(:cog), :rent_locker] {
-    game.play(:deal(deals.trades(game.port, 0)[0]))
+    game.play(:deal(deals.trades(game.port, 0, :player)[0]))
     game.play(other)
   }
 
   game.play(:return_locker)
-  fourth = deals.trades(game.port, 0)[0]
-  expect game.port.allows(fourth)
+  fourth = deals.trades(game.port, 0, :player)[0]
+  expect game.port.allows(fourth, dealer: :player)
   expect game.play(:deal(fourth)) fails Refused {}
 }
 
@@ -132,8 +134,8 @@ fn end_day_against_model(edit game: Game) {
 
   var moves = List<Move>()
   while model.day() == game.day() {
-    moves.push(advise(model).move)
-    model.play(advise(model).move)
+    moves.push(advise(model, :player).move)
+    model.play(advise(model, :player).move)
   }
 
   game.play(:end_day)
@@ -155,8 +157,8 @@ test "every evening, the rival fares just as a player who followed the hints in 
   set_time_limit(120s)
   var game = Game(seed, backed, has_rival: true)
   while not game.is_over() {
-    while game.day() <= days_of_play and advise(game).move != :end_day {
-      game.play(advise(game).move)
+    while game.day() <= days_of_play and advise(game, :player).move != :end_day {
+      game.play(advise(game, :player).move)
     }
 
     end_day_against_model(edit game)
@@ -175,8 +177,8 @@ test "the rival loses a locker that it can't pay for" {
 fn spendthrift_season(seed: Int, has_rival: Bool) -> Game {
   var game = Game(seed, [Good.spore, :stone, :shell][seed % 3], has_rival)
   while not game.is_over() {
-    while advise(game).move != :end_day { game.play(advise(game).move) }
-    while game.allows(:rent_locker) { game.play(:rent_locker) }
+    while advise(game, :player).move != :end_day { game.play(advise(game, :player).move) }
+    while game.allows(:rent_locker, :player) { game.play(:rent_locker) }
     game.play(:end_day)
   }
 
@@ -197,9 +199,9 @@ test "with nothing set aside, the rent takes what it always has" {
 
 test "a good that's held can be set aside, with no deal left, until the choice is cleared" {
   var game = Game(1, :shell)
-  expect game.player.aside is none and not game.allows(:set_aside(none))
-  expect not game.allows(:set_aside(:cog))
-  for _ in 0..3 { game.play(:deal(deals.trades(game.port, 0)[0])) }
+  expect game.player.aside is none and not game.allows(:set_aside(none), :player)
+  expect not game.allows(:set_aside(:cog), :player)
+  for _ in 0..3 { game.play(:deal(deals.trades(game.port, 0, :player)[0])) }
 
   for good in game.port.cargo.kinds() {
     game.play(:set_aside(good))
@@ -265,16 +267,16 @@ test "setting a good aside changes no hint and nobody else's evening, and saves 
     var saving = copy plain
     kinds = plain.port.cargo.kinds()
     saving.play(:set_aside(kinds[pick % kinds.size]))
-    while advise(plain).move != :end_day {
-      hint = advise(plain)
-      expect advise(saving) == hint
+    while advise(plain, :player).move != :end_day {
+      hint = advise(plain, :player)
+      expect advise(saving, :player) == hint
       plain.play(hint.move)
       saving.play(hint.move)
     }
 
-    expect advise(saving) == advise(plain)
+    expect advise(saving, :player) == advise(plain, :player)
     for move in [Move.rent_locker, :rent_locker, :end_day] {
-      if not plain.allows(move) { continue }
+      if not plain.allows(move, :player) { continue }
       plain.play(move)
       saving.play(move)
     }

@@ -32,7 +32,7 @@ pub fn advised(take diary: Diary, last_day: Int) -> Diary {
 pub fn follow_hints(edit game: Game, last_day: Int) -> List<Move> {
   var moves = List<Move>()
   while game.day() <= last_day {
-    move = advice.advise(game).move
+    move = advice.advise(game, :player).move
     game.play(move)
     moves.push(move)
   }

@@ -21,7 +21,7 @@ var is_wanted: Bool? = none
 pub view Hint() {
   if session.is_market_open { return }
   if @is_wanted else (session.game.day() == 1) {
-    suggestion = advice.advise(session.game)
+    suggestion = advice.advise(session.game, :player)
     <aside class="hint" tabindex="-1">
       <small class="source">"Your seventh arm has an idea"</small>
       <strong>{describe(suggestion.move)}</strong>

@@ -81,12 +81,14 @@ pub fn hold_market(edit port: Port, edit rng: Rng) {
     invariant holds_follow_log(old port, port)
 
     best = best_swap(port, buyer, edit rng) else continue
-    port.exchange(best, draw_passers_by(edit rng)) catch _ { panic("the port allowed this swap") }
+    port.exchange(best, draw_passers_by(edit rng), dealer: none) catch _ {
+      panic("the port allowed this swap")
+    }
   }
 }
 
 spec fn is_refused(port: Port, buyer: Species, seller: Species, paid: Good, bought: Good) -> Bool {
-  not port.allows(Swap { seller, paid, bought, terms: :plain(buyer) })
+  not port.allows(Swap { seller, paid, bought, terms: :plain(buyer) }, dealer: none)
 }
 
 spec fn has_no_swap(port: Port, buyer: Species, seller: Species) -> Bool {
@@ -97,7 +99,10 @@ spec fn has_no_swap(port: Port, buyer: Species, seller: Species) -> Bool {
 
 fn best_swap(port: Port, buyer: Species, edit rng: Rng) -> Swap? {
   // An alien only goes home empty-handed if there's no swap that it could make.
-  claim if result is some(swap) { swap.terms == :plain(buyer) and port.allows(swap) }
+  claim if result is some(swap) {
+    swap.terms == :plain(buyer) and port.allows(swap, dealer: none)
+  }
+
   claim if result is none {
     every seller: Species { has_no_swap(port, buyer, seller) }
   }
@@ -119,7 +124,10 @@ fn draw_passers_by(edit rng: Rng) -> List<Species> {
 }
 
 fn swaps_between(port: Port, buyer: Species, seller: Species) -> List<Swap> {
-  claim every swap in result { swap.terms == :plain(buyer) and port.allows(swap) }
+  claim every swap in result {
+    swap.terms == :plain(buyer) and port.allows(swap, dealer: none)
+  }
+
   claim if result.is_empty() { has_no_swap(port, buyer, seller) }
 
   var swaps = List<Swap>()
@@ -138,7 +146,7 @@ fn swaps_between(port: Port, buyer: Species, seller: Species) -> List<Swap> {
       }
 
       swap = Swap { seller, paid, bought, terms: :plain(buyer) }
-      if port.allows(swap) { swaps.push(swap) }
+      if port.allows(swap, dealer: none) { swaps.push(swap) }
     }
   }
 

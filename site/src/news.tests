@@ -7,7 +7,7 @@ fn win_over(edit port: Port, sellers: [Species], good: Good) {
     for round in 0..16 {
       bought = if round % 2 == 0 { Good.cog } else { Good.bone }
       port.supply(seller, bought, 1)
-      port.exchange(Swap { seller, paid: good, bought, terms: :haggled(1) }, [])
+      port.exchange(Swap { seller, paid: good, bought, terms: :haggled(1) }, [], dealer: :player)
       port.consume(seller)
     }
   }

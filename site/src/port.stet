@@ -77,14 +77,15 @@ pub fn Port.alien(self, species: Species) -> read Alien {
   @aliens[Int(species)]
 }
 
-spec fn has_the_goods(swap: Swap, port: Port, dealer: Speculator) -> Bool {
+spec fn has_the_goods(swap: Swap, port: Port, dealer: Speculator?) -> Bool {
   on_sale = port.alien(swap.seller).hold.count(swap.bought)
-  match swap.terms {
-    :haggled(lot) => on_sale >= lot and port.cargo_of(dealer).count(swap.paid) >= 1
-    :plain(buyer) => on_sale >= 1 and port.alien(buyer).hold.count(swap.paid) >= 1
-    :subsidized(buyer, sweetener) => on_sale >= 1
+  match (swap.terms, dealer) {
+    (:haggled(lot), some(who)) => on_sale >= lot and port.cargo_of(who).count(swap.paid) >= 1
+    (:plain(buyer), none) => on_sale >= 1 and port.alien(buyer).hold.count(swap.paid) >= 1
+    (:subsidized(buyer, sweetener), some(who)) => on_sale >= 1
       and port.alien(buyer).hold.count(swap.paid) >= 1
-      and port.cargo_of(dealer).count(sweetener) >= 1
+      and port.cargo_of(who).count(sweetener) >= 1
+    else => false
   }
 }
 
@@ -102,20 +103,23 @@ spec fn is_agreed(swap: Swap, port: Port) -> Bool {
 }
 
 // Whether everyone has what they'd hand over, and each alien is willing. `dealer` is who haggles or
-// adds the sweetener, so a plain swap has no use for it.
-pub fn Port.allows(self, swap: Swap, dealer: Speculator = :player) -> Bool {
+// adds the sweetener, so a plain swap has none, and any other has one.
+pub fn Port.allows(self, swap: Swap, dealer: Speculator?) -> Bool {
   claim result == (has_the_goods(swap, self, dealer) and is_agreed(swap, self))
 
   (seller, paid, bought) = (@alien(swap.seller), swap.paid, swap.bought)
   if seller.hold.count(bought) < swap.lot() { return false }
 
-  cargo = @cargo_of(dealer)
   match swap.terms {
-    :haggled(lot) =>
-      cargo.has(paid) and seller.accepts(paid, bought) and lot <= seller.best_lot(paid, bought)
-    :plain(buyer) => @would_buy(buyer, swap) and seller.accepts(paid, bought)
-    :subsidized(buyer, sweetener) =>
-      cargo.has(sweetener) and @would_buy(buyer, swap) and seller.accepts(sweetener, bought)
+    :haggled(lot) => dealer is some(who)
+      and @cargo_of(who).has(paid)
+      and seller.accepts(paid, bought)
+      and lot <= seller.best_lot(paid, bought)
+    :plain(buyer) => dealer is none and @would_buy(buyer, swap) and seller.accepts(paid, bought)
+    :subsidized(buyer, sweetener) => dealer is some(who)
+      and @cargo_of(who).has(sweetener)
+      and @would_buy(buyer, swap)
+      and seller.accepts(sweetener, bought)
   }
 }
 
@@ -142,8 +146,9 @@ pub spec fn is_willing(swap: Swap, port: Port) -> Bool {
   }
 }
 
-pub spec fn leaves_other_cargo(who: Speculator, was: Port, now: Port) -> Bool {
-  if who == :player { now.rival_cargo == was.rival_cargo } else { now.cargo == was.cargo }
+// No speculator's items have moved but those of `who`, if that's anyone.
+pub spec fn leaves_other_cargo(who: Speculator?, was: Port, now: Port) -> Bool {
+  every other: Speculator { other == who or now.cargo_of(other) == was.cargo_of(other) }
 }
 
 pub spec fn has_same_cargoes(was: Port, now: Port) -> Bool {
@@ -151,13 +156,18 @@ pub spec fn has_same_cargoes(was: Port, now: Port) -> Bool {
 }
 
 // Each trader has got just what the swap promised, and nobody else's items have moved.
-pub spec fn is_delivered(swap: Swap, dealer: Speculator, was: Port, now: Port) -> Bool {
+pub spec fn is_delivered(swap: Swap, dealer: Speculator?, was: Port, now: Port) -> Bool {
   leaves_other_cargo(dealer, was, now) and every good: Good {
-    now.cargo_of(dealer).count(good) == was.cargo_of(dealer).count(good) + swap.net_for(none, good)
-      and every species: Species {
-        now.alien(species).hold.count(good)
-          == was.alien(species).hold.count(good) + swap.net_for(species, good)
-      }
+    is_dealer_paid = if dealer is some(who) {
+      now.cargo_of(who).count(good) == was.cargo_of(who).count(good) + swap.net_for(none, good)
+    } else {
+      true
+    }
+
+    is_dealer_paid and every species: Species {
+      now.alien(species).hold.count(good)
+        == was.alien(species).hold.count(good) + swap.net_for(species, good)
+    }
   }
 }
 
@@ -176,7 +186,7 @@ pub spec fn has_same_items(was: Port, now: Port) -> Bool {
 // and the passers-by, and nobody else.
 pub spec fn is_logged(
   swap: Swap,
-  dealer: Speculator,
+  dealer: Speculator?,
   passers_by: [Species],
   was: Port,
   now: Port,
@@ -184,13 +194,13 @@ pub spec fn is_logged(
   exchange = now.log.last() else return false
   now.log == was.log + [exchange]
     and exchange.swap == swap
-    and exchange.dealer == (if swap.terms is :plain(_) { none } else { some(dealer) })
+    and exchange.dealer == dealer
     and exchange.witnesses
       == Species.all.filter(species => is_sure_to_see(species, swap) or passers_by.has(species))
 }
 
 // Carries out a swap. `passers_by` see it, as well as those who are sure to.
-pub fn Port.exchange(edit self, swap: Swap, passers_by: [Species], dealer: Speculator = :player) {
+pub fn Port.exchange(edit self, swap: Swap, passers_by: [Species], dealer: Speculator?) {
   claim succeeds == old @allows(swap, dealer)
   claim if fails { identical(self, old self) }
 
@@ -201,7 +211,9 @@ pub fn Port.exchange(edit self, swap: Swap, passers_by: [Species], dealer: Specu
 
   // A speculator's items move only in its own deals.
   claim if swap.terms is :plain(_) { has_same_cargoes(old self, self) }
-  claim @cargo_of(dealer).total() <= old @cargo_of(dealer).total() + swap.lot() - 1
+  claim if dealer is some(who) {
+    @cargo_of(who).total() <= (old self).cargo_of(who).total() + swap.lot() - 1
+  }
 
   if not @allows(swap, dealer) { fail Refused {} }
   @hand_over(swap, dealer)
@@ -210,11 +222,11 @@ pub fn Port.exchange(edit self, swap: Swap, passers_by: [Species], dealer: Specu
     witnesses: Species.all.filter(
       species => swap.is_in_view_of(species) or passers_by.has(species)
     ),
-    dealer: if swap.terms is :plain(_) { none } else { dealer },
+    dealer,
   })
 }
 
-fn Port.hand_over(edit self, swap: Swap, dealer: Speculator) {
+fn Port.hand_over(edit self, swap: Swap, dealer: Speculator?) {
   proved require @allows(swap, dealer)
   claim identical(self, Port {
     ..old self,
@@ -225,17 +237,22 @@ fn Port.hand_over(edit self, swap: Swap, dealer: Speculator) {
 
   claim is_delivered(swap, dealer, old self, self)
   claim if swap.terms is :plain(_) { has_same_cargoes(old self, self) }
-  claim @cargo_of(dealer).total() <= old @cargo_of(dealer).total() + swap.lot() - 1
+  claim if dealer is some(who) {
+    @cargo_of(who).total() <= (old self).cargo_of(who).total() + swap.lot() - 1
+  }
 
   seller = Int(swap.seller)
   @aliens[seller].hold.remove(swap.bought, swap.lot())
   @aliens[seller].hold.add(swap.paid, 1)
 
-  edit cargo = if dealer == :player { @cargo } else { @rival_cargo }
   if swap.buyer() is some(buyer) {
     @aliens[Int(buyer)].hold.remove(swap.paid, 1)
     @aliens[Int(buyer)].hold.add(swap.bought, swap.lot())
-  } else {
+  }
+
+  who = dealer else return
+  edit cargo = if who == :player { @cargo } else { @rival_cargo }
+  if swap.terms is :haggled(_) {
     cargo.remove(swap.paid, 1)
     cargo.add(swap.bought, swap.lot())
   }

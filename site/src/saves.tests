@@ -67,7 +67,7 @@ test "a save that can't be read is reported, and is untouched until the player d
 fn count_refused(diary: Diary) -> Int {
   var season = Game(diary.port_number, diary.cargo), refused = 0
   for move in diary.moves {
-    if season.allows(move) { season.play(move) } else { refused += 1 }
+    if season.allows(move, :player) { season.play(move) } else { refused += 1 }
   }
 
   refused

@@ -54,7 +54,9 @@ pub fn dock(port_number: PortNumber, cargo: Good, has_rival: Bool) {
 // A tab that slept may have missed a write.
 pub fn catch_up() { @saved.read_again() }
 
-pub fn allows(move: Move) -> Bool { @has_docked and not @is_market_open and @game.allows(move) }
+pub fn allows(move: Move) -> Bool {
+  @has_docked and not @is_market_open and @game.allows(move, :player)
+}
 
 // This, `ring_bell` and `undo` look at the save first. A tab that slept may have missed a write,
 // and mustn't save over one that it can't read.
@@ -97,7 +99,7 @@ action end_day() {
 
   for exchange in exchanges {
     // This is only refused if another tab made a move an instant ago.
-    shown.port.exchange(exchange.swap, exchange.witnesses) catch _ { break }
+    shown.port.exchange(exchange.swap, exchange.witnesses, exchange.dealer) catch _ { break }
     @playback = shown
     await sleep(time_for_a_swap)
   }

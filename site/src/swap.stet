@@ -84,4 +84,4 @@ pub fn Swap.is_in_view_of(self, species: Species) -> Bool {
 }
 
 // A swap that has happened. It has no dealer if two aliens made it by themselves.
-pub data Exchange { swap: Swap, witnesses: List<Species>, dealer: Speculator? = none }
+pub data Exchange { swap: Swap, witnesses: List<Species>, dealer: Speculator? }

@@ -1,7 +1,8 @@
-import ./swap { Swap, Terms }
+import ./swap { Speculator, Swap, Terms }
 
 fn exchange(paid: Good, bought: Good, terms: Terms = :plain(:nib)) -> Exchange {
-  Exchange { swap: Swap { seller: :krag, paid, bought, terms }, witnesses: [] }
+  dealer: Speculator? = if terms is :plain(_) { none } else { :player }
+  Exchange { swap: Swap { seller: :krag, paid, bought, terms }, witnesses: [], dealer }
 }
 
 test "strands count the aliens' swaps in both directions, and leave out the player's" {
