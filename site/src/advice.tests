@@ -56,5 +56,5 @@ test "a game alone plays as it always has" {
   games = List.filled_by(30, at => advised_season(at + 1, [Good.spore, :stone, :shell][at % 3]))
   expect games.sum(game => Int(game.port.log.size)) == 6635
   expect games.flat_map(game => game.port.log).sum(it => Int(it.witnesses.size)) == 49244
-  expect games.sum(game => Poll(game.port).fortune(game.port.cargo)) == 6853
+  expect games.sum(game => Poll(game.port).fortune(game.port.cargo_of(:player))) == 6853
 }

@@ -48,7 +48,7 @@ pub view Counter() {
       <RivalsMoves/>
     }
     if not session.is_rivals_turn { <MarketReport/> }
-  } else if session.port.cargo.total() == 0 {
+  } else if session.port.cargo_of(:player).total() == 0 {
     <p class="notice">
       "All seven arms are empty. You can watch the season out, or start a new game."
     </p>

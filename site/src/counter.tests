@@ -97,7 +97,8 @@ test "the market's swaps are listed one by one, as they happen" {
 test "the whole market is shown, with its true witnesses, and no item comes or goes meanwhile" {
   var season = Game(1, :shell)
   before = season.port.log.size
-  items = season.port.cargo.total() + season.port.aliens.sum(alien => alien.hold.total())
+  items =
+    season.port.cargo_of(:player).total() + season.port.aliens.sum(alien => alien.hold.total())
   season.play(:end_day)
 
   tab = dock()

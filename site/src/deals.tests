@@ -6,7 +6,7 @@ import ./stock { Stock }
 fn small_port(cargo: [Good], embers: Size) -> Port {
   var needs = [Good.frost; 12]
   needs[0] = :ember
-  var port = Port(needs, Stock.holding(cargo))
+  var port = Port(needs, [Stock.holding(cargo), Stock()])
   port.supply(:ooloo, :shell, 1)
   port.supply(:krag, :ember, embers)
   port
@@ -51,7 +51,7 @@ test "however the player plays, each listed deal goes through on its terms" (
     if listed.is_empty() { continue }
     swap = listed[choice % listed.size]
 
-    var expected = copy season.port.cargo
+    var expected = copy season.port.cargo_of(:player)
     if swap.terms is :subsidized(_, sweetener) { expected.remove(sweetener, 1) }
     if swap.terms is :haggled(lot) {
       expected.remove(swap.paid, 1)
@@ -59,7 +59,7 @@ test "however the player plays, each listed deal goes through on its terms" (
     }
 
     season.play(:deal(swap))
-    expect season.port.cargo == expected
+    expect season.port.cargo_of(:player) == expected
   }
 }
 

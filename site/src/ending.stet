@@ -5,8 +5,8 @@ import ./tokens { Token }
 import ./verdict
 
 pub view Ending(on.restart) {
-  live cargo = session.port.cargo
-  live rival_cargo = session.port.rival_cargo
+  live cargo = session.port.cargo_of(:player)
+  live rival_cargo = session.port.cargo_of(:rival)
   live has_rival = session.game.rival is not none
   live fortune = session.poll.fortune(@cargo)
 

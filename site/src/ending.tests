@@ -8,23 +8,24 @@ test "a season that's played well ends with the player at the center" {
   diary = advised(alone(7, :stone), 20)
   port = diary.replay().port
   tab = resume(diary)
-  stones = port.cargo.count(:stone)
+  stones = port.cargo_of(:player).count(:stone)
   expect tab.is_visible("The center is yours") and tab.count(css(".heap .token")) == stones
 
   for good in Good.all {
     drawn = tab.count(css(".held .good-{good.name}, .locker .good-{good.name}"))
-    expect drawn == port.cargo.count(good)
+    expect drawn == port.cargo_of(:player).count(good)
   }
 
   // Each item counts once, and once more for each alien that trusts it.
   trusted = port.aliens.filter_map(alien => alien.memory.trusted())
-  fortune = port.cargo.total() + trusted.sum(good => Int(port.cargo.count(good)))
+  fortune =
+    port.cargo_of(:player).total() + trusted.sum(good => Int(port.cargo_of(:player).count(good)))
   expect tab.is_visible("With a fortune of {fortune}, you leave as a")
   expect tab.texts(css(".fortune")) == ["{fortune}"]
   expect tab.texts(css(".ledger li"))[0]
     == "{stones} humming stones worth {1 + trusted.count(it => it == :stone)} each"
   expect tab.texts(css("tbody tr:first-child td"))
-    == ["You", "{fortune}", "{stones}", "–", "–", "–", "{port.cargo.total()}"]
+    == ["You", "{fortune}", "{stones}", "–", "–", "–", "{port.cargo_of(:player).total()}"]
 }
 
 test "an idle season ends after day 20, with an alien at the center" {
@@ -151,7 +152,7 @@ test "both fortunes are given, even if there's no money" {
   diary = idle(contest(5), 20)
   port = diary.replay().port
   trusted = port.aliens.filter_map(alien => alien.memory.trusted())
-  fortunes = [port.cargo, port.rival_cargo].map(
+  fortunes = [port.cargo_of(:player), port.cargo_of(:rival)].map(
     cargo => cargo.total() + trusted.sum(good => Int(cargo.count(good)))
   )
 

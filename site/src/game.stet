@@ -49,8 +49,9 @@ pub type Game {
   rng: Rng,
 }
   // Nobody holds more than seven arms and their rented lockers have room for.
-  claim @port.cargo.total() <= 7 + 14 * @player.lockers
-  claim @port.rival_cargo.total() <= if @rival is some(rival) { 7 + 14 * rival.lockers } else { 0 }
+  claim @port.cargo_of(:player).total() <= 7 + 14 * @player.lockers
+  claim @port.cargo_of(:rival).total()
+    <= if @rival is some(rival) { 7 + 14 * rival.lockers } else { 0 }
   claim @player.lockers <= 3 and (@rival?.lockers else 0) <= 3
   // A rival never joins a game or leaves it.
   claim every method { (@rival is none) == (old @rival is none) }
@@ -124,7 +125,7 @@ pub fn Game.new(seed: Int, backed: Good, has_rival: Bool = false) -> Game {
   rival: Seat? = if has_rival { Seat { backed: rival_good(backed) } } else { none }
   rival_cargo = if rival is some(seat) { first_cargo(seat.backed, needs) } else { Stock() }
 
-  var port = market.found_port(needs, first_cargo(backed, needs), edit rng, rival_cargo)
+  var port = market.found_port(needs, [first_cargo(backed, needs), rival_cargo], edit rng)
   for _ in 0..days_before_arrival {
     market.hold_market(edit port, edit rng)
     market.pass_night(edit port)
@@ -254,8 +255,8 @@ spec fn rivals_gain(was: Port, now: Port, good: Good) -> Int {
 // The rival's items have changed by its own deals and by `rent`, and in no other way.
 spec fn rival_follows_log(rent: [Good], was: Port, now: Port) -> Bool {
   now.log.size >= was.log.size and every good: Good {
-    now.rival_cargo.count(good)
-      == left_after(rent, was.rival_cargo, good) + rivals_gain(was, now, good)
+    now.cargo_of(:rival).count(good)
+      == left_after(rent, was.cargo_of(:rival), good) + rivals_gain(was, now, good)
   }
 }
 
@@ -269,7 +270,7 @@ spec fn only_rival_dealt(was: Port, now: Port) -> Bool {
 // Each alien holds just what the day's swaps left it, and nobody has paid anything.
 spec fn ends_with_market(was: Game, now: Game) -> Bool {
   market.holds_follow_log(was.port, now.port)
-    and now.port.cargo == was.port.cargo
+    and now.port.cargo_of(:player) == was.port.cargo_of(:player)
     and now.player.lockers == was.player.lockers
     and now.dawn().rent.is_empty()
     and now.dawn().rival_rent.is_empty()
@@ -437,7 +438,9 @@ proof fn rival_deals_again(was: Port, so_far: Port, now: Port, swap: Swap) {
 fn Game.take_rivals_turn(edit self) -> List<Move> {
   claim is_rival_done(self)
   claim if @rival is none { identical(self, old self) }
-  claim @player == old @player and @port.cargo == old @port.cargo and @dawns == old @dawns
+  claim @player == old @player
+    and @port.cargo_of(:player) == old @port.cargo_of(:player)
+    and @dawns == old @dawns
   claim only_rival_dealt(old @port, @port) and has_same_items(old @port, @port)
   claim market.holds_follow_log(old @port, @port) and rival_follows_log([], old @port, @port)
   claim every species: Species { @port.alien(species).need == (old @port).alien(species).need }
@@ -476,7 +479,8 @@ fn Game.end_day(edit self, take rival_moves: List<Move>) {
   }
 
   claim every good: Good {
-    @port.rival_cargo.count(good) == left_after(@dawn().rival_rent, (old @port).rival_cargo, good)
+    @port.cargo_of(:rival).count(good)
+      == left_after(@dawn().rival_rent, (old @port).cargo_of(:rival), good)
   }
 
   claim never uses Port.exchange except [market.hold_market]
@@ -535,7 +539,8 @@ spec fn has_only(stock: Stock, kept: Good) -> Bool {
 
 // The rival may make a move just when a player with its items and its seat could make that move.
 pub proof fn rival_gets_no_favors(game: Game, mirror: Game, move: Move) {
-  require game.rival == mirror.player and game.port.rival_cargo == mirror.port.cargo
+  require game.rival == mirror.player
+    and game.port.cargo_of(:rival) == mirror.port.cargo_of(:player)
   require game.port.aliens == mirror.port.aliens and game.day() == mirror.day()
   claim game.allows(move, :rival) == mirror.allows(move, :player)
 }

@@ -11,7 +11,7 @@ fn buy_shells(game: Game, lot: Int) -> Move {
 test "a trade uses a deal, and the next day brings three more" {
   var game = Game(1, :shell)
   game.play(buy_shells(game, 3))
-  expect game.port.cargo.count(:shell) == 6
+  expect game.port.cargo_of(:player).count(:shell) == 6
     and game.room(:player) == 0
     and game.player.deals_left == 2
   game.play(:end_day)
@@ -68,14 +68,14 @@ test "the rival docks with three of its good, and two of what that good's maker 
     each((Good.shell, Good.spore, Good.feather), (:spore, :stone, :spore), (:stone, :shell, :eye))
   game = Game(7, docked_with, has_rival: true)
   expect game.rival == Seat { backed, deals_left: 3, lockers: 0 } and game.room(:rival) == 2
-  expect game.port.rival_cargo == Stock.holding([backed, backed, backed, needed, needed])
+  expect game.port.cargo_of(:rival) == Stock.holding([backed, backed, backed, needed, needed])
 }
 
 test "the player arrives in the same port, with or without a rival" (seed: u32, backed: Good) {
   (solo, against) = (Game(seed, backed), Game(seed, backed, has_rival: true))
   expect solo.rival is none and against.rival?.backed != backed
   expect against.port.aliens == solo.port.aliens and against.port.log == solo.port.log
-  expect against.port.cargo == solo.port.cargo
+  expect against.port.cargo_of(:player) == solo.port.cargo_of(:player)
 
   // The chances to come are the same too.
   var one = copy solo.rng, other = copy against.rng
@@ -102,9 +102,10 @@ test "the rival moves before the market, and pays its own rent" {
   expect evening[0].witnesses == [:tokk, :murl, :vee] and evening[2].witnesses.size == 12
 
   expect game.dawn().rival_rent == [:stone] and game.dawn().rent == []
-  expect game.port.rival_cargo == Stock.holding(List.filled(5, Good.spore) + [:stone, :feather])
+  expect game.port.cargo_of(:rival)
+    == Stock.holding(List.filled(5, Good.spore) + [:stone, :feather])
   expect game.rival == Seat { backed: :spore, deals_left: 3, lockers: 1 }
-  expect game.port.cargo == Stock.holding([:shell, :shell, :shell, :eye, :eye])
+  expect game.port.cargo_of(:player) == Stock.holding([:shell, :shell, :shell, :eye, :eye])
   expect game.player == Seat { backed: :shell, deals_left: 3, lockers: 0 }
 }
 
@@ -143,7 +144,7 @@ fn end_day_against_model(edit game: Game) {
   expect game.rival == model.player and game.dawn().rival_rent == model.dawn().rent
   port = in_rivals_place(game.port)
   expect port.aliens == model.port.aliens and port.log == model.port.log
-  expect port.cargo == model.port.cargo
+  expect port.cargo_of(:player) == model.port.cargo_of(:player)
 
   // The model has nobody to pay the real player's rent.
   expect port.rent_paid == model.port.rent_paid.plus(Stock.holding(game.dawn().rent))
@@ -170,7 +171,7 @@ test "the rival loses a locker that it can't pay for" {
   game.rival = Seat { backed: :spore, lockers: 3 }
   expect game.collect_rent(:rival) == [:feather, :feather, :spore]
   expect game.collect_rent(:rival) == [:spore, :spore] and game.seat(:rival).lockers == 2
-  expect game.port.cargo.total() == 5
+  expect game.port.cargo_of(:player).total() == 5
 }
 
 // The player follows the hints, but takes every locker before ending a day, so the rent is heavy.
@@ -194,7 +195,7 @@ test "with nothing set aside, the rent takes what it always has" {
     == [80, 101, 78, 107, 112, 115, 112, 105, 69, 102, 93, 66]
   expect Good.all.map(good => rivals.count(item => item == good))
     == [15, 20, 6, 24, 14, 33, 27, 10, 0, 15, 1, 8]
-  expect games.sum(game => Poll(game.port).fortune(game.port.cargo)) == 3321
+  expect games.sum(game => Poll(game.port).fortune(game.port.cargo_of(:player))) == 3321
 }
 
 test "a good that's held can be set aside, with no deal left, until the choice is cleared" {
@@ -203,7 +204,7 @@ test "a good that's held can be set aside, with no deal left, until the choice i
   expect not game.allows(:set_aside(:cog), :player)
   for _ in 0..3 { game.play(:deal(deals.trades(game.port, 0, :player)[0])) }
 
-  for good in game.port.cargo.kinds() {
+  for good in game.port.cargo_of(:player).kinds() {
     game.play(:set_aside(good))
     expect game.player == Seat { backed: :shell, aside: good, deals_left: 0 }
   }
@@ -220,7 +221,7 @@ test "rent takes the good that's set aside after the backed good, and it stays s
 
   expect game.dawn().rent == [:shell, :shell, :shell]
   game.play(:end_day)
-  expect game.dawn().rent == [:eye, :eye] and game.port.cargo.total() == 0
+  expect game.dawn().rent == [:eye, :eye] and game.port.cargo_of(:player).total() == 0
   expect game.player == Seat { backed: :shell, aside: :eye, lockers: 2 }
 }
 
@@ -240,7 +241,7 @@ test "a good that's set aside can still be spent, or used as a sweetener" {
   var game = Game(7, :spore)
   game.play(:set_aside(:feather))
   game.play(trade(:murl, :feather, :spore, 3))
-  expect game.port.cargo.count(:feather) == 1
+  expect game.port.cargo_of(:player).count(:feather) == 1
 
   game.play(:rent_locker)
   game.play(trade(:dromm, :spore, :stone, 3))
@@ -252,7 +253,7 @@ test "a good that's set aside can still be spent, or used as a sweetener" {
     terms: :subsidized(:zizz, :stone),
   }))
 
-  expect game.port.cargo.count(:stone) == 2 and game.player.aside == :stone
+  expect game.port.cargo_of(:player).count(:stone) == 2 and game.player.aside == :stone
 }
 
 // Each evening is played twice, and only one of the two has anything set aside.
@@ -263,9 +264,9 @@ test "setting a good aside changes no hint and nobody else's evening, and saves 
 ) {
   set_time_limit(120s)
   var plain = Game(seed, :shell, has_rival)
-  while plain.day() <= 6 and plain.port.cargo.total() > 0 {
+  while plain.day() <= 6 and plain.port.cargo_of(:player).total() > 0 {
     var saving = copy plain
-    kinds = plain.port.cargo.kinds()
+    kinds = plain.port.cargo_of(:player).kinds()
     saving.play(:set_aside(kinds[pick % kinds.size]))
     while advise(plain, :player).move != :end_day {
       hint = advise(plain, :player)
@@ -282,8 +283,9 @@ test "setting a good aside changes no hint and nobody else's evening, and saves 
     }
 
     expect saving.port.aliens == plain.port.aliens and saving.port.log == plain.port.log
-    expect saving.rival == plain.rival and saving.port.rival_cargo == plain.port.rival_cargo
-    expect saving.port.cargo.total() == plain.port.cargo.total()
+    expect saving.rival == plain.rival
+      and saving.port.cargo_of(:rival) == plain.port.cargo_of(:rival)
+    expect saving.port.cargo_of(:player).total() == plain.port.cargo_of(:player).total()
     expect saving.player.lockers == plain.player.lockers
   }
 }

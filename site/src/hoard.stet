@@ -8,7 +8,7 @@ import ./session
 import ./tokens { Counted, Disc, Token }
 
 pub view Hoard() {
-  live cargo = session.port.cargo
+  live cargo = session.port.cargo_of(:player)
   live kinds =
     [session.game.player.backed] + @cargo.kinds().filter(good => good != session.game.player.backed)
   live items = @kinds.flat_map(good => List.filled(@cargo.count(good), good))
@@ -82,7 +82,7 @@ view Arms(items: [Good]) {
 // The good that's set aside stays in the list while none of it is held, so that it can be read.
 view SetAside() {
   live aside = session.game.player.aside
-  live choices = Good.all.filter(good => session.port.cargo.has(good) or good == @aside)
+  live choices = Good.all.filter(good => session.port.cargo_of(:player).has(good) or good == @aside)
 
   <label>
     "Set aside from the rent"
@@ -99,7 +99,7 @@ view SetAside() {
 
 view Lease() {
   <p class="room">
-    "{session.port.cargo.total()} of {session.game.player.capacity()} places filled"
+    "{session.port.cargo_of(:player).total()} of {session.game.player.capacity()} places filled"
   </p>
   <div class="lease">
     if session.game.player.lockers < most_lockers {

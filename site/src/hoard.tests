@@ -78,7 +78,7 @@ test "the warning names just the backed good and the money that the night goes o
   set_time_limit(120s)
   var diary = advised(alone(each(2, 7), :stone), each(4, 8))
   var season = diary.replay()
-  backed = season.port.cargo.kinds().last_where(good => good != :stone) else :bone
+  backed = season.port.cargo_of(:player).kinds().last_where(good => good != :stone) else :bone
   for move in [Move.back(backed), :rent_locker, :rent_locker, :rent_locker] {
     season.play(move) catch _ { continue }
     diary.moves.push(move)
@@ -113,7 +113,7 @@ test "a phone can read what's held, with no hovering and no sideways scrolling" 
 test "the fortune names each good that's held, once and with its count, in a few lines" {
   set_time_limit(120s)
   diary = advised(alone(each(7, 42), :stone), each(1, 3, 9, 20))
-  cargo = diary.replay().port.cargo
+  cargo = diary.replay().port.cargo_of(:player)
   tab = resume(diary)
   expect tab.texts(css(".ledger .named")).sorted()
     == cargo.kinds().map(good => good.counted(cargo.count(good))).sorted()

@@ -2,8 +2,7 @@
 import random { Rng }
 import ./alien { Alien }
 import ./goods { Good, Species }
-import ./port { Port, has_same_cargoes, has_same_items }
-import ./stock { Stock }
+import ./port { Cargoes, Port, has_same_items }
 import ./swap { Swap }
 
 pub const wares_made_nightly = 3
@@ -20,16 +19,11 @@ pub fn chain_of_needs(edit rng: Rng) -> [Good; 12] {
   needs
 }
 
-pub fn found_port(
-  needs: [Good; 12],
-  cargo: Stock,
-  edit rng: Rng,
-  rival_cargo: Stock = Stock(),
-) -> Port {
-  claim result.cargo == cargo and result.rival_cargo == rival_cargo and result.log.is_empty()
+pub fn found_port(needs: [Good; 12], cargoes: Cargoes, edit rng: Rng) -> Port {
+  claim result.cargoes == cargoes and result.log.is_empty()
   claim every berth in 0..12 { result.aliens[berth].need == needs[berth] }
 
-  var port = Port(needs, cargo, rival_cargo)
+  var port = Port(needs, cargoes)
   for species in Species.all {
     port.supply(species, species.makes, most_wares)
 
@@ -63,7 +57,7 @@ pub spec fn holds_follow_log(was: Port, now: Port) -> Bool {
 
 // Each alien in turn walks round the ring, and makes the best swap that it finds.
 pub fn hold_market(edit port: Port, edit rng: Rng) {
-  claim has_same_cargoes(old port, port)
+  claim port.cargoes == old port.cargoes
   claim has_same_items(old port, port)
   claim only_aliens_traded(old port, port)
   claim holds_follow_log(old port, port)
@@ -184,7 +178,7 @@ pub spec fn traded_then_slept(was: Port, now: Port) -> Bool {
 }
 
 pub fn pass_night(edit port: Port) {
-  claim has_same_cargoes(old port, port) and port.log == old port.log
+  claim port.cargoes == old port.cargoes and port.log == old port.log
   claim every species: Species {
     every good: Good {
       port.alien(species).hold.count(good) == held_by_morning((old port).alien(species), good)

@@ -1,3 +1,4 @@
+import ./stock { Stock }
 import ./swap { Exchange }
 import ./wealth { Poll }
 import ./web { Web }
@@ -23,7 +24,7 @@ test "in each of the 9999 ports, every species needs a good that it doesn't make
 }
 
 test "at night an alien uses one of what it needs, and makes three wares, up to six" {
-  var port = Port([Good.bone; 12], Stock())
+  var port = Port([Good.bone; 12], [Stock(), Stock()])
   port.supply(:ooloo, :bone, 2)
   port.supply(:krag, :ember, 5)
   port.supply(:isk, :frost, 8)
@@ -37,7 +38,7 @@ test "left alone, most ports go from a web to a star, and not all round the same
   for seed in 0..20 {
     var rng = random.new(seed)
     needs = chain_of_needs(edit rng)
-    var port = found_port(needs, Stock(), edit rng)
+    var port = found_port(needs, [Stock(), Stock()], edit rng)
     for day in 1..=22 {
       hold_market(edit port, edit rng)
       pass_night(edit port)
@@ -57,7 +58,7 @@ test "each species passes by about two in five of the swaps that are out of its 
   for seed in 0..10 {
     var rng = random.new(seed)
     needs = chain_of_needs(edit rng)
-    var port = found_port(needs, Stock(), edit rng)
+    var port = found_port(needs, [Stock(), Stock()], edit rng)
     for _ in 0..22 {
       hold_market(edit port, edit rng)
       pass_night(edit port)

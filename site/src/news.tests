@@ -16,7 +16,8 @@ fn win_over(edit port: Port, sellers: [Species], good: Good) {
 test "the headline follows the race" {
   var needs = [Good.shell; 12]
   needs[Int(Species.krag)] = :spore
-  var port = Port(needs, Stock.holding(List.filled(48, Good.shell) + List.filled(16, Good.spore)))
+  cargo = Stock.holding(List.filled(48, Good.shell) + List.filled(16, Good.spore))
+  var port = Port(needs, [cargo, Stock()])
   expect headline(Poll(port)) == "Nothing is money yet"
   win_over(edit port, [:krag], :spore)
   expect headline(Poll(port)) == "Spores are catching on"

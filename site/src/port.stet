@@ -8,11 +8,13 @@ import ./swap { Exchange, Speculator, Swap, is_sure_to_see }
 
 pub data Refused {}
 
+// The player's cargo, and then the rival's, which is empty in a game alone.
+pub type Cargoes = [Stock; 2]
+
 pub type Port {
   pub readonly aliens: List<Alien>,
-  // What the player holds, what the rival holds if there is one, and what they've paid in rent.
-  pub readonly cargo: Stock = Stock(),
-  pub readonly rival_cargo: Stock = Stock(),
+  // What each speculator holds, and what they've paid in rent.
+  pub readonly cargoes: Cargoes,
   pub readonly rent_paid: Stock = Stock(),
   // Every item that was ever made or shipped in, and every one that was used up.
   pub readonly made: Stock = Stock(),
@@ -23,8 +25,7 @@ pub type Port {
   claim every berth in 0..12 { Int(@aliens[berth].species) == berth }
   // Every item is accounted for.
   claim every good: Good {
-    held(@aliens, @cargo, @rival_cargo, good) + @rent_paid.count(good) + @used.count(good)
-      == @made.count(good)
+    held(@aliens, @cargoes, good) + @rent_paid.count(good) + @used.count(good) == @made.count(good)
   }
   // An alien remembers the exchanges that it witnessed, in order, and nothing else.
   claim every alien in @aliens { alien.memory.seen == seen_by(alien.species, @log) }
@@ -42,8 +43,8 @@ pub type Port {
     every berth in 0..12 { @aliens[berth].need == (old @aliens)[berth].need }
   }
 
-spec fn held(aliens: [Alien], cargo: Stock, rival_cargo: Stock, good: Good) -> Int {
-  aliens.sum(alien => Int(alien.hold.count(good))) + cargo.count(good) + rival_cargo.count(good)
+spec fn held(aliens: [Alien], cargoes: Cargoes, good: Good) -> Int {
+  aliens.sum(alien => Int(alien.hold.count(good))) + cargoes.sum(cargo => Int(cargo.count(good)))
 }
 
 spec fn seen_by(species: Species, log: [Exchange]) -> [memory.Sighting] {
@@ -51,7 +52,7 @@ spec fn seen_by(species: Species, log: [Exchange]) -> [memory.Sighting] {
 }
 
 // Opens a port whose aliens have empty holds and have seen nothing. `needs` is in berth order.
-pub fn Port.new(needs: [Good; 12], cargo: Stock, rival_cargo: Stock = Stock()) -> Port {
+pub fn Port.new(needs: [Good; 12], cargoes: Cargoes) -> Port {
   claim every berth in 0..12 { result.aliens[berth].need == needs[berth] }
 
   aliens = Species.all.map(species => Alien {
@@ -61,15 +62,10 @@ pub fn Port.new(needs: [Good; 12], cargo: Stock, rival_cargo: Stock = Stock()) -
     memory: Memory(species.memory_span),
   })
 
-  Port { aliens, cargo, rival_cargo, made: cargo.plus(rival_cargo) }
+  Port { aliens, cargoes, made: cargoes[0].plus(cargoes[1]) }
 }
 
-pub fn Port.cargo_of(self, who: Speculator) -> read Stock {
-  match who {
-    :player => @cargo
-    :rival => @rival_cargo
-  }
-}
+pub fn Port.cargo_of(self, who: Speculator) -> read Stock { @cargoes[Int(who)] }
 
 pub fn Port.alien(self, species: Species) -> read Alien {
   claim result.species == species
@@ -151,10 +147,6 @@ pub spec fn leaves_other_cargo(who: Speculator?, was: Port, now: Port) -> Bool {
   every other: Speculator { other == who or now.cargo_of(other) == was.cargo_of(other) }
 }
 
-pub spec fn has_same_cargoes(was: Port, now: Port) -> Bool {
-  now.cargo == was.cargo and now.rival_cargo == was.rival_cargo
-}
-
 // Each trader has got just what the swap promised, and nobody else's items have moved.
 pub spec fn is_delivered(swap: Swap, dealer: Speculator?, was: Port, now: Port) -> Bool {
   leaves_other_cargo(dealer, was, now) and every good: Good {
@@ -177,8 +169,7 @@ pub spec fn has_same_items(was: Port, now: Port) -> Bool {
     and now.used == was.used
     and now.rent_paid == was.rent_paid
     and every good: Good {
-      held(now.aliens, now.cargo, now.rival_cargo, good)
-        == held(was.aliens, was.cargo, was.rival_cargo, good)
+      held(now.aliens, now.cargoes, good) == held(was.aliens, was.cargoes, good)
     }
 }
 
@@ -210,7 +201,7 @@ pub fn Port.exchange(edit self, swap: Swap, passers_by: [Species], dealer: Specu
   claim if succeeds { is_willing(swap, old self) }
 
   // A speculator's items move only in its own deals.
-  claim if swap.terms is :plain(_) { has_same_cargoes(old self, self) }
+  claim if swap.terms is :plain(_) { @cargoes == old @cargoes }
   claim if dealer is some(who) {
     @cargo_of(who).total() <= (old self).cargo_of(who).total() + swap.lot() - 1
   }
@@ -228,15 +219,9 @@ pub fn Port.exchange(edit self, swap: Swap, passers_by: [Species], dealer: Specu
 
 fn Port.hand_over(edit self, swap: Swap, dealer: Speculator?) {
   proved require @allows(swap, dealer)
-  claim identical(self, Port {
-    ..old self,
-    aliens: @aliens,
-    cargo: @cargo,
-    rival_cargo: @rival_cargo,
-  })
-
+  claim identical(self, Port { ..old self, aliens: @aliens, cargoes: @cargoes })
   claim is_delivered(swap, dealer, old self, self)
-  claim if swap.terms is :plain(_) { has_same_cargoes(old self, self) }
+  claim if swap.terms is :plain(_) { @cargoes == old @cargoes }
   claim if dealer is some(who) {
     @cargo_of(who).total() <= (old self).cargo_of(who).total() + swap.lot() - 1
   }
@@ -251,7 +236,7 @@ fn Port.hand_over(edit self, swap: Swap, dealer: Speculator?) {
   }
 
   who = dealer else return
-  edit cargo = if who == :player { @cargo } else { @rival_cargo }
+  edit cargo = @cargoes[Int(who)]
   if swap.terms is :haggled(_) {
     cargo.remove(swap.paid, 1)
     cargo.add(swap.bought, swap.lot())
@@ -265,7 +250,7 @@ fn Port.hand_over(edit self, swap: Swap, dealer: Speculator?) {
 
 fn Port.record(edit self, exchange: Exchange) {
   proved require (exchange.dealer is none) == (exchange.swap.terms is :plain(_))
-  claim @log == old @log + [exchange] and has_same_cargoes(old self, self)
+  claim @log == old @log + [exchange] and @cargoes == old @cargoes
   claim @made == old @made and @used == old @used and @rent_paid == old @rent_paid
   claim every berth in 0..12 { @aliens[berth].hold == (old @aliens)[berth].hold }
 
@@ -278,7 +263,7 @@ fn Port.record(edit self, exchange: Exchange) {
 
 // Brings new items into an alien's hold, from its workshop or its ship.
 pub fn Port.supply(edit self, species: Species, good: Good, count: Size) {
-  claim @log == old @log and has_same_cargoes(old self, self)
+  claim @log == old @log and @cargoes == old @cargoes
 
   @aliens[Int(species)].hold.add(good, count)
   @made.add(good, count)
@@ -286,7 +271,7 @@ pub fn Port.supply(edit self, species: Species, good: Good, count: Size) {
 
 // The alien uses up one of what it needs, if it has any.
 pub fn Port.consume(edit self, species: Species) {
-  claim @log == old @log and has_same_cargoes(old self, self)
+  claim @log == old @log and @cargoes == old @cargoes
 
   need = @alien(species).need
   if not @alien(species).hold.has(need) { return }
@@ -303,7 +288,6 @@ pub fn Port.pay_rent(edit self, good: Good, who: Speculator) {
       == (old self).cargo_of(who).count(other) - if other == good { 1 } else { 0 }
   }
 
-  edit cargo = if who == :player { @cargo } else { @rival_cargo }
-  cargo.remove(good, 1)
+  @cargoes[Int(who)].remove(good, 1)
   @rent_paid.add(good, 1)
 }

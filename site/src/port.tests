@@ -5,7 +5,7 @@ import ./swap { Terms }
 pub fn ring_port(cargo: [Good], rival_cargo: [Good] = []) -> Port {
   var needs = [Good.shell; 12]
   for berth in 0..12 { needs[berth] = Species.all[(berth + 1) % 12].makes }
-  var port = Port(needs, Stock.holding(cargo), Stock.holding(rival_cargo))
+  var port = Port(needs, [Stock.holding(cargo), Stock.holding(rival_cargo)])
   for species in Species.all { port.supply(species, species.makes, 3) }
   port
 }
@@ -39,7 +39,7 @@ test "a sweetener gets a refused deal done, in front of everyone" {
   port.exchange(Swap { ..refused, terms: :subsidized(:ooloo, :frost) }, [], dealer: :player)
   expect holds(port, :krag, [:ember, :ember, :shell, :frost])
   expect holds(port, :ooloo, [:shell, :shell, :ember])
-  expect port.cargo == Stock.holding([:bone])
+  expect port.cargo_of(:player) == Stock.holding([:bone])
   expect port.aliens.all(it => it.memory.belief(:shell) == 1 and it.memory.belief(:frost) == 0)
 }
 
@@ -52,7 +52,7 @@ test "the player haggles for a lot, but no more than the alien has or would give
   expect not port.allows(Swap { ..trade, bought: :egg, terms: :haggled(2) }, dealer: :player)
 
   port.exchange(trade, [], dealer: :player)
-  expect port.cargo == Stock.holding([:ember, :ember, :ember])
+  expect port.cargo_of(:player) == Stock.holding([:ember, :ember, :ember])
   expect port.log[0].witnesses == [:ooloo, :krag, :isk]
 }
 
@@ -89,8 +89,8 @@ test "a speculator deals from its own cargo, and the log says whose deal it was"
   expect port.exchange(trade, [], dealer: :player) fails Refused {}
 
   port.exchange(trade, [], dealer: :rival)
-  expect port.rival_cargo == Stock.holding([:ember, :ember, :ember])
-  expect port.cargo == Stock.holding([:bone])
+  expect port.cargo_of(:rival) == Stock.holding([:ember, :ember, :ember])
+  expect port.cargo_of(:player) == Stock.holding([:bone])
   expect port.log == [Exchange { swap: trade, witnesses: [:ooloo, :krag, :isk], dealer: :rival }]
 }
 
@@ -109,18 +109,18 @@ test "the rival can't sweeten a deal with the player's items" {
 
   var port = ring_port([:frost], rival_cargo: [:frost])
   port.exchange(subsidy, [], dealer: :rival)
-  expect port.rival_cargo == Stock() and port.cargo == Stock.holding([:frost])
+  expect port.cargo_of(:rival) == Stock() and port.cargo_of(:player) == Stock.holding([:frost])
   expect port.log[0].witnesses.size == 12
 }
 
 // The same port, but with the rival's items in the player's arms and no rival.
 pub fn in_rivals_place(port: Port) -> Port {
   var made = copy port.made
-  for good in Good.all { made.remove(good, port.cargo.count(good)) }
+  for good in Good.all { made.remove(good, port.cargo_of(:player).count(good)) }
   log = port.log.map(exchange => Exchange {
     ..exchange,
     dealer: if exchange.dealer == :rival { :player } else { none },
   })
 
-  Port { ..port, cargo: port.rival_cargo, rival_cargo: Stock(), made, log }
+  Port { ..port, cargoes: [port.cargo_of(:rival), Stock()], made, log }
 }

@@ -6,7 +6,7 @@ import ./session
 import ./tokens { Counted, Named }
 
 pub view Rival(seat: Seat) {
-  live cargo = session.port.rival_cargo
+  live cargo = session.port.cargo_of(:rival)
   live rent = session.game.dawn().rival_rent
 
   <section class="panel rival" aria-label="The rival">

@@ -45,12 +45,12 @@ fn row_for(name: Str, stock: Stock) -> Trader {
   }
 }
 
-live player = row_for("You", session.port.cargo)
+live player = row_for("You", session.port.cargo_of(:player))
 
 live rivals: List<Trader> = if session.game.rival is none {
   []
 } else {
-  [row_for(rivals_name, session.port.rival_cargo)]
+  [row_for(rivals_name, session.port.cargo_of(:rival))]
 }
 
 live aliens = session.port.aliens.map(alien => Trader {

@@ -13,27 +13,30 @@ spec fn beats_every_alien(port: Port, cargo: Stock, good: Good) -> Bool {
 // Otherwise it's the rival's if that holds more than every alien. In a game alone, the rival's
 // cargo is empty.
 pub fn judge(port: Port, money: Good?) -> Verdict {
+  spec player = port.cargo_of(:player)
+  spec rival = port.cargo_of(:rival)
   claim match result {
     :no_money => money is none
     :yours(good) => money == good
-      and beats_every_alien(port, port.cargo, good)
-      and port.rival_cargo.count(good) < port.cargo.count(good)
+      and beats_every_alien(port, player, good)
+      and rival.count(good) < player.count(good)
     :rivals(good) => money == good
-      and beats_every_alien(port, port.rival_cargo, good)
-      and port.cargo.count(good) <= port.rival_cargo.count(good)
+      and beats_every_alien(port, rival, good)
+      and player.count(good) <= rival.count(good)
     :held_by(species, good) => {
       most = port.alien(species).hold.count(good)
       money == good
-        and port.cargo.count(good) <= most
-        and port.rival_cargo.count(good) <= most
+        and player.count(good) <= most
+        and rival.count(good) <= most
         and every alien in port.aliens { alien.hold.count(good) <= most }
     }
   }
 
   good = money else return :no_money
   richest = port.aliens.max_by(alien => alien.hold.count(good)) else panic("the port has no aliens")
-  (most, rivals) = (richest.hold.count(good), port.rival_cargo.count(good))
-  if port.cargo.count(good) > max(most, rivals) { return :yours(good) }
+  most = richest.hold.count(good)
+  (yours, rivals) = (port.cargo_of(:player).count(good), port.cargo_of(:rival).count(good))
+  if yours > max(most, rivals) { return :yours(good) }
   if rivals > most { return :rivals(good) }
   :held_by(richest.species, good)
 }

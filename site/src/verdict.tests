@@ -1,5 +1,5 @@
 test "the player has to hold more of the money than anyone, and a tie isn't enough" {
-  var port = Port([Good.bone; 12], Stock.holding([:spore, :spore]))
+  var port = Port([Good.bone; 12], [Stock.holding([:spore, :spore]), Stock()])
   port.supply(:vee, :spore, 1)
   expect judge(port, none) == :no_money
   expect judge(port, :spore) == :yours(:spore)
@@ -9,7 +9,7 @@ test "the player has to hold more of the money than anyone, and a tie isn't enou
 
 fn verdict_for(yours: Size, rivals: Size, vees: Size) -> Verdict {
   spores = [yours, rivals].map(count => Stock.holding(List.filled(count, Good.spore)))
-  var port = Port([Good.bone; 12], spores[0], spores[1])
+  var port = Port([Good.bone; 12], [spores[0], spores[1]])
   port.supply(:vee, :spore, vees)
   judge(port, :spore)
 }
