@@ -53,7 +53,7 @@ view Page() {
       </nav>
       if not session.game.is_over() { <DayBar/> }
     </header>
-    <main class.has-rival={session.game.rival is not none}>
+    <main class.has-rival={session.rival is not none}>
       <Stage/>
       <section class="panel counter" aria-label="Your counter">
         // Giving the focus to the whole panel would scroll the bell off a short screen.
@@ -69,7 +69,7 @@ view Page() {
       <div class="you">
         <Race/>
         <Hoard/>
-        if session.game.rival is some(seat) { <Rival seat={seat}/> }
+        if session.rival is some(seat) { <Rival seat={seat}/> }
       </div>
       <section class="panel roster"><Roster/></section>
     </main>

@@ -41,7 +41,7 @@ var desk = Desk.gather
 
 pub view Counter() {
   if session.is_market_open {
-    if session.game.rival is not none {
+    if session.rival is not none {
       <h2>
         if session.is_rivals_turn { "The rival is moving…" } else { "The rival's turn" }
       </h2>
@@ -52,7 +52,7 @@ pub view Counter() {
     <p class="notice">
       "All seven arms are empty. You can watch the season out, or start a new game."
     </p>
-  } else if session.game.player.deals_left == 0 {
+  } else if session.player.deals_left == 0 {
     <p class="notice">"Your arms are tired. End the day, and see what the aliens do."</p>
   } else {
     <Desks/>
@@ -75,7 +75,7 @@ view MarketReport() {
 }
 
 view Desks() {
-  live backed = session.game.player.backed
+  live backed = session.player.backed
   live trades = deals.trades(session.game.port, session.game.room(:player), :player)
     .filter(swap => picked.includes(swap))
   live bids = deals.bids(session.game.port, @backed, :player)

@@ -10,9 +10,9 @@ pub view DayBar() {
       <strong>"Day {session.game.day()} of {season_days}"</strong>
       <small>
         for deal in 0..deals_a_day {
-          <i class.spent={deal >= session.game.player.deals_left}></i>
+          <i class.spent={deal >= session.player.deals_left}></i>
         }
-        "{session.game.player.deals_left.with_noun("deal", "deals")} left"
+        "{session.player.deals_left.with_noun("deal", "deals")} left"
       </small>
     </div>
     <button disabled={not session.diary.can_undo()} on.click={session.undo()}>

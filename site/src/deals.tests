@@ -40,7 +40,7 @@ test "however the player plays, each listed deal goes through on its terms" (
 ) {
   var season = Game(seed, :spore)
   for choice in choices {
-    if season.player.deals_left == 0 or choice % 8 == 0 { season.play(:end_day) }
+    if season.seat(:player).deals_left == 0 or choice % 8 == 0 { season.play(:end_day) }
     if season.is_over() { return }
     storage: Move = if choice % 5 == 1 { :rent_locker } else { :return_locker }
     if season.allows(storage, :player) { season.play(storage) }

@@ -101,4 +101,4 @@ test "undo goes back as far as the start of the day" {
   expect diary.moves == [:rent_locker, :end_day]
 }
 
-expect Diary { moves: [:return_locker, :rent_locker] }.replay().player.lockers == 1
+expect Diary { moves: [:return_locker, :rent_locker] }.replay().seat(:player).lockers == 1

@@ -39,7 +39,7 @@ test "a save that was edited by hand gains no fourth deal, and no twenty-first d
 }
 
 test "a save from before there was a rival is a game alone" {
-  expect json.decode<Diary>(two_days).replay().rival is none
+  expect json.decode<Diary>(two_days).replay().rival() is none
 }
 
 test "a save keeps its rival, whose turn follows from the moves that are left after an undo" {
@@ -62,9 +62,9 @@ test "a save keeps what's set aside, and that it was cleared" {
     `{"port_number":7,"cargo":"shell","moves":[{"set_aside":"eye"},"end_day",{"set_aside":null}]}`
   var diary = json.decode<Diary>(save)
   expect json.decode<Diary>(json.encode(diary)) == diary
-  expect diary.read().left_out == [] and diary.replay().player.aside is none
+  expect diary.read().left_out == [] and diary.replay().seat(:player).aside is none
   diary.undo()
-  expect diary.replay().player.aside == :eye
+  expect diary.replay().seat(:player).aside == :eye
 }
 
 // With so few goods, choices often come back to where they began.
@@ -103,12 +103,15 @@ test "each Undo takes back one move, or one whole run of choices in a list" (ste
       if list is none or marks.last()?.list != list { marks.push(Mark { before: game, list }) }
       diary.record(move)
       game.play(move)
-      if list is not none and marks.last()?.before.player == game.player { _ = marks.pop() }
+      if list is not none and marks.last()?.before.seat(:player) == game.seat(:player) {
+        _ = marks.pop()
+      }
+
       if move == :end_day { marks.clear() }
     }
 
     reading = diary.read()
-    expect reading.game.player == game.player and reading.game.port == game.port
+    expect reading.game.seat(:player) == game.seat(:player) and reading.game.port == game.port
     expect reading.left_out == [] and diary.can_undo() == not marks.is_empty()
   }
 }

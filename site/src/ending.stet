@@ -7,7 +7,7 @@ import ./verdict
 pub view Ending(on.restart) {
   live cargo = session.port.cargo_of(:player)
   live rival_cargo = session.port.cargo_of(:rival)
-  live has_rival = session.game.rival is not none
+  live has_rival = session.rival is not none
   live fortune = session.poll.fortune(@cargo)
 
   <div id="ending" class="ending" tabindex="-1">

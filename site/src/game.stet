@@ -22,14 +22,15 @@ const days_before_arrival = 2
 // Setting none aside clears the choice.
 pub type Move = deal(Swap) | rent_locker | return_locker | back(Good) | set_aside(Good?) | end_day
 
-// How long the log was as a day began, what the player had just paid in rent, and what the rival
-// had just done and paid.
+// How long the log was as a day began, what the rival had just done, and what each speculator had
+// just paid in rent.
 pub data Dawn {
   swaps_so_far: Size,
-  rent: List<Good> = [],
   rival_moves: List<Move> = [],
-  rival_rent: List<Good> = [],
+  rents: [List<Good>; 2] = [[], []],
 }
+
+pub fn Dawn.rent_of(self, who: Speculator) -> read List<Good> { @rents[Int(who)] }
 
 // Where a speculator stands. Its items are in the port.
 pub data Seat {
@@ -43,20 +44,22 @@ pub data Seat {
 
 pub type Game {
   pub readonly port: Port,
-  pub readonly player: Seat,
-  pub readonly rival: Seat?,
+  // The player's seat, and then the rival's if there is one.
+  pub readonly seats: List<Seat>,
   pub readonly dawns: List<Dawn>,
   rng: Rng,
 }
-  // Nobody holds more than seven arms and their rented lockers have room for.
-  claim @port.cargo_of(:player).total() <= 7 + 14 * @player.lockers
-  claim @port.cargo_of(:rival).total()
-    <= if @rival is some(rival) { 7 + 14 * rival.lockers } else { 0 }
-  claim @player.lockers <= 3 and (@rival?.lockers else 0) <= 3
   // A rival never joins a game or leaves it.
-  claim every method { (@rival is none) == (old @rival is none) }
+  claim 1 <= @seats.size <= 2
+  claim every method { @seats.size == old @seats.size }
+  // Nobody holds more than seven arms and their rented lockers have room for.
+  claim every who: Speculator {
+    @port.cargo_of(who).total()
+      <= if @seats.get(Int(who)) is some(seat) { 7 + 14 * seat.lockers } else { 0 }
+  }
+  claim every seat in @seats { seat.lockers <= 3 }
   // The rival sets nothing aside.
-  claim @rival?.aside is none
+  claim @seats.get(Int(Speculator.rival))?.aside is none
   // The dawns divide the log into days.
   claim @dawns.size >= 1 and every dawn in @dawns { dawn.swaps_so_far <= @port.log.size }
   // The log has at most three of each speculator's deals for each day that has ended. Today's deals
@@ -65,8 +68,9 @@ pub type Game {
     (start, end) = (@dawns[day - 1].swaps_so_far, @dawns[day].swaps_so_far)
     start <= end and every who: Speculator { deals_in(@port.log[start..end], who) <= 3 }
   }
-  claim deals_today(@port, @dawns, :player) + @player.deals_left == 3
-  claim deals_today(@port, @dawns, :rival) + (@rival?.deals_left else 3) == 3
+  claim every who: Speculator {
+    deals_today(@port, @dawns, who) + (@seats.get(Int(who))?.deals_left else 3) == 3
+  }
   // Nothing is made or used up unless a day ends.
   claim every method {
     @day() > old @day() or (@port.made == old @port.made and @port.used == old @port.used)
@@ -118,21 +122,23 @@ fn first_cargo(backed: Good, needs: [Good; 12]) -> Stock {
 }
 
 pub fn Game.new(seed: Int, backed: Good, has_rival: Bool = false) -> Game {
-  claim result.player.aside is none
+  claim result.seat(:player).aside is none
 
   var rng = random.new(seed)
   needs = market.chain_of_needs(edit rng)
-  rival: Seat? = if has_rival { Seat { backed: rival_good(backed) } } else { none }
-  rival_cargo = if rival is some(seat) { first_cargo(seat.backed, needs) } else { Stock() }
+  var seats: List<Seat> = [Seat { backed }]
+  if has_rival { seats.push(Seat { backed: rival_good(backed) }) }
+  var cargoes = [Stock(), Stock()]
+  for at, seat in seats { cargoes[at] = first_cargo(seat.backed, needs) }
 
-  var port = market.found_port(needs, [first_cargo(backed, needs), rival_cargo], edit rng)
+  var port = market.found_port(needs, cargoes, edit rng)
   for _ in 0..days_before_arrival {
     market.hold_market(edit port, edit rng)
     market.pass_night(edit port)
   }
 
   dawn = Dawn { swaps_so_far: port.log.size }
-  Game { port, player: Seat { backed }, rival, dawns: [dawn], rng }
+  Game { port, seats, dawns: [dawn], rng }
 }
 
 pub fn Game.day(self) -> Int { @dawns.size }
@@ -146,16 +152,15 @@ pub fn Game.is_last_day(self) -> Bool { @day() == season_days }
 
 pub fn Game.is_over(self) -> Bool { @day() > season_days }
 
-pub fn Game.has(self, who: Speculator) -> Bool { who == :player or @rival is not none }
+pub fn Game.has(self, who: Speculator) -> Bool { Int(who) < @seats.size }
 
 pub fn Game.seat(self, who: Speculator) -> Seat {
   require @has(who)
 
-  match who {
-    :player => @player
-    :rival => @rival else panic("this game has no rival")
-  }
+  @seats[Int(who)]
 }
+
+pub fn Game.rival(self) -> Seat? { @seats.get(Int(Speculator.rival)) }
 
 pub fn Seat.capacity(self) -> Int { arms + locker_size * @lockers }
 
@@ -271,13 +276,15 @@ spec fn only_rival_dealt(was: Port, now: Port) -> Bool {
 spec fn ends_with_market(was: Game, now: Game) -> Bool {
   market.holds_follow_log(was.port, now.port)
     and now.port.cargo_of(:player) == was.port.cargo_of(:player)
-    and now.player.lockers == was.player.lockers
-    and now.dawn().rent.is_empty()
-    and now.dawn().rival_rent.is_empty()
+    and now.seat(:player).lockers == was.seat(:player).lockers
+    and now.dawn().rent_of(:player).is_empty()
+    and now.dawn().rent_of(:rival).is_empty()
 }
 
 spec fn leaves_other_seat(who: Speculator, was: Game, now: Game) -> Bool {
-  if who == :player { now.rival == was.rival } else { now.player == was.player }
+  every other: Speculator {
+    other == who or now.seats.get(Int(other)) == was.seats.get(Int(other))
+  }
 }
 
 // What a move does, whichever speculator makes it. The lockers, what's backed and what's set aside
@@ -333,24 +340,30 @@ pub fn Game.play(edit self, move: Move) {
   claim if fails { identical(self, old self) }
   claim if succeeds and move != :end_day { is_made(move, :player, old self, self) }
   claim if move != :end_day { identical(@rng, old @rng) }
-  claim if move == :end_day { @player.backed == old @player.backed }
-  claim if move == :end_day { @player.aside == old @player.aside }
+  claim if move == :end_day { @seat(:player).backed == old @seat(:player).backed }
+  claim if move == :end_day { @seat(:player).aside == old @seat(:player).aside }
 
   // A day ends with one market and, unless it's the last, one night. No other move has either.
   spec days_ended = if succeeds and move == :end_day { 1 } else { 0 }
   spec nights = if old @day() < 20 { days_ended } else { 0 }
   claim @day() == old @day() + days_ended
   claim market.hold_market.calls.size == days_ended and market.pass_night.calls.size == nights
-  claim if nights == 1 { is_rent_paid(@dawn().rent, :player, old self, self) }
-  claim if nights == 1 { spares_money(@dawn().rent, :player, @port) }
-  claim if nights == 1 { spares_aside(@dawn().rent, @player.aside, :player, @port) }
+  claim if nights == 1 {
+    is_rent_paid(@dawn().rent_of(:player), :player, old self, self)
+  }
+
+  claim if nights == 1 { spares_money(@dawn().rent_of(:player), :player, @port) }
+  claim if nights == 1 {
+    spares_aside(@dawn().rent_of(:player), @seat(:player).aside, :player, @port)
+  }
+
   claim if nights == 1 { market.traded_then_slept(old @port, @port) }
   claim if days_ended == 1 and nights == 0 { ends_with_market(old self, self) }
 
   // The rival has one turn a day, before the market. Its items change only by its deals and rent.
   claim Game.take_rivals_turn.calls.size == days_ended
   claim before market.hold_market(_, _) { Game.take_rivals_turn returned _ }
-  claim if days_ended == 1 { rival_follows_log(@dawn().rival_rent, old @port, @port) }
+  claim if days_ended == 1 { rival_follows_log(@dawn().rent_of(:rival), old @port, @port) }
 
   // It makes no move that the seventh arm hasn't just advised.
   claim never uses Port.exchange except [Game.make_move, market.hold_market]
@@ -360,7 +373,7 @@ pub fn Game.play(edit self, move: Move) {
   }
 
   // In a game alone, nothing comes between the player's day and the market.
-  claim if days_ended == 1 and @rival is none { market.only_aliens_traded(old @port, @port) }
+  claim if days_ended == 1 and not @has(:rival) { market.only_aliens_traded(old @port, @port) }
 
   if not @allows(move, :player) { fail Refused {} }
   if move != :end_day { return @make_move(move, :player) }
@@ -376,7 +389,7 @@ fn Game.make_move(edit self, move: Move, who: Speculator) {
   claim is_made(move, who, old self, self)
   claim @dawns == old @dawns and identical(@rng, old @rng)
 
-  var seat = @seat(who)
+  edit seat = @seats[Int(who)]
   match move {
     :deal(swap) => {
       @port.exchange(swap, [], who) catch _ { panic("the port allowed this deal") }
@@ -389,8 +402,6 @@ fn Game.make_move(edit self, move: Move, who: Speculator) {
     :set_aside(choice) => seat.aside = choice
     :end_day => never
   }
-
-  if who == :player { @player = seat } else { @rival = seat }
 }
 
 spec fn is_rival_done(game: Game) -> Bool {
@@ -411,7 +422,7 @@ pub fn Game.move_rival(edit self) -> Move? {
   claim if result is none { identical(self, old self) and is_rival_done(self) }
   claim @dawns == old @dawns and identical(@rng, old @rng)
 
-  if @rival is none or @is_over() { return none }
+  if not @has(:rival) or @is_over() { return none }
   move = advise(self, :rival).move
   if move == :end_day { return none }
   @make_move(move, :rival)
@@ -437,8 +448,8 @@ proof fn rival_deals_again(was: Port, so_far: Port, now: Port, swap: Swap) {
 // locker only for a deal that then fits, and only a deal can change which good is money.
 fn Game.take_rivals_turn(edit self) -> List<Move> {
   claim is_rival_done(self)
-  claim if @rival is none { identical(self, old self) }
-  claim @player == old @player
+  claim if not @has(:rival) { identical(self, old self) }
+  claim @seat(:player) == old @seat(:player)
     and @port.cargo_of(:player) == old @port.cargo_of(:player)
     and @dawns == old @dawns
   claim only_rival_dealt(old @port, @port) and has_same_items(old @port, @port)
@@ -465,22 +476,29 @@ fn Game.take_rivals_turn(edit self) -> List<Move> {
 fn Game.end_day(edit self, take rival_moves: List<Move>) {
   proved require not @is_over()
   claim @day() == old @day() + 1
-  claim @player.backed == old @player.backed and @rival?.backed == old @rival?.backed
-  claim @player.aside == old @player.aside
+  claim @seat(:player).backed == old @seat(:player).backed
+    and @rival()?.backed == old @rival()?.backed
+  claim @seat(:player).aside == old @seat(:player).aside
   claim market.only_aliens_traded(old @port, @port)
-  claim if old @day() < 20 { is_rent_paid(@dawn().rent, :player, old self, self) }
-  claim if old @day() < 20 { spares_money(@dawn().rent, :player, @port) }
-  claim if old @day() < 20 { spares_aside(@dawn().rent, @player.aside, :player, @port) }
+  claim if old @day() < 20 {
+    is_rent_paid(@dawn().rent_of(:player), :player, old self, self)
+  }
+
+  claim if old @day() < 20 { spares_money(@dawn().rent_of(:player), :player, @port) }
+  claim if old @day() < 20 {
+    spares_aside(@dawn().rent_of(:player), @seat(:player).aside, :player, @port)
+  }
+
   claim if old @day() < 20 { market.traded_then_slept(old @port, @port) }
   claim if old @day() == 20 { ends_with_market(old self, self) }
   claim if old @day() < 20 and @has(:rival) {
-    is_rent_paid(@dawn().rival_rent, :rival, old self, self)
-      and spares_money(@dawn().rival_rent, :rival, @port)
+    is_rent_paid(@dawn().rent_of(:rival), :rival, old self, self)
+      and spares_money(@dawn().rent_of(:rival), :rival, @port)
   }
 
   claim every good: Good {
     @port.cargo_of(:rival).count(good)
-      == left_after(@dawn().rival_rent, (old @port).cargo_of(:rival), good)
+      == left_after(@dawn().rent_of(:rival), (old @port).cargo_of(:rival), good)
   }
 
   claim never uses Port.exchange except [market.hold_market]
@@ -488,17 +506,17 @@ fn Game.end_day(edit self, take rival_moves: List<Move>) {
   market.hold_market(edit @port, edit @rng)
   proof market_adds_no_deals(old @port, @port, old @dawn().swaps_so_far)
 
-  var rent = List<Good>(), rival_rent = List<Good>()
+  var rents: [List<Good>; 2] = [[], []]
   if not @is_last_day() {
     market.pass_night(edit @port)
     prove market.traded_then_slept(old @port, @port)
-    rent = @collect_rent(:player)
-    if @rival is not none { rival_rent = @collect_rent(:rival) }
+    for who in Speculator.all {
+      if @has(who) { rents[Int(who)] = @collect_rent(who) }
+    }
   }
 
-  @dawns.push(Dawn { swaps_so_far: @port.log.size, rent, rival_moves, rival_rent })
-  @player.deals_left = deals_a_day
-  if edit @rival is some(rival) { rival.deals_left = deals_a_day }
+  @dawns.push(Dawn { swaps_so_far: @port.log.size, rival_moves, rents })
+  for edit seat in @seats { seat.deals_left = deals_a_day }
 }
 
 // Each locker costs one item a night, and one that can't be paid for is taken back.
@@ -510,7 +528,7 @@ fn Game.collect_rent(edit self, who: Speculator) -> List<Good> {
   claim is_rent_paid(result, who, old self, self)
   claim spares_money(result, who, @port)
   claim spares_aside(result, @seat(who).aside, who, @port)
-  claim is_in_order(result, old @port, who, @seat(who).backed, @seat(who).aside)
+  claim is_in_order(result, old @port, who, @seat(who))
 
   // Only one good can be money.
   spec money = Poll(@port).money()
@@ -518,8 +536,7 @@ fn Game.collect_rent(edit self, who: Speculator) -> List<Good> {
     (wealth.trusting(@port.aliens, good) >= 9) == (money == good)
   }
 
-  var seat = @seat(who)
-  rent = rent_due(@port, who, seat.backed, seat.aside, seat.lockers)
+  rent = rent_due(@port, who, @seat(who))
   for paid, good in rent {
     invariant every kind: Good {
       @port.cargo_of(who).count(kind) == left_after(rent[..paid], (old @port).cargo_of(who), kind)
@@ -528,8 +545,7 @@ fn Game.collect_rent(edit self, who: Speculator) -> List<Good> {
     @port.pay_rent(good, who)
   }
 
-  seat.lockers = rent.size
-  if who == :player { @player = seat } else { @rival = seat }
+  @seats[Int(who)].lockers = rent.size
   rent
 }
 
@@ -539,7 +555,7 @@ spec fn has_only(stock: Stock, kept: Good) -> Bool {
 
 // The rival may make a move just when a player with its items and its seat could make that move.
 pub proof fn rival_gets_no_favors(game: Game, mirror: Game, move: Move) {
-  require game.rival == mirror.player
+  require game.rival() == mirror.seat(:player)
     and game.port.cargo_of(:rival) == mirror.port.cargo_of(:player)
   require game.port.aliens == mirror.port.aliens and game.day() == mirror.day()
   claim game.allows(move, :rival) == mirror.allows(move, :player)

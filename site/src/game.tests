@@ -13,9 +13,9 @@ test "a trade uses a deal, and the next day brings three more" {
   game.play(buy_shells(game, 3))
   expect game.port.cargo_of(:player).count(:shell) == 6
     and game.room(:player) == 0
-    and game.player.deals_left == 2
+    and game.seat(:player).deals_left == 2
   game.play(:end_day)
-  expect game.day() == 2 and game.player.deals_left == 3
+  expect game.day() == 2 and game.seat(:player).deals_left == 3
 }
 
 test "a lot that doesn't fit needs a locker, which can't be returned while it's in use" {
@@ -36,9 +36,10 @@ test "rent takes the backed good after the others, and lockers that can't be pai
   expect not game.allows(:rent_locker, :player)
 
   game.play(:end_day)
-  expect game.dawns[1].rent == [spare, spare, :shell] and game.player.lockers == 3
+  expect game.dawns[1].rent_of(:player) == [spare, spare, :shell]
+    and game.seat(:player).lockers == 3
   game.play(:end_day)
-  expect game.dawns[2].rent == [:shell, :shell] and game.player.lockers == 2
+  expect game.dawns[2].rent_of(:player) == [:shell, :shell] and game.seat(:player).lockers == 2
 }
 
 test "nothing can be done after the twentieth day" (move: Move) {
@@ -67,13 +68,13 @@ test "the rival docks with three of its good, and two of what that good's maker 
   (docked_with, backed, needed) =
     each((Good.shell, Good.spore, Good.feather), (:spore, :stone, :spore), (:stone, :shell, :eye))
   game = Game(7, docked_with, has_rival: true)
-  expect game.rival == Seat { backed, deals_left: 3, lockers: 0 } and game.room(:rival) == 2
+  expect game.rival() == Seat { backed, deals_left: 3, lockers: 0 } and game.room(:rival) == 2
   expect game.port.cargo_of(:rival) == Stock.holding([backed, backed, backed, needed, needed])
 }
 
 test "the player arrives in the same port, with or without a rival" (seed: u32, backed: Good) {
   (solo, against) = (Game(seed, backed), Game(seed, backed, has_rival: true))
-  expect solo.rival is none and against.rival?.backed != backed
+  expect solo.rival() is none and against.rival()?.backed != backed
   expect against.port.aliens == solo.port.aliens and against.port.log == solo.port.log
   expect against.port.cargo_of(:player) == solo.port.cargo_of(:player)
 
@@ -101,12 +102,12 @@ test "the rival moves before the market, and pays its own rent" {
   expect evening[..3].all(it => it.dealer == :rival) and evening[3..].all(it => it.dealer is none)
   expect evening[0].witnesses == [:tokk, :murl, :vee] and evening[2].witnesses.size == 12
 
-  expect game.dawn().rival_rent == [:stone] and game.dawn().rent == []
+  expect game.dawn().rent_of(:rival) == [:stone] and game.dawn().rent_of(:player) == []
   expect game.port.cargo_of(:rival)
     == Stock.holding(List.filled(5, Good.spore) + [:stone, :feather])
-  expect game.rival == Seat { backed: :spore, deals_left: 3, lockers: 1 }
+  expect game.rival() == Seat { backed: :spore, deals_left: 3, lockers: 1 }
   expect game.port.cargo_of(:player) == Stock.holding([:shell, :shell, :shell, :eye, :eye])
-  expect game.player == Seat { backed: :shell, deals_left: 3, lockers: 0 }
+  expect game.seat(:player) == Seat { backed: :shell, deals_left: 3, lockers: 0 }
 }
 
 test "the rival finds the port as the player's deals left it" {
@@ -127,8 +128,7 @@ test "the rival finds the port as the player's deals left it" {
 fn end_day_against_model(edit game: Game) {
   var model = Game {
     port: in_rivals_place(game.port),
-    player: game.seat(:rival),
-    rival: none,
+    seats: [game.seat(:rival)],
     dawns: game.dawns,
     rng: game.rng,
   }
@@ -141,13 +141,14 @@ fn end_day_against_model(edit game: Game) {
 
   game.play(:end_day)
   expect game.dawn().rival_moves + [:end_day] == moves
-  expect game.rival == model.player and game.dawn().rival_rent == model.dawn().rent
+  expect game.rival() == model.seat(:player)
+    and game.dawn().rent_of(:rival) == model.dawn().rent_of(:player)
   port = in_rivals_place(game.port)
   expect port.aliens == model.port.aliens and port.log == model.port.log
   expect port.cargo_of(:player) == model.port.cargo_of(:player)
 
   // The model has nobody to pay the real player's rent.
-  expect port.rent_paid == model.port.rent_paid.plus(Stock.holding(game.dawn().rent))
+  expect port.rent_paid == model.port.rent_paid.plus(Stock.holding(game.dawn().rent_of(:player)))
 }
 
 test "every evening, the rival fares just as a player who followed the hints in its place" (
@@ -168,7 +169,7 @@ test "every evening, the rival fares just as a player who followed the hints in 
 
 test "the rival loses a locker that it can't pay for" {
   var game = Game(7, :shell, has_rival: true)
-  game.rival = Seat { backed: :spore, lockers: 3 }
+  game.seats[1] = Seat { backed: :spore, lockers: 3 }
   expect game.collect_rent(:rival) == [:feather, :feather, :spore]
   expect game.collect_rent(:rival) == [:spore, :spore] and game.seat(:rival).lockers == 2
   expect game.port.cargo_of(:player).total() == 5
@@ -190,7 +191,8 @@ fn spendthrift_season(seed: Int, has_rival: Bool) -> Game {
 test "with nothing set aside, the rent takes what it always has" {
   games = List.filled_by(20, seed => spendthrift_season(seed, has_rival: seed % 2 == 0))
   dawns = games.flat_map(game => game.dawns)
-  (yours, rivals) = (dawns.flat_map(dawn => dawn.rent), dawns.flat_map(dawn => dawn.rival_rent))
+  (yours, rivals) =
+    (dawns.flat_map(dawn => dawn.rent_of(:player)), dawns.flat_map(dawn => dawn.rent_of(:rival)))
   expect Good.all.map(good => yours.count(item => item == good))
     == [80, 101, 78, 107, 112, 115, 112, 105, 69, 102, 93, 66]
   expect Good.all.map(good => rivals.count(item => item == good))
@@ -200,17 +202,17 @@ test "with nothing set aside, the rent takes what it always has" {
 
 test "a good that's held can be set aside, with no deal left, until the choice is cleared" {
   var game = Game(1, :shell)
-  expect game.player.aside is none and not game.allows(:set_aside(none), :player)
+  expect game.seat(:player).aside is none and not game.allows(:set_aside(none), :player)
   expect not game.allows(:set_aside(:cog), :player)
   for _ in 0..3 { game.play(:deal(deals.trades(game.port, 0, :player)[0])) }
 
   for good in game.port.cargo_of(:player).kinds() {
     game.play(:set_aside(good))
-    expect game.player == Seat { backed: :shell, aside: good, deals_left: 0 }
+    expect game.seat(:player) == Seat { backed: :shell, aside: good, deals_left: 0 }
   }
 
   game.play(:set_aside(none))
-  expect game.player == Seat { backed: :shell, deals_left: 0 }
+  expect game.seat(:player) == Seat { backed: :shell, deals_left: 0 }
 }
 
 test "rent takes the good that's set aside after the backed good, and it stays set aside" {
@@ -219,10 +221,10 @@ test "rent takes the good that's set aside after the backed good, and it stays s
     game.play(move)
   }
 
-  expect game.dawn().rent == [:shell, :shell, :shell]
+  expect game.dawn().rent_of(:player) == [:shell, :shell, :shell]
   game.play(:end_day)
-  expect game.dawn().rent == [:eye, :eye] and game.port.cargo_of(:player).total() == 0
-  expect game.player == Seat { backed: :shell, aside: :eye, lockers: 2 }
+  expect game.dawn().rent_of(:player) == [:eye, :eye] and game.port.cargo_of(:player).total() == 0
+  expect game.seat(:player) == Seat { backed: :shell, aside: :eye, lockers: 2 }
 }
 
 test "rent takes the money after the good that's set aside, even if the money is backed" {
@@ -234,7 +236,8 @@ test "rent takes the money after the good that's set aside, even if the money is
 
   if each(false, true) { game.play(:back(:spore)) }
   game.play(:end_day)
-  expect Poll(game.port).money() == :spore and game.dawn().rent == [:shell, :shell, :feather]
+  expect Poll(game.port).money() == :spore
+    and game.dawn().rent_of(:player) == [:shell, :shell, :feather]
 }
 
 test "a good that's set aside can still be spent, or used as a sweetener" {
@@ -253,7 +256,7 @@ test "a good that's set aside can still be spent, or used as a sweetener" {
     terms: :subsidized(:zizz, :stone),
   }))
 
-  expect game.port.cargo_of(:player).count(:stone) == 2 and game.player.aside == :stone
+  expect game.port.cargo_of(:player).count(:stone) == 2 and game.seat(:player).aside == :stone
 }
 
 // Each evening is played twice, and only one of the two has anything set aside.
@@ -283,9 +286,9 @@ test "setting a good aside changes no hint and nobody else's evening, and saves 
     }
 
     expect saving.port.aliens == plain.port.aliens and saving.port.log == plain.port.log
-    expect saving.rival == plain.rival
+    expect saving.rival() == plain.rival()
       and saving.port.cargo_of(:rival) == plain.port.cargo_of(:rival)
     expect saving.port.cargo_of(:player).total() == plain.port.cargo_of(:player).total()
-    expect saving.player.lockers == plain.player.lockers
+    expect saving.seat(:player).lockers == plain.seat(:player).lockers
   }
 }

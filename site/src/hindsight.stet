@@ -11,7 +11,7 @@ live is_over = session.game.is_over()
 // The game, the port and the rival that are in the picture.
 live game = if @is_over { session.diary.first_days(@days).replay() } else { session.game }
 pub live port = if @is_over { @game.port } else { session.port }
-pub live rival = @game.rival
+pub live rival = @game.rival()
 pub live has_night_ahead = @game.day() < season_days
 
 pub action run_through() {

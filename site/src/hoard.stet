@@ -10,10 +10,9 @@ import ./tokens { Counted, Disc, Token }
 pub view Hoard() {
   live cargo = session.port.cargo_of(:player)
   live kinds =
-    [session.game.player.backed] + @cargo.kinds().filter(good => good != session.game.player.backed)
+    [session.player.backed] + @cargo.kinds().filter(good => good != session.player.backed)
   live items = @kinds.flat_map(good => List.filled(@cargo.count(good), good))
-  live prized =
-    @kinds.filter(good => good == session.game.player.backed or session.poll.worth(good) > 1)
+  live prized = @kinds.filter(good => good == session.player.backed or session.poll.worth(good) > 1)
   live oddments = @kinds.filter(good => not @prized.has(good))
 
   <section class="panel hoard" aria-label="Your hoard">
@@ -40,7 +39,7 @@ pub view Hoard() {
     <Arms items={@items}/>
     if not session.game.is_over() { <Lease/> }
     <SetAside/>
-    for locker in 0..session.game.player.lockers {
+    for locker in 0..session.player.lockers {
       <div class="locker">
         for slot in 0..locker_size {
           if @items.get(arms + locker * locker_size + slot) is some(good) {
@@ -81,7 +80,7 @@ view Arms(items: [Good]) {
 
 // The good that's set aside stays in the list while none of it is held, so that it can be read.
 view SetAside() {
-  live aside = session.game.player.aside
+  live aside = session.player.aside
   live choices = Good.all.filter(good => session.port.cargo_of(:player).has(good) or good == @aside)
 
   <label>
@@ -99,10 +98,10 @@ view SetAside() {
 
 view Lease() {
   <p class="room">
-    "{session.port.cargo_of(:player).total()} of {session.game.player.capacity()} places filled"
+    "{session.port.cargo_of(:player).total()} of {session.player.capacity()} places filled"
   </p>
   <div class="lease">
-    if session.game.player.lockers < most_lockers {
+    if session.player.lockers < most_lockers {
       <button
         class="small"
         disabled={not session.allows(:rent_locker)}
@@ -111,7 +110,7 @@ view Lease() {
         <Icon name={icons.package_plus}/>"Rent a locker"
       </button>
     }
-    if session.game.player.lockers > 0 {
+    if session.player.lockers > 0 {
       <button
         class="small"
         disabled={not session.allows(:return_locker)}
@@ -125,8 +124,7 @@ view Lease() {
     <small>"A locker holds {locker_size}, and is free on the last day."</small>
   } else {
     <small>"A locker holds {locker_size}, for one item a night."</small>
-    seat = session.game.player
-    at_stake = goods_at_stake(session.port, seat.backed, seat.aside, seat.lockers)
+    at_stake = goods_at_stake(session.port, session.player)
     if not at_stake.is_empty() {
       <small class="caution">"Tonight's rent will eat into your {news.named(at_stake)}."</small>
     }

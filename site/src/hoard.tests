@@ -86,7 +86,7 @@ test "the warning names just the backed good and the money that the night goes o
 
   tab = resume(diary)
   var warnings = 0
-  while season.player.lockers > 0 and not season.is_over() {
+  while season.seat(:player).lockers > 0 and not season.is_over() {
     shown = tab.texts(css(".caution"))
     warnings += shown.size
     money = Poll(season.port).money()
@@ -95,7 +95,7 @@ test "the warning names just the backed good and the money that the night goes o
     if Poll(season.port).money() != money { continue }
 
     for good in Good.all {
-      is_lost = (good == backed or good == money) and season.dawn().rent.has(good)
+      is_lost = (good == backed or good == money) and season.dawn().rent_of(:player).has(good)
       expect shown.any(warning => warning.contains(good.many)) == is_lost
     }
   }

@@ -47,11 +47,12 @@ pub fn rivals_move(move: Move) -> Text {
 }
 
 pub fn morning_report(dawn: Dawn) -> Text {
-  if dawn.rent.is_empty() {
+  rent = dawn.rent_of(:player)
+  if rent.is_empty() {
     return "Lines join goods that were lately swapped. Pick an alien to read its mind."
   }
 
-  "Last night's rent was {listed(dawn.rent)}."
+  "Last night's rent was {listed(rent)}."
 }
 
 pub fn listed(items: [Good]) -> Text {

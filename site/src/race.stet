@@ -6,8 +6,8 @@ import ./tokens { Named }
 import ./wealth { believers_for_money }
 
 pub view Race() {
-  live backed = session.game.player.backed
-  live rivals_good = session.game.rival?.backed
+  live backed = session.player.backed
+  live rivals_good = session.rival?.backed
   live runners = Good.all
     .filter(good => good == @backed or good == @rivals_good or session.poll.believers(good) > 0)
     .sorted_by(good => -session.poll.believers(good))
@@ -53,12 +53,12 @@ view ShareChart() {
     <text x="-5" y="54" text-anchor="end">"0"</text>
     <text y="67">"Day 1"</text>
     <text x={season_days * day_width} y="67" text-anchor="end">"Departure"</text>
-    for good in Good.all.sorted_by(it => it == session.game.player.backed) {
+    for good in Good.all.sorted_by(it => it == session.player.backed) {
       heights = @webs.map(web => 50.0 - F64(web.share(good)) / 2.0)
       points = List.filled_by(heights.size, day => "{day * day_width} {heights[day].to_fixed(1)}")
       <path
         class="share good-{good.name}"
-        class.backed={good == session.game.player.backed}
+        class.backed={good == session.player.backed}
         d="M{points.join("L")}h0"
       />
     }

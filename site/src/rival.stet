@@ -7,7 +7,7 @@ import ./tokens { Counted, Named }
 
 pub view Rival(seat: Seat) {
   live cargo = session.port.cargo_of(:rival)
-  live rent = session.game.dawn().rival_rent
+  live rent = session.game.dawn().rent_of(:rival)
 
   <section class="panel rival" aria-label="The rival">
     <header><RivalPortrait/><h2>"The rival"</h2></header>

@@ -24,7 +24,7 @@ pub Trader is fields.Fields
 
 const rivals_name = "The rival"
 
-live counted = session.poll.money() else session.game.player.backed
+live counted = session.poll.money() else session.player.backed
 
 live columns = [
   data_table.column("name", "Trader"),
@@ -47,7 +47,7 @@ fn row_for(name: Str, stock: Stock) -> Trader {
 
 live player = row_for("You", session.port.cargo_of(:player))
 
-live rivals: List<Trader> = if session.game.rival is none {
+live rivals: List<Trader> = if session.rival is none {
   []
 } else {
   [row_for(rivals_name, session.port.cargo_of(:rival))]

@@ -32,6 +32,8 @@ pub live is_rivals_turn = @playback?.is_rivals_turn else false
 pub live game = @playback?.game else @settled
 pub live port = @playback?.port else @settled.port
 pub live poll = Poll(@port)
+pub live player = @game.seat(:player)
+pub live rival = @game.rival()
 
 // The moves of the rival's latest turn, and the swaps of the open market, as far as they've played.
 pub live rival_moves = @playback?.rival_moves else @settled.dawn().rival_moves

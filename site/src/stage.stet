@@ -35,7 +35,7 @@ view Today() {
   }
 
   <Headline port={session.port}/>
-  <Station port={session.port} rival={session.game.rival} latest={@latest}/>
+  <Station port={session.port} rival={session.rival} latest={@latest}/>
   <div class="ticker">
     <p role="status">{@told}</p>
     if session.is_market_open {
