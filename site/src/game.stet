@@ -6,11 +6,12 @@ import ./market
 import ./port {
   Port, Refused, has_same_items, is_delivered, is_logged, is_willing, leaves_other_cargo,
 }
-import ./rent { is_in_order, left_after, rent_due }
 import ./stock { Stock }
 import ./swap { Exchange, Speculator, Swap }
-import ./wealth { Poll }
+import ./wealth { Poll, trusting }
 import ./web { Web }
+
+part rent
 
 pub const season_days = 20
 pub const deals_a_day = 3
@@ -215,36 +216,6 @@ pub fn Game.allows(self, move: Move, who: Speculator) -> Bool {
     :set_aside(none) => seat.aside is not none
     :set_aside(some(good)) => good != seat.aside and @port.cargo_of(who).has(good)
     :end_day => true
-  }
-}
-
-// `who` has lost the items in `rent` and nothing else. That's one for each locker that's kept, and
-// a locker is only taken back when there's nothing left to pay with.
-spec fn is_rent_paid(rent: [Good], who: Speculator, was: Game, now: Game) -> Bool {
-  was.has(who)
-    and now.has(who)
-    and now.seat(who).lockers == min(Int(was.seat(who).lockers), was.port.cargo_of(who).total())
-    and rent.size == now.seat(who).lockers
-    and every good: Good {
-      now.port.cargo_of(who).count(good) == left_after(rent, was.port.cargo_of(who), good)
-    }
-}
-
-// The rent has none of what's now the port's money, unless the payer has nothing else left.
-spec fn spares_money(rent: [Good], who: Speculator, port: Port) -> Bool {
-  every paid in rent {
-    wealth.trusting(port.aliens, paid) < 9 or has_only(port.cargo_of(who), paid)
-  }
-}
-
-// The rent has none of the good that's set aside, unless all that's left is that and the money.
-spec fn spares_aside(rent: [Good], aside: Good?, who: Speculator, port: Port) -> Bool {
-  every paid in rent {
-    paid != aside or every kept: Good {
-      kept == aside
-        or port.cargo_of(who).count(kept) == 0
-        or wealth.trusting(port.aliens, kept) >= 9
-    }
   }
 }
 
@@ -517,40 +488,6 @@ fn Game.end_day(edit self, take rival_moves: List<Move>) {
 
   @dawns.push(Dawn { swaps_so_far: @port.log.size, rival_moves, rents })
   for edit seat in @seats { seat.deals_left = deals_a_day }
-}
-
-// Each locker costs one item a night, and one that can't be paid for is taken back.
-fn Game.collect_rent(edit self, who: Speculator) -> List<Good> {
-  proved require @day() < season_days and @has(who)
-  claim @seat(who).backed == old @seat(who).backed and @seat(who).aside == old @seat(who).aside
-  claim leaves_other_seat(who, old self, self) and leaves_other_cargo(who, old @port, @port)
-  claim @port.log == old @port.log and @port.aliens == old @port.aliens
-  claim is_rent_paid(result, who, old self, self)
-  claim spares_money(result, who, @port)
-  claim spares_aside(result, @seat(who).aside, who, @port)
-  claim is_in_order(result, old @port, who, @seat(who))
-
-  // Only one good can be money.
-  spec money = Poll(@port).money()
-  prove every good: Good {
-    (wealth.trusting(@port.aliens, good) >= 9) == (money == good)
-  }
-
-  rent = rent_due(@port, who, @seat(who))
-  for paid, good in rent {
-    invariant every kind: Good {
-      @port.cargo_of(who).count(kind) == left_after(rent[..paid], (old @port).cargo_of(who), kind)
-    }
-
-    @port.pay_rent(good, who)
-  }
-
-  @seats[Int(who)].lockers = rent.size
-  rent
-}
-
-spec fn has_only(stock: Stock, kept: Good) -> Bool {
-  every good: Good { good == kept or stock.count(good) == 0 }
 }
 
 // The rival may make a move just when a player with its items and its seat could make that move.

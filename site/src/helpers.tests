@@ -3,7 +3,8 @@ import test_tabs { BrowserTab, open_blank_tab, open_tab }
 import ./advice
 import ./diary { Diary, PortNumber }
 import ./game { Game, Move }
-import ./goods { Good }
+import ./goods { Good, Species }
+import ./swap { Swap }
 
 // A game alone, in which the player has just docked.
 pub fn alone(port_number: PortNumber, cargo: Good = :shell) -> Diary {
@@ -99,4 +100,8 @@ pub fn open_at(evening: Evening) -> BrowserTab {
   tab = resume(diary_at(evening))
   tab.click("Ask your seventh arm")
   tab
+}
+
+pub fn trade(seller: Species, paid: Good, bought: Good, lot: Int) -> Move {
+  :deal(Swap { seller, paid, bought, terms: :haggled(lot) })
 }

@@ -1,9 +1,8 @@
 // What the player holds, in arms and lockers, and what it's worth.
 import icons { Icon }
-import ./game { arms, locker_size, most_lockers }
+import ./game { arms, goods_at_stake, locker_size, most_lockers }
 import ./goods { Good }
 import ./news
-import ./rent { goods_at_stake }
 import ./session
 import ./tokens { Counted, Disc, Token }
 

@@ -1,12 +1,7 @@
-// Which items the rent takes. The night's bill and the day's warning both come from here.
-import ./game { Seat }
-import ./goods { Good }
-import ./port { Port }
-import ./stock { Stock }
-import ./swap { Speculator }
-import ./wealth { Poll, trusting }
+// The rent: which items it takes, how it's collected at night, and the day's warning of it.
+part of game
 
-pub spec fn left_after(rent: [Good], cargo: Stock, good: Good) -> Int {
+spec fn left_after(rent: [Good], cargo: Stock, good: Good) -> Int {
   cargo.count(good) - rent.count(item => item == good)
 }
 
@@ -22,7 +17,7 @@ spec fn goes_before(paid: Good, kept: Good, port: Port, seat: Seat) -> Bool {
 }
 
 // Nothing is kept that should have gone before something that was paid.
-pub spec fn is_in_order(rent: [Good], port: Port, who: Speculator, seat: Seat) -> Bool {
+spec fn is_in_order(rent: [Good], port: Port, who: Speculator, seat: Seat) -> Bool {
   every paid in rent {
     every kept: Good {
       left_after(rent, port.cargo_of(who), kept) == 0 or goes_before(paid, kept, port, seat)
@@ -31,7 +26,7 @@ pub spec fn is_in_order(rent: [Good], port: Port, who: Speculator, seat: Seat) -
 }
 
 // What the seat's lockers would cost `who` if night fell on the port as it stands.
-pub fn rent_due(port: Port, who: Speculator, seat: Seat) -> List<Good> {
+fn rent_due(port: Port, who: Speculator, seat: Seat) -> List<Good> {
   claim result.size == min(Int(seat.lockers), port.cargo_of(who).total())
   claim every good: Good { left_after(result, port.cargo_of(who), good) >= 0 }
   claim is_in_order(result, port, who, seat)
@@ -46,6 +41,7 @@ pub fn rent_due(port: Port, who: Speculator, seat: Seat) -> List<Good> {
 
     invariant is_in_order(rent, port, who, seat)
 
+    // Of goods that are equally trusted, it's the most plentiful, and then the first in Good.all.
     good = left.kinds().min_by(
       it => (it == money, it == seat.aside, it == seat.backed, poll.worth(it), -Int(left.count(it)))
     ) else break
@@ -53,6 +49,66 @@ pub fn rent_due(port: Port, who: Speculator, seat: Seat) -> List<Good> {
     rent.push(good)
   }
 
+  rent
+}
+
+// `who` has lost the items in `rent` and nothing else. That's one for each locker that's kept, and
+// a locker is only taken back when there's nothing left to pay with.
+spec fn is_rent_paid(rent: [Good], who: Speculator, was: Game, now: Game) -> Bool {
+  was.has(who)
+    and now.has(who)
+    and now.seat(who).lockers == min(Int(was.seat(who).lockers), was.port.cargo_of(who).total())
+    and rent.size == now.seat(who).lockers
+    and every good: Good {
+      now.port.cargo_of(who).count(good) == left_after(rent, was.port.cargo_of(who), good)
+    }
+}
+
+spec fn has_only(stock: Stock, kept: Good) -> Bool {
+  every good: Good { good == kept or stock.count(good) == 0 }
+}
+
+// The rent has none of what's now the port's money, unless the payer has nothing else left.
+spec fn spares_money(rent: [Good], who: Speculator, port: Port) -> Bool {
+  every paid in rent {
+    trusting(port.aliens, paid) < 9 or has_only(port.cargo_of(who), paid)
+  }
+}
+
+// The rent has none of the good that's set aside, unless all that's left is that and the money.
+spec fn spares_aside(rent: [Good], aside: Good?, who: Speculator, port: Port) -> Bool {
+  every paid in rent {
+    paid != aside or every kept: Good {
+      kept == aside or port.cargo_of(who).count(kept) == 0 or trusting(port.aliens, kept) >= 9
+    }
+  }
+}
+
+// Each locker costs one item a night, and one that can't be paid for is taken back.
+fn Game.collect_rent(edit self, who: Speculator) -> List<Good> {
+  proved require @day() < season_days and @has(who)
+  claim @seat(who).backed == old @seat(who).backed and @seat(who).aside == old @seat(who).aside
+  claim leaves_other_seat(who, old self, self) and leaves_other_cargo(who, old @port, @port)
+  claim @port.log == old @port.log and @port.aliens == old @port.aliens
+  claim is_rent_paid(result, who, old self, self)
+  claim spares_money(result, who, @port)
+  claim spares_aside(result, @seat(who).aside, who, @port)
+  claim is_in_order(result, old @port, who, @seat(who))
+
+  // Only one good can be money.
+  spec money = Poll(@port).money()
+  prove every good: Good { (trusting(@port.aliens, good) >= 9) == (money == good) }
+
+  rent = rent_due(@port, who, @seat(who))
+  for paid, good in rent {
+    invariant every kind: Good {
+      @port.cargo_of(who).count(kind) == left_after(rent[..paid], (old @port).cargo_of(who), kind)
+    }
+
+    @port.pay_rent(good, who)
+  }
+
+  @seats[Int(who)].lockers = rent.size
   rent
 }
 
