@@ -84,6 +84,14 @@ spec fn spares_aside(rent: [Good], aside: Good?, who: Speculator, port: Port) ->
   }
 }
 
+// The rent that the latest dawn gives for `who` was paid, and spared all that it should.
+spec fn paid_last_night(who: Speculator, was: Game, now: Game) -> Bool {
+  rent = now.dawn().rent_of(who)
+  is_rent_paid(rent, who, was, now)
+    and spares_money(rent, who, now.port)
+    and spares_aside(rent, now.seat(who).aside, who, now.port)
+}
+
 // Each locker costs one item a night, and one that can't be paid for is taken back.
 fn Game.collect_rent(edit self, who: Speculator) -> List<Good> {
   proved require @day() < season_days and @has(who)
