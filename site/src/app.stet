@@ -43,7 +43,7 @@ var is_choosing_cargo = false
 var is_reading_help = false
 
 view Page() {
-  <div class="page" on.pointerdown={presses.begin(event)} on.pointerup={presses.end(event)}>
+  <div class="page">
     <header>
       <h1>"Seven Arms, No Money"</h1>
       <nav>

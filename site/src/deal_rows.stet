@@ -5,6 +5,7 @@ import ./creatures { Portrait }
 import ./deals { Bid }
 import ./goods { Good }
 import ./news
+import ./presses
 import ./session
 import ./swap { Exchange, Swap }
 import ./tokens { Counted }
@@ -17,7 +18,7 @@ fn motive(alien: Alien, offered: Good, asked: Good) -> Text {
 
 // A row can still be there after its deal, and a double click shouldn't use up a second one.
 fn make_deal(event: PointerEvent, swap: Swap) {
-  if event.click_count <= 1 { session.play(:deal(swap)) }
+  if not presses.is_double_click(event) { session.play(:deal(swap)) }
 }
 
 pub view TradeRow(swap: Swap) {

@@ -25,31 +25,34 @@ fn is_repeat_at(presses: [Press], clicked: F64) -> Bool {
 
 var presses = List<Press>()
 
-fn add(event: browser.PointerEvent) {
+// Only the window hears every press, including one on a dialog's backdrop or a notice of Stet's.
+task listen {
+  window.on_pointerdown(event => begin(event), capture: true)
+
+  // A press outside the page's own element, as on such a notice, counts as ending when it began.
+  window.on_pointerup(event => if event.target_element?.closest(".page") is not none { end(event) })
+  window.on_change(event => if @presses.last()?.opens_list == true { end(event) })
+}
+
+fn begin(event: browser.PointerEvent) {
   (x, y, now) = (event.client_x, event.client_y, event.time_stamp)
   opens_list = event.target_element?.tag_name == "SELECT"
   @presses.push(Press { x, y, began: now, ended: now, opens_list })
 }
 
-// Only the window hears every press, including one on a dialog's backdrop or a notice of Stet's.
-task listen {
-  window.on_pointerdown(event => add(event), capture: true)
-  window.on_change(event => if edit @presses.last() is some(press) and press.opens_list {
-    press.ended = event.time_stamp
-  })
-}
-
-// The page's outermost element calls these two, since only a handler's times follow a page test's
-// clock. In a browser, they're the same as the window's.
-pub fn begin(event: PointerEvent) {
-  if edit @presses.last() is some(press) { press.began = event.time_stamp }
-}
-
-pub fn end(event: PointerEvent) {
+fn end(event: browser.Event) {
   if edit @presses.last() is some(press) { press.ended = event.time_stamp }
 }
 
-// A click that comes from the keyboard has a count of 0.
+// What can't be undone asks this. The times are the browser's own, so a page test's `wait` doesn't
+// part two presses. A click that comes from the keyboard has a count of 0.
 pub fn is_repeat(click: PointerEvent) -> Bool {
-  click.click_count > 0 and is_repeat_at(@presses, click.time_stamp)
+  if click.click_count == 0 { return false }
+  own = browser.event_of(click.handle) else panic("the click is over")
+  is_repeat_at(@presses, own.time_stamp)
 }
+
+// A deal asks only this, which goes by the browser's count of clicks. A deal can be undone, so it
+// needn't wait out every quick press nearby, such as one on the next row, as `is_repeat` would have
+// it do.
+pub fn is_double_click(click: PointerEvent) -> Bool { click.click_count > 1 }

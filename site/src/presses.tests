@@ -1,5 +1,5 @@
 // Ending a day and starting a game can't be undone, so a repeated press must never do either. The
-// scripts in test/ try the same on a page that's slow.
+// scripts in test/ try the same on a page that's slow, and whatever turns on a press's time.
 import json
 import test_tabs { css, wait }
 import ./diary { Diary }
@@ -39,18 +39,13 @@ test "a double click ends just one day, even if nobody trades" {
   expect tab.texts(css(".date strong")) == ["Day 17 of 20"]
 }
 
-test "after a double click, the bell takes a key at once, and a click soon after" {
+test "after a double click, the bell takes a key at once" {
   tab = dock()
   tab.double_click("End the day")
   tab.press_in("Skip", "enter")
   tab.press_in("End the day", "enter")
   tab.press_in("Skip", "enter")
-  tab.click("End the day")
   expect tab.is_visible("Day 3 of 20") and not tab.is_visible("Skip")
-
-  wait(600ms)
-  tab.click("End the day")
-  expect tab.is_visible("Skip")
 }
 
 test "a key that's held or hammered past the market's close makes no further move" {

@@ -92,7 +92,8 @@ test "a season is erased only once the dialog has named it, however it came to b
   expect tab.stored(:local, "season") == save
   expect warnings(tab) == ["Docking erases your game in port {port_number}, on day {days + 1}."]
 
-  wait(1s)
+  // A press elsewhere keeps the next one from being a repeat.
+  if arrival == :missed and is_dialog_open { tab.click("Port number") }
   tab.click("Dock with spores")
   expect tab.is_visible("Day 1 of 20") and tab.value("You're backing") == "spore"
 }
