@@ -10,6 +10,7 @@ import ./hoard { Hoard }
 import ./keyboard { KeepPlace }
 import ./market
 import ./picked
+import ./playback
 import ./port { Port }
 import ./presses
 import ./race { Race }
@@ -24,19 +25,20 @@ import ./welcome { Welcome }
 claim never uses Port.supply except [market.found_port, market.pass_night]
 claim never uses Port.consume except [market.pass_night]
 
-// Nothing else gets to name a swap's witnesses, or to charge rent. session.end_day only repeats the
+// Nothing else gets to name a swap's witnesses, or to charge rent. playback.show only repeats the
 // market's swaps on a copy of the port, to show them.
-claim never uses Port.exchange except [Game.play, market.hold_market, session.end_day]
+claim never uses Port.exchange except [Game.play, market.hold_market, playback.show]
 claim never uses Port.pay_rent except [Game.play]
 
-// The rival moves only as a day ends. session.end_day repeats its turn on a copy of the game.
-claim never uses Game.move_rival except [Game.play, session.end_day]
+// The rival moves only as a day ends. playback.show repeats its turn on a copy of the game.
+claim never uses Game.move_rival except [Game.play, playback.show]
 
-// Only the bell ends a day. session.skip_market just stops the showing of it.
-claim never uses session.end_day except [DayBar, session.skip_market]
+// Only the bell ends a day, or starts its playback. playback.skip just stops that.
+claim never uses session.ring_bell except [DayBar]
+claim never uses playback.show except [session.ring_bell, playback.skip]
 
 // Nothing that can't be undone is done by the second half of a double tap or click.
-claim before session.end_day() { presses.is_repeat returned false }
+claim before session.ring_bell() { presses.is_repeat returned false }
 claim before session.dock(_, _, _) { presses.is_repeat returned false }
 
 var is_choosing_cargo = false

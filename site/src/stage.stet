@@ -3,6 +3,7 @@ import icons { Icon }
 import ./game { season_days }
 import ./hindsight
 import ./news
+import ./playback
 import ./port { Port }
 import ./session
 import ./station { Station }
@@ -39,7 +40,7 @@ view Today() {
   <div class="ticker">
     <p role="status">{@told}</p>
     if session.is_market_open {
-      <button class="small" on.click={session.skip_market()}>"Skip"</button>
+      <button class="small" on.click={playback.skip()}>"Skip"</button>
     }
   </div>
 }
