@@ -16,12 +16,14 @@ table Cargo | good: Good | pitch: Str {
   stones    | :stone     | "Sound money."
 }
 
+data GameUnderWay { port_number: PortNumber, day: Int }
+
 pub view Welcome(on.close) {
   var port_number: PortNumber? = 1 + Random.below(9999)
   var has_rival = session.has_docked and session.diary.has_rival
 
-  live warning: Text? = if session.has_docked and not session.game.is_over() {
-    "Docking erases your game in port {session.diary.port_number}, on day {session.game.day()}."
+  live to_erase: GameUnderWay? = if session.has_docked and not session.game.is_over() {
+    GameUnderWay { port_number: session.diary.port_number, day: session.game.day() }
   } else {
     none
   }
@@ -30,9 +32,9 @@ pub view Welcome(on.close) {
 
   fn dock(cargo: Good) {
     // If the save has changed unheard, the player has yet to be told what this would erase.
-    shown = @warning
+    named = @to_erase
     session.catch_up()
-    if @warning is not none and @warning != shown { return }
+    if @to_erase is not none and @to_erase != named { return }
 
     session.dock(@port_number else return, cargo, @has_rival)
     picked.clear()
@@ -69,7 +71,11 @@ pub view Welcome(on.close) {
         "Play against a rival"
       </label>
     </fieldset>
-    if @warning is some(warning) { <p class="alert warning" role="alert">{warning}</p> }
+    if @to_erase is some(current) {
+      <p class="alert warning" role="alert">
+        "Docking erases your game in port {current.port_number}, on day {current.day}."
+      </p>
+    }
     <div class="cargoes">
       for cargo in Cargo.all {
         <button
