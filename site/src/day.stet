@@ -98,6 +98,8 @@ fn Game.end_day(edit self, take rival_moves: List<Move>) {
     }
   }
 
+  // The day that's ending joins those that had at most three deals of each speculator's.
+  prove every who: Speculator { deals_today(@port, @dawns, who) <= 3 }
   @dawns.push(Dawn { swaps_so_far: @port.log.size, rival_moves, rents })
   for edit seat in @seats { seat.deals_left = deals_a_day }
 }
