@@ -52,7 +52,6 @@ pub fn is_repeat(click: PointerEvent) -> Bool {
   is_repeat_at(@presses, own.time_stamp)
 }
 
-// A deal asks only this, which goes by the browser's count of clicks. A deal can be undone, so it
-// needn't wait out every quick press nearby, such as one on the next row, as `is_repeat` would have
-// it do.
+// A deal asks only this, which goes by the browser's count of clicks. `is_repeat` would also ignore
+// a quick press on the next row, and a deal can be undone, so it needs no such care.
 pub fn is_double_click(click: PointerEvent) -> Bool { click.click_count > 1 }
